@@ -1,0 +1,86 @@
+// Reads the rig's sensor records.
+import zone
+import ./sheet { BadInput, Row }
+import ./units { Metres }
+
+pub data Reading {
+  // The time on the rig's clock, held as if that clock showed UTC.
+  at: Moment,
+  hook_load: F64,
+  hoist_height: Metres,
+  rotation: F64?,
+  pump_flow: F64?,
+  recorded_depth: Metres?,
+}
+
+pub type Records {
+  pub readonly readings: List<Reading>,
+  // The rows that were left out because they lack the hook load or the hoist's height.
+  pub readonly skipped_rows: Int,
+}
+  claim @readings.size > 0
+  claim every i in 1..@readings.size { @readings[i - 1].at < @readings[i].at }
+
+const columns: [Str; 6] = [
+  "time", "hook_load", "hoist_height", "rotation", "pump_flow", "bit_depth",
+]
+
+pub fn parse(text: Str) -> Records {
+  var readings = List<Reading>(), skipped_rows = 0, clock = RigClock.unset
+  sheet.each_row(text, columns, row => {
+    invariant every i in 1..readings.size { readings[i - 1].at < readings[i].at }
+
+    reading = read_row(row, clock.time_of(row)) else {
+      skipped_rows += 1
+      return
+    }
+
+    if readings.last() is some(previous) and reading.at <= previous.at {
+      fail row.error("time must be later than in the row before")
+    }
+
+    readings.push(reading)
+  })
+
+  if readings.is_empty() {
+    fail BadInput { line: 1, problem: "no row has both a hook_load and a hoist_height" }
+  }
+
+  Records { readings, skipped_rows }
+}
+
+fn read_row(row: Row, at: Moment) -> Reading? {
+  hook_load = row.number("hook_load")
+  hoist_height = row.metres("hoist_height")
+  rotation = row.number("rotation")
+  pump_flow = row.number("pump_flow")
+  recorded_depth = row.metres("bit_depth")
+  Reading {
+    at,
+    hook_load: try hook_load,
+    hoist_height: try hoist_height,
+    rotation,
+    pump_flow,
+    recorded_depth,
+  }
+}
+
+// The first row sets the rig's clock. Later rows are converted to its offset from UTC, so a change
+// to summer time leaves no gap or overlap.
+type RigClock = unset | without_offset | seconds_east(Int)
+
+fn RigClock.time_of(edit self, row: Row) -> Moment {
+  parsed = zone.parse_iso8601(row.text("time"))
+    else fail row.error("time must look like 2027-01-08 06:00:00")
+  if self is :unset {
+    self = if parsed.offset is some(offset) { :seconds_east(offset) } else { :without_offset }
+  }
+
+  wall = parsed.local_time()
+  written = wall.date.at(wall.time)
+  match (self, parsed.offset) {
+    (:without_offset, none) => written
+    (:seconds_east(first), some(offset)) => written + Duration.from_seconds(first - offset)
+    else => fail row.error("either every time must have an offset from UTC, or none")
+  }
+}
