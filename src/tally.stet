@@ -1,0 +1,137 @@
+// Follows which of the listed pipes are in the hole.
+import ./pipe_list { Pipe }
+import ./units { Distance, Metres, apart }
+
+pub type Way = entered | left
+
+// `pipe` is a position in the crew's list.
+pub data Move { at: Moment, pipe: Size, way: Way }
+
+// What a measured change in the string's length was taken to be.
+pub data Recount {
+  count_before: Size,
+  count_after: Size,
+  measured: Metres,
+  listed: Metres,
+  fits_list: Bool,
+}
+
+pub type Tally {
+  // `totals[n]` is the listed length of the first n pipes.
+  pub readonly totals: List<Metres>,
+  pub readonly starting_count: Size,
+  pub readonly count: Size,
+  pub readonly moves: List<Move> = [],
+  // What the latest change measured beyond the counted pipes, if it didn't fit the list. The next
+  // change may explain it, as when a stand that's listed whole is added a joint at a time.
+  pub readonly misfit: Metres = 0,
+  // Earlier misfits that were never explained, such as a short pipe that isn't on the list.
+  pub readonly unlisted: Metres = 0,
+}
+  claim @count < @totals.size
+  // No move takes a pipe from under another, and what's in the hole is the start of the list.
+  claim replay(range_list(0, @starting_count), @moves) == some(range_list(0, @count))
+
+// The pipes in the hole after these moves, from the bit up. It's none if a pipe leaves that isn't
+// the latest of them to have entered, or one enters that isn't the next on the list.
+pub spec fn replay(start: [Int], moves: [Move]) -> List<Int>? {
+  move = moves.last() else return start
+  stack = try replay(start, moves[..moves.size - 1])
+  match move.way {
+    :entered => if move.pipe == stack.size { stack + [move.pipe] } else { none }
+    :left => if stack.last() == move.pipe { stack[..stack.size - 1] } else { none }
+  }
+}
+
+fn running_totals(pipes: [Pipe]) -> List<Metres> {
+  claim result.size == pipes.size + 1
+  claim every n in 0..result.size { result[n].units == pipes[..n].sum(pipe => pipe.length.units) }
+
+  var totals: List<Metres> = [0]
+  for index, pipe in pipes { totals.push(totals[index] + pipe.length) }
+  totals
+}
+
+fn nearest(totals: [Metres], length: Metres) -> Size {
+  claim result < totals.size
+  claim every total in totals { apart(totals[result], length) <= apart(total, length) }
+
+  totals.find_min_by(total => apart(total, length)) else panic("the totals begin with 0")
+}
+
+// How many of the listed pipes come closest to making a string of this length.
+pub fn count_for(pipes: [Pipe], length: Metres) -> Size { nearest(running_totals(pipes), length) }
+
+pub fn Tally.new(pipes: [Pipe], count: Size) -> Tally {
+  require count <= pipes.size
+
+  Tally { totals: running_totals(pipes), starting_count: count, count }
+}
+
+// The string's length by the list alone.
+pub fn Tally.listed_length(self) -> Metres { @totals[@count] }
+
+// The string's length, including what the hoist measured and the list doesn't explain.
+pub fn Tally.length(self) -> Metres { @listed_length() + @unlisted + @misfit }
+
+pub spec fn Tally.exact_length(self) -> Int {
+  @totals[@count].units + @unlisted.units + @misfit.units
+}
+
+// Adds or removes the pipes that best explain a measured change in the string's length. Where they
+// fit it, their listed lengths are believed, so that small errors of measurement don't add up.
+pub fn Tally.recount(edit self, at: Moment, measured: Metres, tolerance: Distance) -> Recount {
+  claim (@exact_length() - (old self).exact_length() - measured.units).abs() <= tolerance.units
+
+  count_before = @count
+  if measured.abs() <= tolerance {
+    return Recount { count_before, count_after: @count, measured, listed: 0, fits_list: true }
+  }
+
+  length = @length() + measured
+  fitting = @unlisted_that_fits(length, measured, tolerance)
+  if fitting is some(unlisted) { @unlisted = unlisted }
+  @move_to(at, nearest(@totals, length - @unlisted))
+  misfit = length - @unlisted - @listed_length()
+  fits_list = misfit.abs() <= tolerance
+  @misfit = if fits_list { 0 } else { misfit }
+
+  listed = @listed_length() - @totals[count_before]
+  Recount { count_before, count_after: @count, measured, listed, fits_list }
+}
+
+// How much of a string of this length has to be unlisted for the rest to fit the list. The simplest
+// explanation wins: none of it, as much as before, or that and the latest misfit too.
+fn Tally.unlisted_that_fits(self, length: Metres, change: Metres, tolerance: Distance) -> Metres? {
+  var choices: List<Metres> = [0, @unlisted]
+
+  // A larger misfit is a long item that's still being put together, or pipe beyond the list's end.
+  if @misfit.abs() + tolerance < change.abs() { choices.push(@unlisted + @misfit) }
+  choices.first_where(
+    unlisted => @totals.any(total => apart(total + unlisted, length) <= tolerance)
+  )
+}
+
+// Takes out whatever is left, once the bit has reached the surface.
+pub fn Tally.clear(edit self, at: Moment) {
+  claim @count == 0
+
+  @move_to(at, 0)
+  @misfit = 0
+  @unlisted = 0
+}
+
+fn Tally.move_to(edit self, at: Moment, count: Size) {
+  require count < @totals.size
+  claim identical(self, Tally { ..old self, count, moves: @moves })
+
+  while @count < count {
+    @moves.push(Move { at, pipe: @count, way: :entered })
+    @count += 1
+  }
+
+  while @count > count {
+    @count -= 1
+    @moves.push(Move { at, pipe: @count, way: :left })
+  }
+}
