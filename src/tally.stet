@@ -78,6 +78,11 @@ pub spec fn Tally.exact_length(self) -> Int {
   @totals[@count].units + @unlisted.units + @misfit.units
 }
 
+// Rounds a rough change in the string's length to one that listed pipes would make.
+pub fn Tally.in_whole_pipes(self, change: Metres) -> Metres {
+  @totals[nearest(@totals, @listed_length() + change)] - @listed_length()
+}
+
 // Adds or removes the pipes that best explain a measured change in the string's length. Where they
 // fit it, their listed lengths are believed, so that small errors of measurement don't add up.
 pub fn Tally.recount(edit self, at: Moment, measured: Metres, tolerance: Distance) -> Recount {

@@ -1,0 +1,65 @@
+// Where the bit and the bottom of the hole are, and the few things that can change that. Depths are
+// below the rig floor, and heights are of the top of the pipe above it.
+import ./tally { Recount, Tally }
+import ./units { Distance, Metres }
+
+pub type Well {
+  pub readonly tally: Tally,
+  pub readonly tolerance: Distance,
+  // Whether the string hangs from the hoist. If not, it rests in the slips at the rig floor.
+  pub readonly is_carried: Bool,
+  pub readonly bit: Metres,
+  pub readonly hole: Metres,
+}
+  claim @bit <= @hole
+  claim every method { @hole >= old @hole }
+
+pub fn Well.new(
+  take tally: Tally,
+  tolerance: Distance,
+  is_carried: Bool,
+  bit: Metres,
+  known_hole: Distance,
+) -> Well {
+  Well { tally, tolerance, is_carried, bit, hole: max(bit, known_hole) }
+}
+
+pub fn is_at_surface(bit: Metres, tolerance: Distance) -> Bool { bit <= tolerance }
+
+pub fn Well.move_hoist(edit self, height: Metres) {
+  claim if not old @is_carried { identical(self, old self) }
+  claim @is_carried == old @is_carried
+
+  if not @is_carried { return }
+  @bit = @tally.length() - height
+  @hole = max(@hole, @bit)
+}
+
+// The hoist lets go of the string at this height.
+pub fn Well.set_down(edit self, at: Moment, height: Metres) {
+  claim not @is_carried
+
+  @move_hoist(height)
+  @is_carried = false
+  if is_at_surface(@bit, @tolerance) { @tally.clear(at) }
+}
+
+// The hoist takes the string's weight at this height. The bit hasn't moved since the hoist let go,
+// so any difference in height is pipe that was added or removed.
+pub fn Well.pick_up(edit self, at: Moment, height: Metres) -> Recount {
+  claim @is_carried and @bit == old @bit
+
+  // Wherever the empty hoist went, the string that now hangs from it reaches to where the bit was.
+  claim (@tally.exact_length() - height.units - @bit.units).abs() <= @tolerance.units
+
+  @is_carried = true
+  @tally.recount(at, @bit + height - @tally.length(), @tolerance)
+}
+
+// After a gap in the records, the hoist is found carrying a string that's about this much longer.
+pub fn Well.resume(edit self, at: Moment, growth: Metres) -> Recount {
+  claim @is_carried
+
+  @is_carried = true
+  @tally.recount(at, @tally.in_whole_pipes(growth), @tolerance)
+}
