@@ -1,0 +1,42 @@
+const test_rig = Rig { empty_load: 30.0 }
+
+fn every_five_seconds(loads: [Int], heights: [Metres] = []) -> List<Reading> {
+  List.filled_by(loads.size, i => Reading {
+    at: Moment.epoch() + 5s * i,
+    hook_load: F64(loads[i]),
+    hoist_height: heights.get(i) else 0,
+    rotation: none,
+    pump_flow: none,
+    recorded_depth: none,
+  })
+}
+
+fn pattern(loads: [Int]) -> Text {
+  carrying(every_five_seconds(loads), test_rig).map(on => if on { "#" } else { "." }).join("")
+}
+
+test "the hoist is empty up to the given load" { expect pattern([31, 30, 30, 31]) == "#..#" }
+
+test "a jolt is ignored, in either direction" {
+  expect pattern([90, 20, 90, 90, 20, 20, 90, 20]) == "####...."
+  expect pattern([90, 20, 90, 20, 90, 20, 20]) == "#####.."
+}
+
+fn set_down_at(heights: [Metres]) -> Metres {
+  handover_height(every_five_seconds([90, 90, 20], heights), [true, true, false], test_rig, 1, 2)
+}
+
+test "a hoist that was still moving lets go farther on" {
+  expect set_down_at([7, 2, 1]) == 1
+  expect set_down_at([27, 28, 35]) == 29
+}
+
+test "the empty hoist's own travel isn't taken for the string's" {
+  expect set_down_at([1, 1, 10]) == 1
+  expect set_down_at([4, 1, 3]) == 1
+}
+
+test "a hoist that's already moving took hold earlier" {
+  readings = every_five_seconds([20, 90, 90], [1, 3, 8])
+  expect handover_height(readings, [false, true, true], test_rig, 1, 0) == 1
+}

@@ -1,0 +1,21 @@
+// What has to be known about a rig, and about the start of its day, to make sense of its records.
+import ./records { Reading }
+import ./units { Distance, Metres }
+
+pub data Rig {
+  empty_load: F64,
+  floor_height: Metres = 0,
+  pipes_in_hole: Size? = none,
+  hole_depth: Distance = 0,
+  min_flow: F64 = 50.0,
+  min_rotation: F64 = 5.0,
+  pipe_tolerance: Distance = 1,
+  depth_tolerance: Distance = 1,
+  max_gap: Duration = 1m,
+  max_spike: Duration = 10s,
+}
+
+// Whether the records are missing between this reading and the one before.
+pub fn Rig.has_gap_before(self, readings: [Reading], index: Size) -> Bool {
+  0 < index < readings.size and readings[index].at - readings[index - 1].at > @max_gap
+}
