@@ -1,7 +1,6 @@
 // Works out when the hoist carries the string, and where it takes hold and lets go.
 import ./records { Reading }
 import ./rig { Rig }
-import ./runs
 import ./units { Metres }
 
 // Says for each reading whether the hoist carries the string. A jolt that's over too soon for the
@@ -9,14 +8,7 @@ import ./units { Metres }
 pub fn carrying(readings: [Reading], rig: Rig) -> List<Bool> {
   claim result.size == readings.size
 
-  var is_loaded = readings.map(reading => reading.hook_load > rig.empty_load)
-  for run in runs.of(is_loaded) {
-    if run.first == 0 or run.end == readings.size { continue }
-    if readings[run.end].at - readings[run.first - 1].at > rig.max_spike { continue }
-    for i in run.first..run.end { is_loaded[i] = is_loaded[run.first - 1] }
-  }
-
-  is_loaded
+  rig.without_spikes(readings, readings.map(reading => reading.hook_load > rig.empty_load))
 }
 
 // The hoist's height when the weight changed hands, between two neighboring readings. A hoist that

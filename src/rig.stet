@@ -1,5 +1,6 @@
 // What has to be known about a rig, and about the start of its day, to make sense of its records.
 import ./records { Reading }
+import ./runs
 import ./units { Distance, Metres }
 
 pub data Rig {
@@ -18,4 +19,17 @@ pub data Rig {
 // Whether the records are missing between this reading and the one before.
 pub fn Rig.has_gap_before(self, readings: [Reading], index: Size) -> Bool {
   0 < index < readings.size and readings[index].at - readings[index - 1].at > @max_gap
+}
+
+// Takes a signal that's on or off at each reading, and undoes any change that's too brief to trust.
+pub fn Rig.without_spikes(self, readings: [Reading], take signal: List<Bool>) -> List<Bool> {
+  claim result.size == (old signal).size
+
+  for run in runs.of(signal) {
+    if run.first == 0 or run.end == signal.size { continue }
+    if readings[run.end].at - readings[run.first - 1].at > @max_spike { continue }
+    for i in run.first..run.end { signal[i] = signal[run.first - 1] }
+  }
+
+  signal
 }

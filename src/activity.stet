@@ -1,0 +1,180 @@
+// Recognizes what the rig was doing between each reading and the next.
+import ./records { Reading }
+import ./rig { Rig }
+import ./runs { Run }
+import ./tracking { Position }
+import ./units { Metres, apart }
+
+pub table Activity | label: Str       | is_hoist_empty: Bool {
+  drilling         | "drilling"       | false
+  sliding          | "slide drilling" | false
+  circulating      | "circulating"    | false
+  pulling_out      | "pulling out"    | false
+  running_in       | "running in"     | false
+  adding_pipe      | "adding pipe"    | true
+  removing_pipe    | "removing pipe"  | true
+  in_slips         | "in slips"       | true
+  out_of_hole      | "out of hole"    | true
+  idle             | "idle"           | false
+  unknown          | "unknown"        | false
+}
+
+// The string is still unless it goes farther than `wobble` in `movement_window`.
+const wobble: Metres = 0.1
+const movement_window = 10s
+
+// The least new hole that counts as drilling, and the least travel that counts as a move.
+const least_drilled: Metres = 0.1
+const least_travel: Metres = 0.5
+
+// Slow drilling doesn't show in every reading, so it may pause for this long and still go on.
+const longest_drilling_pause = 2m
+
+// The seconds between one job and the next aren't worth a line of their own.
+const longest_changeover = 30s
+
+// At either end of a spell of drilling, the wobble can hide its progress for about this long.
+const longest_sliver = 10s
+
+// Returns one activity for each pair of neighboring readings.
+pub fn recognize(readings: [Reading], positions: [Position], rig: Rig) -> List<Activity> {
+  require readings.size == positions.size > 0
+  claim result.size == readings.size - 1
+  claim every i, activity in result {
+    if readings[i + 1].at - readings[i].at > rig.max_gap { activity == :unknown }
+  }
+
+  is_rotating = readings.map(reading => may_be_rotating(reading, rig))
+  day = Signals { readings, positions, is_rotating: rig.without_spikes(readings, is_rotating), rig }
+  loaded = day.loaded_work()
+  empty = day.empty_work()
+  List.filled_by(readings.size - 1, i => {
+    if rig.has_gap_before(readings, i + 1) {
+      :unknown
+    } else if positions[i].is_carried {
+      loaded[i]
+    } else {
+      empty[i]
+    }
+  })
+}
+
+// Drilling is only called slide drilling if the string is known to be still.
+fn may_be_rotating(reading: Reading, rig: Rig) -> Bool {
+  if reading.rotation is some(rate) { rate.abs() >= rig.min_rotation } else { true }
+}
+
+type Signals { readings: [Reading], positions: [Position], is_rotating: List<Bool>, rig: Rig }
+
+// What the empty hoist was doing after each reading, and :unknown where it was loaded.
+fn Signals.empty_work(self) -> List<Activity> {
+  var work = List<Activity>()
+  for run in runs.of(@positions.map(position => position.is_carried)) {
+    activity: Activity = if @positions[run.first].is_carried { :unknown } else { @slips_work(run) }
+    work.grow_to(run.end, activity)
+  }
+
+  work
+}
+
+// A spell with the hoist empty is a connection if it's recorded whole, and changes the string.
+fn Signals.slips_work(self, spell: Run) -> Activity {
+  if @positions[spell.first].string_length == 0 { return :out_of_hole }
+  if spell.first == 0 or spell.end == @positions.size { return :in_slips }
+  for index in spell.first..=spell.end {
+    if @rig.has_gap_before(@readings, index) { return :in_slips }
+  }
+
+  growth = @positions[spell.end].string_length - @positions[spell.first].string_length
+  if growth > 0 { :adding_pipe } else if growth < 0 { :removing_pipe } else { :in_slips }
+}
+
+// What the loaded hoist was doing after each reading, and :unknown where it was empty.
+fn Signals.loaded_work(self) -> List<Activity> {
+  var work = List.filled_by(@readings.size - 1, i => @first_impression(i))
+  @join_drilling(edit work)
+  @drop_slight_progress(edit work)
+  @absorb(edit work, :circulating, longest_sliver, into: [:drilling, :sliding])
+  @absorb(edit work, :idle, longest_changeover, into: [
+    :drilling,
+    :sliding,
+    :circulating,
+    :pulling_out,
+    :running_in,
+  ])
+  work
+}
+
+fn Signals.first_impression(self, i: Size) -> Activity {
+  if not @positions[i].is_carried or @rig.has_gap_before(@readings, i + 1) { return :unknown }
+  flow = @readings[i].pump_flow else return :unknown
+  if flow < @rig.min_flow { return @movement(i) }
+  if @positions[i + 1].hole == @positions[i].hole { return :circulating }
+  if @is_rotating[i] { :drilling } else { :sliding }
+}
+
+// The string is moving if it has just gone one way, and goes on that way.
+fn Signals.movement(self, i: Size) -> Activity {
+  from = @readings[i + 1].at - movement_window
+  to = @readings[i].at + movement_window
+  earlier = min(i, @readings.partition_point(reading => reading.at < from))
+  later = max(i + 1, @readings.partition_point(reading => reading.at <= to) - 1)
+  past = @positions[i + 1].bit - @positions[earlier].bit
+  next = @positions[later].bit - @positions[i].bit
+  if max(past, next) < -wobble { return :pulling_out }
+  if min(past, next) > wobble { :running_in } else { :idle }
+}
+
+fn Signals.duration(self, run: Run) -> Duration { @readings[run.end].at - @readings[run.first].at }
+
+fn Signals.travel(self, run: Run) -> Metres {
+  apart(@positions[run.first].bit, @positions[run.end].bit)
+}
+
+fn relabel(edit work: List<Activity>, run: Run, activity: Activity) {
+  for i in run.first..run.end { work[i] = activity }
+}
+
+fn Signals.join_drilling(self, edit work: List<Activity>) {
+  for run in runs.of(work) {
+    before = work.get(run.first - 1) else continue
+    is_pause = work[run.first] == :circulating
+      and before is :drilling | :sliding
+      and work.get(run.end) == before
+    if is_pause and @duration(run) <= longest_drilling_pause and @stays_on_bottom(run) {
+      relabel(edit work, run, before)
+    }
+  }
+}
+
+fn Signals.stays_on_bottom(self, run: Run) -> Bool {
+  @positions[run.first..run.end].all(position => position.hole - position.bit < least_travel)
+}
+
+fn Signals.drop_slight_progress(self, edit work: List<Activity>) {
+  for run in runs.of(work) {
+    drilled = @positions[run.end].hole - @positions[run.first].hole
+    if work[run.first] is :drilling | :sliding and drilled < least_drilled {
+      relabel(edit work, run, :circulating)
+    } else if work[run.first] is :pulling_out | :running_in and @travel(run) < least_travel {
+      relabel(edit work, run, :idle)
+    }
+  }
+}
+
+// Gives each brief spell of `lull` to the work before it, or else after it, if that's in `into`.
+fn Signals.absorb(
+  self,
+  edit work: List<Activity>,
+  lull: Activity,
+  longest: Duration,
+  into: [Activity],
+) {
+  for run in runs.of(work) {
+    if work[run.first] != lull or @duration(run) > longest { continue }
+    neighbors = [run.first - 1, run.end].filter_map(i => work.get(i))
+    if neighbors.first_where(neighbor => into.has(neighbor)) is some(activity) {
+      relabel(edit work, run, activity)
+    }
+  }
+}

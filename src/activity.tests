@@ -1,0 +1,93 @@
+import ./crew { Crew, Shift, test_rig }
+
+fn activities_of(crew: Crew) -> List<Activity> {
+  recognize(crew.readings, tracking.follow(crew.readings, crew.pipes, test_rig).positions, test_rig)
+}
+
+fn story(crew: Crew) -> Text {
+  var activities = activities_of(crew)
+  activities.dedup()
+  activities.map(activity => activity.label).join(", ")
+}
+
+test "the activities are what the crew did, to within 20 s of each change" (shift: Shift) {
+  crew = shift.work()
+  reach = 20 / shift.seconds_per_reading
+  for i, activity in activities_of(crew) {
+    nearby = crew.truths[max(i - reach, 0)..min(i + reach + 1, crew.truths.size)]
+    expect nearby.map(truth => truth.doing).has(activity.label)
+  }
+}
+
+test "drilling at 2 m an hour with a noisy sensor is one activity" {
+  var crew = Crew(noise_cm: 2, seed: each(0..10))
+  crew.is_pumping = true
+  crew.is_rotating = true
+  for _ in 0..200 {
+    crew.hoist_to("drilling", crew.height - 0.01)
+    crew.spend("drilling", 17)
+  }
+
+  expect activities_of(crew)[120..3480].all(activity => activity == :drilling)
+}
+
+test "a noisy sensor alone neither drills nor trips" {
+  var crew = Crew(noise_cm: 4, seed: each(0..10))
+  crew.circulate(600)
+  crew.spend("idle", 600)
+  expect story(crew) == "circulating, idle"
+}
+
+test "lifting off the bottom and washing back down isn't drilling" {
+  var crew = Crew()
+  crew.is_pumping = true
+  crew.hoist_to("slide drilling", 8, 0.02)
+  crew.hoist_to("circulating", 11)
+  crew.drill_down(0.1)
+  expect story(crew) == "slide drilling, circulating, drilling"
+}
+
+test "a trip to the surface and back" {
+  var crew = Crew()
+  crew.drill_down()
+  for stand in 0..4 {
+    crew.hoist_to("pulling out", 29.75)
+    crew.connect(if stand < 3 { -3 } else { 0 })
+  }
+
+  crew.hoist_to("running in", 1)
+  expect story(crew).ends_with("removing pipe, pulling out, out of hole, running in")
+}
+
+test "a gap is unknown, and leaves the connection around it untimed" {
+  var crew = Crew()
+  crew.drill_down()
+  crew.connect(0)
+  crew.now += 5m
+  crew.connect(1)
+  crew.drill_down()
+  expect story(crew) == "drilling, in slips, unknown, in slips, drilling"
+}
+
+test "without the pump's flow, only the empty hoist's work is known" {
+  var crew = Crew()
+  crew.drill_down()
+  crew.connect(1)
+  crew.drill_down()
+  for edit reading in crew.readings { reading.pump_flow = none }
+  expect story(crew) == "unknown, adding pipe, unknown"
+}
+
+test "noise leaves no slivers of other work at the end of drilling" {
+  var crew = Crew(noise_cm: 1)
+  crew.drill_down()
+  crew.connect(1)
+  crew.drill_down()
+  crew.circulate(400)
+  expect story(crew) == "drilling, adding pipe, drilling, circulating"
+}
+
+test "noise doesn't prolong a move" {
+  crew = Shift { jobs: [:trip(2)], seconds_per_reading: 3, noise_cm: 2, seed: 0 }.work()
+  expect activities_of(crew).last_items(64).all(activity => activity == :idle)
+}

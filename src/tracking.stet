@@ -1,0 +1,194 @@
+// Follows the bit, the hole and the pipe through a day's readings.
+import ./hoist
+import ./pipe_list { Pipe }
+import ./records { Reading }
+import ./rig { Rig }
+import ./tally { Recount, Tally }
+import ./units { Metres }
+import ./well { Well, is_at_surface }
+
+// How things stood at one reading.
+pub data Position {
+  is_carried: Bool,
+  bit: Metres,
+  hole: Metres,
+  pipes: Size,
+  string_length: Metres,
+  // The bit's depth by the listed lengths alone. It's none while the string rests in the slips at a
+  // height that the records don't show.
+  counted_depth: Metres?,
+}
+
+pub type Evidence = hoist_travel | depth_across_gap
+
+pub data PipeChange { at: Moment, evidence: Evidence, recount: Recount }
+
+pub data Track { positions: List<Position>, changes: List<PipeChange>, tally: Tally }
+
+pub type StartError = count_unknown | count_beyond_list
+
+pub fn follow(readings: [Reading], pipes: [Pipe], rig: Rig) -> Track {
+  claim if succeeds {
+    result.positions.size == readings.size and keeps_rules(result.positions)
+  }
+
+  claim if succeeds {
+    every i, position in result.positions {
+      position.is_carried == hoist.carrying(readings, rig)[i]
+    }
+  }
+
+  claim if rig.pipes_in_hole is some(count) and count <= pipes.size { succeeds }
+
+  sensors = Sensors { readings, is_loaded: hoist.carrying(readings, rig), rig }
+  var tracker = Tracker { well: starting_well(sensors, pipes), is_lost: sensors.starts_lost() }
+  var positions = List<Position>()
+  for index in 0..readings.size {
+    invariant positions.size == index and keeps_rules(positions)
+    invariant every i, position in positions { position.is_carried == sensors.is_loaded[i] }
+    invariant if positions.last() is some(last) { describes(last, tracker.well) }
+
+    tracker.advance(sensors, index)
+    positions.push(tracker.position())
+  }
+
+  Track { positions, changes: tracker.changes, tally: tracker.well.tally }
+}
+
+// The bit is within the hole, the hole never gets shallower, and the empty hoist moves no bit.
+pub spec fn keeps_rules(positions: [Position]) -> Bool {
+  (every position in positions { position.bit <= position.hole }) and every i in 1..positions.size {
+    before = positions[i - 1]
+    after = positions[i]
+    after.hole >= before.hole and (before.is_carried or after.is_carried or after.bit == before.bit)
+  }
+}
+
+spec fn describes(position: Position, well: Well) -> Bool {
+  position.is_carried == well.is_carried and position.bit == well.bit and position.hole == well.hole
+}
+
+// The readings, with heights taken from the rig floor.
+type Sensors { readings: [Reading], is_loaded: List<Bool>, rig: Rig }
+
+fn Sensors.height(self, index: Size) -> Metres { @readings[index].hoist_height - @rig.floor_height }
+
+fn Sensors.handover_height(self, loaded: Size, empty: Size) -> Metres {
+  hoist.handover_height(@readings, @is_loaded, @rig, loaded, empty) - @rig.floor_height
+}
+
+// A day that begins in the slips has no known depth, unless unbroken records lead to a pick-up.
+fn Sensors.starts_lost(self) -> Bool {
+  first_loaded = @is_loaded.find(true) else return true
+  for index in 1..=first_loaded {
+    if @rig.has_gap_before(@readings, index) { return true }
+  }
+
+  false
+}
+
+// Until the hoist first carries the string, the bit is wherever the hoist then finds it.
+fn starting_well(sensors: Sensors, pipes: [Pipe]) -> Well {
+  rig = sensors.rig
+  first_loaded = sensors.is_loaded.find(true)
+  var count =
+    rig.pipes_in_hole else tally.count_for(pipes, recorded_length(sensors, first_loaded else 0))
+  if count > pipes.size { fail StartError.count_beyond_list }
+
+  length: Metres = pipes[..count].sum(pipe => pipe.length)
+  bit = match first_loaded {
+    some(0) => length - sensors.height(0)
+    some(index) => length - sensors.handover_height(index, index - 1)
+    none => sensors.readings.filter_map(reading => reading.recorded_depth).first() else length
+  }
+
+  is_carried = first_loaded == 0
+  if not is_carried and is_at_surface(bit, rig.pipe_tolerance) { count = 0 }
+  Well(Tally(pipes, count), rig.pipe_tolerance, is_carried, bit, rig.hole_depth)
+}
+
+// The string's length at this reading, by the next depth that's recorded before it could change.
+fn recorded_length(sensors: Sensors, from: Size) -> Metres {
+  for index in from..sensors.readings.size {
+    if sensors.is_loaded[index] != sensors.is_loaded[from] { break }
+    if index > from and sensors.rig.has_gap_before(sensors.readings, index) { break }
+    depth = sensors.readings[index].recorded_depth else continue
+    return if sensors.is_loaded[index] { depth + sensors.height(index) } else { depth }
+  }
+
+  fail StartError.count_unknown
+}
+
+type Tracker {
+  well: Well,
+  // No unbroken records connect this moment with one when the hoist carried the string.
+  is_lost: Bool,
+  // How much deeper than the bit the recorded depth was, when the hoist last carried the string.
+  recorder_error: Metres? = none,
+  // How long the gaps since then have lasted.
+  unseen: Duration = 0s,
+  changes: List<PipeChange> = [],
+}
+
+fn Tracker.advance(edit self, sensors: Sensors, index: Size) {
+  claim @well.is_carried == sensors.is_loaded[index]
+  claim @well.hole >= old @well.hole
+  claim if not old @well.is_carried and not @well.is_carried { @well.bit == old @well.bit }
+
+  reading = sensors.readings[index]
+  if sensors.rig.has_gap_before(sensors.readings, index) {
+    @is_lost = true
+    @unseen += reading.at - sensors.readings[index - 1].at
+  }
+
+  if not sensors.is_loaded[index] {
+    if @well.is_carried {
+      @well.set_down(reading.at, sensors.handover_height(index - 1, index))
+    }
+  } else if @is_lost and @unseen_growth(sensors, index) is some(growth) {
+    @note(reading.at, :depth_across_gap, @well.resume(reading.at, growth))
+  } else if not @well.is_carried {
+    height = sensors.handover_height(index, index - 1)
+    @note(reading.at, :hoist_travel, @well.pick_up(reading.at, height))
+  }
+
+  @well.move_hoist(sensors.height(index))
+  if @well.is_carried {
+    @is_lost = false
+    @unseen = 0s
+    if reading.recorded_depth is some(depth) { @recorder_error = depth - @well.bit }
+  }
+}
+
+// No crew adds or removes more pipe than this in a second, over a whole stand.
+const fastest_trip: Metres = 0.5
+
+// Nothing but the recorded depth can say how much pipe went in or out during a gap. Only its change
+// is used, so an earlier disagreement isn't hidden. A change that no crew could have made is the
+// recorder's own, as when it restarts from 0.
+fn Tracker.unseen_growth(self, sensors: Sensors, index: Size) -> Metres? {
+  depth = try sensors.readings[index].recorded_depth
+  growth = depth - (try @recorder_error) + sensors.height(index) - @well.tally.length()
+  if growth.abs() <= fastest_trip * @unseen.seconds() { growth } else { none }
+}
+
+fn Tracker.note(edit self, at: Moment, evidence: Evidence, recount: Recount) {
+  if recount.count_after != recount.count_before or not recount.fits_list {
+    @changes.push(PipeChange { at, evidence, recount })
+  }
+}
+
+fn Tracker.position(self) -> Position {
+  claim describes(result, @well)
+
+  string_length = @well.tally.length()
+  counted_depth = @well.bit - (string_length - @well.tally.listed_length())
+  Position {
+    is_carried: @well.is_carried,
+    bit: @well.bit,
+    hole: @well.hole,
+    pipes: @well.tally.count,
+    string_length,
+    counted_depth: if @is_lost { none } else { counted_depth },
+  }
+}

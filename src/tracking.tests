@@ -1,0 +1,90 @@
+import ./crew { Crew, Shift, test_rig }
+
+fn track_of(crew: Crew, rig: Rig = test_rig) -> Track { follow(crew.readings, crew.pipes, rig) }
+
+fn Track.end(self) -> Position { @positions[@positions.size - 1] }
+
+test "the bit and the count are where the crew really had them" (shift: Shift) {
+  crew = shift.work()
+  track = track_of(crew)
+  for i, position in track.positions {
+    expect position.pipes == crew.truths[i].pipes
+    expect units.apart(position.bit, crew.truths[i].bit).units <= shift.noise_cm + 20
+  }
+
+  expect track.changes.all(change => change.recount.fits_list)
+}
+
+test "a day that begins in the slips has the bit where the hoist later finds it" {
+  var crew = Crew()
+  crew.connect(0)
+  crew.drill_down()
+  expect track_of(crew).positions[0].bit == 105
+}
+
+test "a day that's all in the slips has no depth to check" {
+  var crew = Crew()
+  crew.connect(0)
+  expect track_of(crew).end() is Position { bit: 105, counted_depth: none, .. }
+}
+
+test "nor has one that begins in the slips, until after a gap" {
+  var crew = Crew()
+  crew.connect(0)
+  crew.now += 1h
+  crew.drill_down()
+  crew.spend("idle", 1)
+  track = track_of(crew)
+  expect track.positions[0].counted_depth is none and track.end().counted_depth == 114
+}
+
+test "a count that's given is believed over the recorded depth" {
+  var crew = Crew()
+  crew.recorder_error = 9.6
+  crew.spend("idle", 5)
+  expect track_of(crew).end().pipes == 13
+  expect track_of(crew, Rig { ..test_rig, pipes_in_hole: 12 }).end().bit == 105
+  expect track_of(crew, Rig { ..test_rig, pipes_in_hole: 61 }) fails :count_beyond_list
+}
+
+test "the starting count isn't guessed from a depth that's recorded after a connection" {
+  var crew = Crew()
+  crew.drill_down()
+  for edit reading in crew.readings { reading.recorded_depth = none }
+  crew.connect(1)
+  crew.drill_down()
+  expect track_of(crew) fails :count_unknown
+}
+
+test "heights are taken from the rig floor" {
+  var crew = Crew()
+  crew.spend("idle", 5)
+  for edit reading in crew.readings { reading.hoist_height += 7 }
+  expect track_of(crew, Rig { ..test_rig, floor_height: 7 }).end().bit == 105
+}
+
+test "pipe that's added in a gap is counted, without taking on the recorder's earlier error" {
+  var crew = Crew()
+  crew.spend("idle", 5)
+  crew.recorder_error = each(0, 9.6, -20)
+  crew.drill_down()
+  crew.is_recording = false
+  crew.connect(1)
+  crew.drill_down()
+  crew.is_recording = true
+  if each(false, true) { crew.connect(1) }
+  crew.spend("idle", 20)
+
+  track = track_of(crew)
+  expect track.end().pipes == crew.count and track.end().bit == crew.bit
+  expect track.changes is [PipeChange { evidence: :depth_across_gap, .. }]
+}
+
+test "a recorder that restarts from 0 doesn't empty the hole" {
+  var crew = Crew()
+  crew.spend("idle", 5)
+  crew.now += 2m
+  crew.recorder_error = -105
+  crew.spend("idle", 5)
+  expect track_of(crew).end().pipes == 12
+}
