@@ -46,13 +46,16 @@ pub fn recognize(readings: [Reading], positions: [Position], rig: Rig) -> List<A
 
   is_rotating = readings.map(reading => may_be_rotating(reading, rig))
   day = Signals { readings, positions, is_rotating: rig.without_spikes(readings, is_rotating), rig }
-  loaded = day.loaded_work()
   empty = day.empty_work()
+  var loaded = day.loaded_work()
+  day.mark_pumping_out(edit loaded, empty)
   List.filled_by(readings.size - 1, i => {
     if rig.has_gap_before(readings, i + 1) {
       :unknown
     } else if positions[i].is_carried {
       loaded[i]
+    } else if empty[i] == :in_slips and day.is_pumping(i) == true {
+      :circulating
     } else {
       empty[i]
     }
@@ -65,6 +68,8 @@ fn may_be_rotating(reading: Reading, rig: Rig) -> Bool {
 }
 
 type Signals { readings: [Reading], positions: [Position], is_rotating: List<Bool>, rig: Rig }
+
+fn Signals.is_pumping(self, i: Size) -> Bool? { (try @readings[i].pump_flow) >= @rig.min_flow }
 
 // What the empty hoist was doing after each reading, and :unknown where it was loaded.
 fn Signals.empty_work(self) -> List<Activity> {
@@ -107,8 +112,8 @@ fn Signals.loaded_work(self) -> List<Activity> {
 
 fn Signals.first_impression(self, i: Size) -> Activity {
   if not @positions[i].is_carried or @rig.has_gap_before(@readings, i + 1) { return :unknown }
-  flow = @readings[i].pump_flow else return :unknown
-  if flow < @rig.min_flow { return @movement(i) }
+  is_pumping = @is_pumping(i) else return :unknown
+  if not is_pumping { return @movement(i) }
   if @positions[i + 1].hole == @positions[i].hole { return :circulating }
   if @is_rotating[i] { :drilling } else { :sliding }
 }
@@ -177,4 +182,24 @@ fn Signals.absorb(
       relabel(edit work, run, activity)
     }
   }
+}
+
+// Lifting the string with the pumps on is only pulling out if the pipe that was lifted is removed.
+fn Signals.mark_pumping_out(self, edit loaded: List<Activity>, empty: [Activity]) {
+  var leads_to_removal = false
+  for run in reverse runs.of(List.filled_by(loaded.size, i => (loaded[i], @movement(i)))) {
+    if empty[run.end] == :removing_pipe { leads_to_removal = true }
+    movement = @movement(run.first)
+    if loaded[run.first] == :unknown or (movement != :pulling_out and @is_substantial(run)) {
+      leads_to_removal = false
+    }
+
+    if leads_to_removal and loaded[run.first] == :circulating {
+      relabel(edit loaded, run, :pulling_out)
+    }
+  }
+}
+
+fn Signals.is_substantial(self, run: Run) -> Bool {
+  @travel(run) >= least_travel or @duration(run) > longest_changeover
 }

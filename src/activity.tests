@@ -91,3 +91,25 @@ test "noise doesn't prolong a move" {
   crew = Shift { jobs: [:trip(2)], seconds_per_reading: 3, noise_cm: 2, seed: 0 }.work()
   expect activities_of(crew).last_items(64).all(activity => activity == :idle)
 }
+
+test "working the pipe is circulating, and pumping it out of the hole is pulling out" {
+  var crew = Crew(each(1, 5))
+  crew.drill_down()
+  crew.is_pumping = true
+  crew.hoist_to("circulating", 20)
+  crew.hoist_to("circulating", 2)
+  crew.hoist_to("pulling out", 29.75)
+  crew.spend("pulling out", 15)
+  crew.connect(-3)
+  crew.circulate(100)
+  expect story(crew) == "drilling, circulating, pulling out, removing pipe, circulating"
+}
+
+test "fluid can be circulated with the string in the slips" {
+  var crew = Crew()
+  crew.drill_down()
+  crew.is_carried = false
+  crew.spend("in slips", 100)
+  crew.circulate(100)
+  expect story(crew) == "drilling, in slips, circulating"
+}
