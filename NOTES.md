@@ -14,4 +14,5 @@
 3. Pipe enters the hole in the order of the crew's list, and leaves in the reverse of the order in
    which it entered.
 4. The hole never gets shallower, and the bit is never below its bottom.
-5. Every moment when the recorded depth and the pipe count disagree is reported, and no other.
+5. Every moment when the recorded depth and the pipe count disagree is reported, and every
+   disagreement that's reported is real.
