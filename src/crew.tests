@@ -143,3 +143,37 @@ pub fn Shift.work(self) -> Crew {
   crew.spend("idle", 200)
   crew
 }
+
+pub fn Crew.records_file(self) -> Text {
+  var text = "time,hook_load,hoist_height,rotation,pump_flow,bit_depth\n"
+  for row in @readings {
+    text.add("{row.at},{row.hook_load},{row.hoist_height},")
+    text.add("{cell(row.rotation)},{cell(row.pump_flow)},{cell(row.recorded_depth)}\n")
+  }
+
+  text
+}
+
+fn cell<T: Shown>(value: T?) -> Text {
+  if value is some(known) { "{known}" } else { "" }
+}
+
+pub type Height = Int where -2 <= it <= 40
+pub type Wait = Int where 1 <= it <= 90
+pub data Twitch { is_carried: Bool, is_pumping: Bool, height: Height, error: i8, seconds: Wait }
+
+// Records that no real crew would make.
+pub fn nonsense(twitches: [Twitch]) -> Crew {
+  var crew = Crew()
+  crew.record("idle")
+  for twitch in twitches {
+    crew.now += 1s * twitch.seconds
+    crew.is_carried = twitch.is_carried
+    crew.is_pumping = twitch.is_pumping
+    crew.height = Metres(twitch.height)
+    crew.recorder_error = Metres(twitch.error)
+    crew.record("unknown")
+  }
+
+  crew
+}

@@ -1,0 +1,71 @@
+// Puts the whole day together from the records and the pipe list.
+import time
+import ./activity { Activity }
+import ./depth_check { Disagreement }
+import ./pipe_list { Pipe }
+import ./records { Records }
+import ./rig { Rig }
+import ./runs
+import ./timeline { Period, Span }
+import ./tracking { Position, Track }
+
+// From setting the string in the slips to picking it up again, with pipe added or removed.
+pub data Connection { span: Span, before: Position, after: Position }
+
+pub data Day {
+  records: Records,
+  pipes: List<Pipe>,
+  rig: Rig,
+  period: Period,
+  track: Track,
+  log: List<Span>,
+  connections: List<Connection>,
+  disagreements: List<Disagreement>,
+}
+
+pub data LogOptions { day_starts: time.TimeOfDay = midnight, shows_each_stand: Bool = false }
+
+pub const midnight = time.TimeOfDay { hour: 0, minute: 0, second: 0, ms: 0 }
+
+pub fn rebuild(
+  take records: Records,
+  take pipes: List<Pipe>,
+  rig: Rig,
+  options: LogOptions,
+) -> Day {
+  claim if succeeds {
+    timeline.cover(result.log, result.period.from, result.period.to)
+      and tracking.keeps_rules(result.track.positions)
+  }
+
+  readings = records.readings[..]
+  track = tracking.follow(readings, pipes, rig)
+  var activities = activity.recognize(readings, track.positions, rig)
+  var connections = List<Connection>()
+  for run in runs.of(activities) {
+    work = activities[run.first]
+    if work is not :adding_pipe | :removing_pipe { continue }
+    connections.push(Connection {
+      span: Span { from: readings[run.first].at, to: readings[run.end].at, activity: work },
+      before: track.positions[run.first],
+      after: track.positions[run.end],
+    })
+  }
+
+  if not options.shows_each_stand { activities = timeline.fold_trips(readings, activities) }
+  period = timeline.day_of(records, options.day_starts)
+  log = timeline.lay_out(period, records, activities)
+  disagreements = depth_check.find(readings, track.positions, rig.depth_tolerance)
+  Day { records, pipes, rig, period, track, log, connections, disagreements }
+}
+
+// How things stood as one activity gave way to the next, or none outside the records. The first
+// loaded reading after a spell in the slips shows travel that belongs to the work that follows.
+pub fn Day.position_at(self, at: Moment) -> Position? {
+  index = @records.readings.partition_point(reading => reading.at < at)
+  if @records.readings.get(index)?.at != at { return none }
+  position = @track.positions[index]
+  before = @track.positions.get(index - 1) else return position
+  if before.is_carried or @rig.has_gap_before(@records.readings, index) { return position }
+  Position { ..position, bit: before.bit, hole: before.hole }
+}
