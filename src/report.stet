@@ -1,0 +1,213 @@
+// Writes a rebuilt day as a report to read, or one of its tables as CSV.
+import csv
+import unicode
+import zone
+import ./activity { Activity }
+import ./day { Day }
+import ./timeline { Span }
+import ./tracking { Evidence }
+import ./units { Metres }
+
+pub table Section | title: Str {
+  activities      | "Activity log"
+  totals          | "Time by activity"
+  connections     | "Connections"
+  disagreements   | "Recorded depth and pipe count disagree"
+  doubts          | "Pipe changes to check"
+  pipes           | "Each pipe's moves"
+}
+
+// The pipes' moves are left out, since the connections already name them.
+const reported: [Section; 5] = [:activities, :totals, :connections, :disagreements, :doubts]
+
+pub fn text(day: Day) -> Text {
+  style: Style = if day.period.duration() > 24h { :several_days } else { :one_day }
+  var report = summary(day)
+  for section in reported {
+    table = table_for(section, day, style)
+    report.add("\n{section.title}\n")
+    report.add(if table.rows.is_empty() { "none\n" } else { table.aligned() })
+  }
+
+  report
+}
+
+pub fn as_csv(day: Day, section: Section) -> Text {
+  table = table_for(section, day, :exact)
+  var writer = csv.Writer.for_people(',', line_ending: :lf)
+  writer.write_row(table.columns.map(column => Text(column.name)))
+  for row in table.rows { writer.write_row(row) }
+  writer.take_text()
+}
+
+fn summary(day: Day) -> Text {
+  start = day.track.positions[0]
+  end = day.track.positions[day.track.positions.size - 1]
+  dated = Style.several_days
+  guess = if day.rig.pipes_in_hole is none { " (starting from the recorded depth)" } else { "" }
+  rows: List<List<Text>> = [
+    ["Day", "{dated.time(day.period.from)} to {dated.time(day.period.to)}"],
+    ["Readings", "{day.records.readings.size} used, {day.records.skipped_rows} skipped"],
+    ["Hole depth", "{start.hole} m to {end.hole} m"],
+    ["Bit depth", "{start.bit} m to {end.bit} m"],
+    ["Pipes in hole", "{start.pipes} to {end.pipes}{guess}"],
+  ]
+  unicode.format_table(rows, [])
+}
+
+type Style = one_day | several_days | exact
+
+fn Style.time(self, at: Moment) -> Text {
+  if self == :one_day { return zone.format("%T", at) }
+  whole = zone.format("%F %T", at)
+  ms = at.ms().floor_mod(1000)
+  if self == :exact and ms > 0 { "{whole}.{ms.zero_pad(3)}" } else { whole }
+}
+
+fn Style.duration(self, length: Duration) -> Text {
+  if self == :exact { return "{length.float_seconds()}" }
+  seconds = (length + 500ms).seconds()
+  "{seconds / 3600}:{(seconds / 60 % 60).zero_pad(2)}:{(seconds % 60).zero_pad(2)}"
+}
+
+fn Style.span(self, span: Span) -> List<Text> {
+  [@time(span.from), @time(span.to), @duration(span.to - span.from), span.activity.label]
+}
+
+table Column | align: unicode.Align {
+  time       | :left
+  from       | :left
+  to         | :left
+  duration   | :right
+  activity   | :left
+  bit_from   | :right
+  bit_to     | :right
+  bit        | :right
+  hole       | :right
+  in_hole    | :right
+  recorded   | :right
+  counted    | :right
+  largest    | :right
+  measured   | :right
+  listed     | :right
+  pipe       | :left
+  move       | :left
+  reason     | :left
+}
+
+type Table { columns: List<Column>, rows: List<List<Text>> = [] }
+
+fn Table.aligned(self) -> Text {
+  header = @columns.map(column => column.name.replace("_", " "))
+  unicode.format_table([header] + @rows, @columns.map(column => column.align))
+}
+
+fn table_for(section: Section, day: Day, style: Style) -> Table {
+  match section {
+    :activities => activities(day, style)
+    :totals => totals(day, style)
+    :connections => connections(day, style)
+    :disagreements => disagreements(day, style)
+    :doubts => doubts(day, style)
+    :pipes => pipe_moves(day, style)
+  }
+}
+
+fn activities(day: Day, style: Style) -> Table {
+  var table = Table { columns: [:from, :to, :duration, :activity, :bit_from, :bit_to, :hole] }
+  for span in day.log {
+    start = day.position_at(span.from)
+    end = day.position_at(span.to)
+    table.rows.push(style.span(span) + [depth(start?.bit), depth(end?.bit), depth(end?.hole)])
+  }
+
+  table
+}
+
+fn depth(metres: Metres?) -> Text {
+  if metres is some(known) { "{known}" } else { "" }
+}
+
+fn totals(day: Day, style: Style) -> Table {
+  var table = Table { columns: [:activity, :duration] }
+  for activity in Activity.all {
+    var total = 0s
+    for span in day.log {
+      if span.activity == activity { total += span.to - span.from }
+    }
+
+    if total > 0s { table.rows.push([activity.label, style.duration(total)]) }
+  }
+
+  table
+}
+
+fn connections(day: Day, style: Style) -> Table {
+  var table = Table { columns: [:from, :to, :duration, :activity, :bit, :in_hole, :pipe] }
+  for connection in day.connections {
+    (before, after) = (connection.before, connection.after)
+    names = pipe_names(day, before.pipes, after.pipes)
+    table.rows.push(style.span(connection.span) + ["{before.bit}", "{after.pipes}", names])
+  }
+
+  table
+}
+
+// The pipes that take the count from one number to the other, in the order that they move.
+fn pipe_names(day: Day, before: Size, after: Size) -> Text {
+  if before == after { return "(not on the list)" }
+  var names = day.pipes[min(before, after)..max(before, after)].map(pipe => pipe.id)
+  if after < before { names.reverse() }
+  names.join(", ")
+}
+
+fn disagreements(day: Day, style: Style) -> Table {
+  var table = Table { columns: [:from, :to, :recorded, :counted, :in_hole, :largest] }
+  for found in day.disagreements {
+    reading = day.records.readings[found.first]
+    position = day.track.positions[found.first]
+    table.rows.push([
+      style.time(reading.at),
+      style.time(day.records.readings[found.last].at),
+      depth(reading.recorded_depth),
+      depth(position.counted_depth),
+      "{position.pipes}",
+      "{found.largest}",
+    ])
+  }
+
+  table
+}
+
+table doubt(evidence: Evidence, fits_list: Bool) -> Str? {
+  :depth_across_gap | _     => "counted from the recorded depth, across a gap"
+  :hoist_travel     | false => "the hoist's travel doesn't fit the list"
+  :hoist_travel     | true  => none
+}
+
+fn doubts(day: Day, style: Style) -> Table {
+  var table = Table { columns: [:time, :measured, :listed, :reason, :pipe] }
+  for change in day.track.changes {
+    recount = change.recount
+    reason = doubt(change.evidence, recount.fits_list) else continue
+    table.rows.push([
+      style.time(change.at),
+      if change.evidence == :hoist_travel { "{recount.measured}" } else { "" },
+      "{recount.listed}",
+      reason,
+      pipe_names(day, recount.count_before, recount.count_after),
+    ])
+  }
+
+  table
+}
+
+fn pipe_moves(day: Day, style: Style) -> Table {
+  var table = Table { columns: [:time, :pipe, :listed, :move] }
+  for move in day.track.tally.moves {
+    pipe = day.pipes[move.pipe]
+    table.rows.push([style.time(move.at), pipe.id, "{pipe.length}", move.way.name])
+  }
+
+  table
+}

@@ -1,0 +1,94 @@
+import ./crew { Crew, Twitch, nonsense, test_rig }
+import ./records
+
+fn day_of(crew: Crew) -> Day {
+  day.rebuild(records.parse(crew.records_file()), crew.pipes, test_rig, day.LogOptions {})
+}
+
+// The recorder misses the pipe that's added.
+fn short_day() -> Crew {
+  var crew = Crew()
+  crew.drill_down()
+  crew.connect(1)
+  crew.recorder_error = -9.6
+  crew.drill_down()
+  crew.recorder_error = 0
+  crew.circulate(300)
+  crew.hoist_to("pulling out", 29.75)
+  crew.connect(-3)
+  crew.hoist_to("pulling out", 29.75)
+  crew
+}
+
+test "the whole report" {
+  expect text(day_of(short_day())) == """
+    Day            1970-01-01 00:00:00 to 1970-01-02 00:00:00
+    Readings       1461 used, 0 skipped
+    Hole depth     105.00 m to 123.60 m
+    Bit depth      105.00 m to 66.35 m
+    Pipes in hole  12 to 10 (starting from the recorded depth)
+
+    Activity log
+    from      to        duration  activity     bit from  bit to    hole
+    00:00:00  06:00:00   6:00:00  unknown                105.00  105.00
+    06:00:00  06:07:30   0:07:30  drilling       105.00  114.00  114.00
+    06:07:30  06:08:22   0:00:52  adding pipe    114.00  114.00  114.00
+    06:08:22  06:16:22   0:08:00  drilling       114.00  123.60  123.60
+    06:16:22  06:21:22   0:05:00  circulating    123.60  123.60  123.60
+    06:21:22  06:24:20   0:02:58  pulling out    123.60   66.35  123.60
+    06:24:20  00:00:00  17:35:40  unknown         66.35
+
+    Time by activity
+    activity     duration
+    drilling      0:15:30
+    circulating   0:05:00
+    pulling out   0:02:58
+    adding pipe   0:00:52
+    unknown      23:35:40
+
+    Connections
+    from      to        duration  activity          bit  in hole  pipe
+    06:07:30  06:08:22   0:00:52  adding pipe    114.00       13  P13
+    06:22:20  06:23:23   0:01:03  removing pipe   94.85       10  P13, P12, P11
+
+    Recorded depth and pipe count disagree
+    from      to        recorded  counted  in hole  largest
+    06:08:22  06:16:21    104.40   114.00       13    -9.60
+
+    Pipe changes to check
+    none
+
+    """
+}
+
+test "CSV has dates, and durations in seconds" {
+  var crew = short_day()
+  for edit reading in crew.readings { reading.at += 250ms }
+  expect as_csv(day_of(crew), :connections).lines()[..2] == [
+    "from,to,duration,activity,bit,in_hole,pipe",
+    "1970-01-01 06:07:30.250,1970-01-01 06:08:22.250,52,adding pipe,114.00,13,P13",
+  ]
+}
+
+test "a length that's wrong in the list is pointed out, and so is the depth that it leads to" {
+  var crew = Crew()
+  crew.drill_down()
+  crew.connect(1)
+  crew.drill_down()
+  crew.pipes[12].length = 6.9
+  rebuilt = day_of(crew)
+  expect as_csv(rebuilt, :doubts).lines()[1..]
+    == ["1970-01-01 06:08:22,9.60,6.90,the hoist's travel doesn't fit the list,P13"]
+  expect as_csv(rebuilt, :disagreements).lines()[1..]
+    == ["1970-01-01 06:08:22,1970-01-01 06:16:21,114.00,111.30,13,2.70"]
+}
+
+test "the printed moves are last in, first out, whatever the sensors say" (twitches: List<Twitch>) {
+  rebuilt = day_of(nonsense(twitches))
+  var stack = List.filled_by(12, i => "P{i + 1}")
+  for row in csv.rows(as_csv(rebuilt, :pipes), ',')[1..] {
+    if row[3] == "entered" { stack.push(row[1]) } else { expect stack.pop() == row[1] }
+  }
+
+  expect text(rebuilt).contains("Pipes in hole  12 to {stack.size} ")
+}
