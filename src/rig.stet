@@ -3,6 +3,7 @@ import ./records { Reading }
 import ./runs
 import ./units { Distance, Metres }
 
+// The options in main.stet say what each field means.
 pub data Rig {
   empty_load: F64,
   floor_height: Metres = 0,
@@ -15,6 +16,9 @@ pub data Rig {
   max_gap: Duration = 1m,
   max_spike: Duration = 10s,
 }
+
+// The defaults, for the command line to show. No one empty load suits every rig, so it's required.
+pub const usual = Rig { empty_load: 0.0 }
 
 // Whether the records are missing between this reading and the one before.
 pub fn Rig.has_gap_before(self, readings: [Reading], index: Size) -> Bool {

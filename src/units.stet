@@ -5,6 +5,7 @@ pub type Metres = Decimal(2)
 pub const longest: Metres = 100_000
 
 pub type Distance = Metres where 0 <= it <= longest, "must be from 0 to 100000"
+pub type Height = Metres where -longest <= it <= longest, "must be within 100000 of 0"
 pub type PipeLength = Metres where 0 < it <= longest
 
 // Rounds to the centimetre. Returns none for a number that can't be a length on a rig.
