@@ -115,7 +115,7 @@ fn Signals.first_impression(self, i: Size) -> Activity {
   is_pumping = @is_pumping(i) else return :unknown
   if not is_pumping { return @movement(i) }
   if @positions[i + 1].hole == @positions[i].hole { return :circulating }
-  if @is_rotating[i] { :drilling } else { :sliding }
+  if @is_rotating[i] or @is_rotating[i + 1] { :drilling } else { :sliding }
 }
 
 // The string is moving if it has just gone one way, and goes on that way.

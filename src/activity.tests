@@ -113,3 +113,10 @@ test "fluid can be circulated with the string in the slips" {
   crew.circulate(100)
   expect story(crew) == "drilling, in slips, circulating"
 }
+
+test "rotation that starts between two readings doesn't show as slide drilling" {
+  var crew = Crew(10)
+  crew.circulate(61)
+  crew.drill_down()
+  expect story(crew) == "circulating, drilling"
+}
