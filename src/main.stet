@@ -29,7 +29,7 @@ data Options {
   min_flow: Threshold = usual.min_flow,  // the pumps are on from this flow
   min_rotation: Threshold = usual.min_rotation,  // the string is turning from this speed
   max_gap: Wait = usual.max_gap,  // a longer time between readings is unknown
-  max_spike: Wait = usual.max_spike,  // ignore a change of load or rotation that's over this soon
+  max_spike: Wait = usual.max_spike,  // ignore a sensor's jump if it's over this soon
 }
 
 type Threshold = F64 where it.is_finite(), "must be a number"

@@ -40,7 +40,12 @@ pub fn follow(readings: [Reading], pipes: [Pipe], rig: Rig) -> Track {
 
   claim if rig.pipes_in_hole is some(count) and count <= pipes.size { succeeds }
 
-  sensors = Sensors { readings, is_loaded: hoist.carrying(readings, rig), rig }
+  sensors = Sensors {
+    readings: hoist.without_glitches(readings, rig),
+    is_loaded: hoist.carrying(readings, rig),
+    rig,
+  }
+
   var tracker = Tracker { well: starting_well(sensors, pipes), is_lost: sensors.starts_lost() }
   var positions = List<Position>()
   for index in 0..readings.size {
@@ -69,7 +74,7 @@ spec fn describes(position: Position, well: Well) -> Bool {
 }
 
 // The readings, with heights taken from the rig floor.
-type Sensors { readings: [Reading], is_loaded: List<Bool>, rig: Rig }
+type Sensors { readings: List<Reading>, is_loaded: List<Bool>, rig: Rig }
 
 fn Sensors.height(self, index: Size) -> Metres { @readings[index].hoist_height - @rig.floor_height }
 

@@ -88,3 +88,22 @@ test "a recorder that restarts from 0 doesn't empty the hole" {
   crew.spend("idle", 5)
   expect track_of(crew).end().pipes == 12
 }
+
+test "a few rows of zeros don't deepen the hole" {
+  var crew = Crew()
+  crew.spend("idle", 60)
+  drops_load = each(false, true)
+  for edit reading in crew.readings[20..each(21, 25)] {
+    reading.hoist_height = 0
+    if drops_load { reading.hook_load = 0.0 }
+  }
+
+  expect track_of(crew).positions.all(position => position.bit == 105 and position.hole == 105)
+}
+
+test "a leap in height that lasts is believed" {
+  var crew = Crew()
+  crew.spend("idle", 60)
+  for edit reading in crew.readings[20..40] { reading.hoist_height = 20 }
+  expect track_of(crew).positions[30].bit == 95
+}
