@@ -59,13 +59,20 @@ pub fn rebuild(
   Day { records, pipes, rig, period, track, log, connections, disagreements }
 }
 
-// How things stood as one activity gave way to the next, or none outside the records. The first
-// loaded reading after a spell in the slips shows travel that belongs to the work that follows.
+// How things stood as one activity gave way to the next, or none if the records don't say. The
+// first loaded reading after a spell in the slips shows travel that belongs to the work that
+// follows.
 pub fn Day.position_at(self, at: Moment) -> Position? {
   index = @records.readings.partition_point(reading => reading.at < at)
   if @records.readings.get(index)?.at != at { return none }
   position = @track.positions[index]
+  if position.counted_depth is none { return none }
   before = @track.positions.get(index - 1) else return position
-  if before.is_carried or @rig.has_gap_before(@records.readings, index) { return position }
+  if before.is_carried
+      or before.counted_depth is none
+      or @rig.has_gap_before(@records.readings, index) {
+    return position
+  }
+
   Position { ..position, bit: before.bit, hole: before.hole }
 }

@@ -35,3 +35,17 @@ test "the log's depths keep the rules, whatever the sensors say" (twitches: List
     if span.activity.is_hoist_empty { expect start.bit == end.bit }
   }
 }
+
+test "after a gap, the log gives no depth until the hoist finds the string again" {
+  var crew = Crew()
+  crew.spend("idle", 60)
+  crew.is_recording = false
+  crew.drill_down()
+  crew.is_recording = true
+  crew.connect(1)
+  crew.spend("idle", 60)
+  day = day_of(crew)
+  slips = day.log[3]
+  expect slips.activity == :in_slips
+  expect day.position_at(slips.from) is none and day.position_at(slips.to)?.bit == 114
+}
