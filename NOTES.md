@@ -6,6 +6,8 @@
   pipe can check.
 - The hoist is taken to hold the top of the pipe directly, as a top drive does. A rig that drills
   with a kelly would need the kelly's length accounted for.
+- A run has one pipe list, and pipe that's pulled goes back in the same order. A day on which the
+  string is rebuilt differently, or casing is run, has to be split into two runs.
 
 ## Rules that must always hold
 1. Every moment of the day is in exactly one activity, and time that the records don't explain is
@@ -16,3 +18,36 @@
 4. The hole never gets shallower, and the bit is never below its bottom.
 5. Every moment when the recorded depth and the pipe count disagree is reported, and every
    disagreement that's reported is real.
+
+## Other rules
+Time
+- The period is the 24 hours in which the records begin, extended to the last reading if that's later.
+- Times are shown at the first row's offset from UTC. Either every row has an offset, or none does.
+- A row without a hook load or a hoist height is skipped, and counted in the summary. Any other row
+  that repeats a time or goes back in time is refused.
+- The report rounds durations to the second. CSV gives them in seconds, with any fraction.
+
+Activities
+- Drilling is making at least 0.1 m of new hole with the pumps on, and may pause on the bottom for 2
+  minutes. It's slide drilling if the string is known not to turn.
+- Other time with the pumps on is circulating, which includes reaming. The exceptions are a
+  connection, time out of the hole, and lifting pipe that's then removed, which is pulling out.
+- With the pumps off, a move of 0.5 m or more is pulling out or running in, and the rest is idle.
+- Loaded time without a pump flow is unknown.
+- Up to 30 seconds of idling, or 10 of circulating beside drilling, counts as the work next to it.
+- A connection is timed from the first empty reading to the first loaded one. If a gap or either end
+  of the records cuts into it, it isn't timed, and is logged as in slips.
+- A trip's connections of up to 10 minutes count as part of the trip, in the log and in the totals,
+  unless `--each-stand` is given.
+
+Pipe and depth
+- A change that doesn't fit the list is counted as the nearest number of pipes, and listed to be
+  checked. The bit's depth then goes by what the hoist measured, and the counted depth by the list.
+- If the hoist lets go with the bit within `--pipe-tolerance` of the floor, or above it, all the pipe
+  has left the hole. A bit above the floor has a negative depth, which is compared as 0.
+- Pipe that moved during a gap is counted from the change in the recorded depth, and listed to be
+  checked. A change of more than 0.5 m for each missing second isn't believed.
+- After a gap, depths aren't logged or checked until the hoist carries the string again.
+- A hoist height that leaps at more than 2 m a second, and leaps back within `--max-spike`, is ignored.
+- A disagreement shows its first and last readings, the two depths and the count at the first, and
+  the largest difference. A sudden further jump in the difference starts a new one.

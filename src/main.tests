@@ -91,3 +91,16 @@ test "a reader that goes away ends the tool with 141" with scenarios {
     expect process.wait_for_exit(1m) == 141
   })
 }
+
+const example_day: [u8] = embed "../example/day.csv"
+const example_pipes: [u8] = embed "../example/pipes.csv"
+const readme: [u8] = embed "../README.md"
+
+test "the example prints what the README shows" with scenarios {
+  with_tool(() => {
+    write_file("day", example_day)
+    write_file("pipes", example_pipes)
+    result = run_command("day pipes --empty-load 27 --day-starts 06:00")
+    expect readme.contains("```\n{result.stdout}```")
+  })
+}
