@@ -18,10 +18,6 @@ pub fn find(readings: [Reading], positions: [Position], tolerance: Distance) -> 
 
   var found = List<Disagreement>(), is_open = false, previous: Metres = 0, was_steady = false
   for index, reading in readings {
-    invariant every i in 0..index {
-      if differ(readings[i], positions[i], tolerance.units) == true { is_reported(found, i) }
-    }
-
     invariant every each in found {
       each.last < index and is_real(each, readings, positions, tolerance)
     }

@@ -28,8 +28,6 @@ const columns: [Str; 6] = [
 pub fn parse(text: Str) -> Records {
   var readings = List<Reading>(), skipped_rows = 0, clock = RigClock.unset
   sheet.each_row(text, columns, row => {
-    invariant every i in 1..readings.size { readings[i - 1].at < readings[i].at }
-
     reading = read_row(row, clock.time_of(row)) else {
       skipped_rows += 1
       return

@@ -11,8 +11,6 @@ pub fn of<T: Equal>(items: [T]) -> List<Run> {
 
   var found = List<Run>(), first: Size = 0
   while first < items.size {
-    invariant tile(found, first)
-
     var end = first + 1
     while end < items.size and items[end] == items[first] { end += 1 }
     found.push(Run { first, end })

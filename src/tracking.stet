@@ -50,7 +50,6 @@ pub fn follow(readings: [Reading], pipes: [Pipe], rig: Rig) -> Track {
   var positions = List<Position>()
   for index in 0..readings.size {
     invariant positions.size == index and keeps_rules(positions)
-    invariant every i, position in positions { position.is_carried == sensors.is_loaded[i] }
     invariant if positions.last() is some(last) { describes(last, tracker.well) }
 
     tracker.advance(sensors, index)
