@@ -90,9 +90,8 @@ These options matter most, and `--help` lists the rest.
 ## What's proved, and what's tested
 
 Proved, for any records:
-- The activities run from the start of the reported period to its end, with no gap or overlap. The
-  step that recognizes them labels each gap in the records unknown, and the later steps keep that
-  label and give it to the time before and after the records.
+- The activities run from the start of the reported period to its end, with no gap or overlap. Each
+  gap in the records is labeled unknown, and so is the time before and after them.
 - The bit stays where it is from one reading to the next if the hoist is empty at both. When the
   hoist takes the string again, matching it to the list corrects the depth by no more than
   `--pipe-tolerance`, unless the records had a gap. Deciding when the hoist is empty, and at what

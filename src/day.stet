@@ -38,6 +38,11 @@ pub fn rebuild(
       and tracking.keeps_rules(result.track.positions)
   }
 
+  claim if succeeds { timeline.encloses(result.period, result.records.readings) }
+  claim if succeeds {
+    result.leaves_gaps_unknown() and result.reports_each_disagreement()
+  }
+
   readings = records.readings[..]
   track = tracking.follow(readings, pipes, rig)
   var activities = activity.recognize(readings, track.positions, rig)
@@ -57,6 +62,25 @@ pub fn rebuild(
   log = timeline.lay_out(period, records, activities)
   disagreements = depth_check.find(readings, track.positions, rig.depth_tolerance)
   Day { records, pipes, rig, period, track, log, connections, disagreements }
+}
+
+pub spec fn Day.leaves_gaps_unknown(self) -> Bool {
+  readings = @records.readings
+  timeline.show(@log, @period.from, readings[0].at, :unknown)
+    and timeline.show(@log, readings[readings.size - 1].at, @period.to, :unknown)
+    and every i in 0..readings.size - 1 {
+      if readings[i + 1].at - readings[i].at > @rig.max_gap {
+        timeline.show(@log, readings[i].at, readings[i + 1].at, :unknown)
+      }
+    }
+}
+
+pub spec fn Day.reports_each_disagreement(self) -> Bool {
+  @track.positions.size == @records.readings.size and every i, reading in @records.readings {
+    if depth_check.differ(reading, @track.positions[i], @rig.depth_tolerance.units) == true {
+      depth_check.is_reported(@disagreements, i)
+    }
+  }
 }
 
 // How things stood as one activity gave way to the next, or none if the records don't say. The

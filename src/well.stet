@@ -28,7 +28,9 @@ pub fn is_at_surface(bit: Metres, tolerance: Distance) -> Bool { bit <= toleranc
 
 pub fn Well.move_hoist(edit self, height: Metres) {
   claim if not old @is_carried { identical(self, old self) }
-  claim @is_carried == old @is_carried
+  claim if @is_carried { @bit.units == @tally.exact_length() - height.units }
+  claim @hole == max(old @hole, @bit)
+  claim @is_carried == old @is_carried and identical(@tally, old @tally)
 
   if not @is_carried { return }
   @bit = @tally.length() - height
