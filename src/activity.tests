@@ -1,4 +1,4 @@
-import ./crew { Crew, Shift, test_rig }
+import ./crew { Crew, Hook, Pace, Shift, rough_shift, test_rig }
 
 fn activities_of(crew: Crew) -> List<Activity> {
   recognize(crew.readings, tracking.follow(crew.readings, crew.pipes, test_rig).positions, test_rig)
@@ -11,6 +11,18 @@ fn story(crew: Crew) -> Text {
 }
 
 test "the activities are what the crew did, to within 20 s of each change" (shift: Shift) {
+  check_activities(shift)
+}
+
+test "the activities are recognized on a rough rig too" (pace: Pace, seed: u8) {
+  check_activities(rough_shift(pace, seed))
+}
+
+test "a load that flickers as it passes to the slips isn't a second spell in them" {
+  check_activities(rough_shift(6, 177))
+}
+
+fn check_activities(shift: Shift) {
   crew = shift.work()
   reach = 20 / shift.seconds_per_reading
   for i, activity in activities_of(crew) {
@@ -88,7 +100,8 @@ test "noise leaves no slivers of other work at the end of drilling" {
 }
 
 test "noise doesn't prolong a move" {
-  crew = Shift { jobs: [:trip(2)], seconds_per_reading: 3, noise_cm: 2, seed: 0 }.work()
+  shift = Shift { jobs: [:trip(2)], seconds_per_reading: 3, noise_cm: 2, hook: Hook {}, seed: 0 }
+  crew = shift.work()
   expect activities_of(crew).last_items(64).all(activity => activity == :idle)
 }
 

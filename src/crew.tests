@@ -8,7 +8,31 @@ import ./units { Metres }
 
 pub const test_rig = Rig { empty_load: 30.0 }
 
-pub data Truth { doing: Text, bit: Metres, pipes: Int }
+// While `is_passing`, the hoist and the slips share the string's weight.
+pub data Truth { doing: Text, bit: Metres, pipes: Int, is_passing: Bool }
+
+// From when the slips began to take the weight until the hoist had it all again.
+pub data RealConnection { doing: Text, from: Moment, to: Moment, pipes: Int }
+
+pub type LoadNoise = Int where 0 <= it <= 5
+pub type WeightOnBit = Int where 0 <= it <= 40
+pub type Transfer = Int where 0 <= it <= 12
+pub type Slack = Int where 0 <= it <= 10
+
+// How the hook load behaves. Within these ranges, the test rig's empty load is above the empty
+// hoist's and below the lightest string's, as README.md asks.
+pub data Hook {
+  noise: LoadNoise = 0,
+  weight_on_bit: WeightOnBit = 0,
+  // How long the weight takes to pass to the slips or back, and how far the hoist slacks off for
+  // it.
+  transfer_seconds: Transfer = 0,
+  slack_cm: Slack = 0,
+}
+
+const empty_hoist = 20.0
+const weight_of_bit = 5.0
+const weight_per_metre = 0.5
 
 pub data Crew {
   pipes: List<Pipe>,
@@ -18,14 +42,18 @@ pub data Crew {
   seconds_per_reading: Int,
   noise_cm: Int,
   rng: random.Rng,
+  hook: Hook = Hook {},
   now: Moment = Moment.epoch() + 6h,
   is_carried: Bool = true,
+  // The part of the string's weight that's on the hoist, while it passes to or from the slips.
+  share: F64? = none,
   is_pumping: Bool = false,
   is_rotating: Bool = false,
   is_recording: Bool = true,
   recorder_error: Metres = 0,
   readings: List<Reading> = [],
   truths: List<Truth> = [],
+  connections: List<RealConnection> = [],
 }
 
 // Starts with 12 of 60 pipes in the hole, the hoist at 10 m and the bit at 105.00 m.
@@ -51,15 +79,41 @@ pub fn Crew.spend(edit self, doing: Str, seconds: Int) {
 }
 
 fn Crew.record(edit self, doing: Str) {
-  @truths.push(Truth { doing, bit: @bit, pipes: @count })
+  @truths.push(Truth { doing, bit: @bit, pipes: @count, is_passing: @share is not none })
+  hook_load = @hook_load(doing)
+  slack = Metres.units((F64(@hook.slack_cm) * (1.0 - @carried_share())).to_int_clamped(0, 100))
   @readings.push(Reading {
     at: @now,
-    hook_load: if @is_carried { 90.0 } else { 20.0 },
-    hoist_height: @height + Metres.units(@rng.between(-@noise_cm, @noise_cm)),
+    hook_load,
+    hoist_height: @height - slack + Metres.units(@rng.between(-@noise_cm, @noise_cm)),
     rotation: if @is_rotating { 120.0 } else { 0.0 },
     pump_flow: if @is_pumping { 2000.0 } else { 0.0 },
     recorded_depth: @bit + @recorder_error,
   })
+}
+
+fn Crew.carried_share(self) -> F64 {
+  @share else if @is_carried { 1.0 } else { 0.0 }
+}
+
+fn Crew.hook_load(edit self, doing: Str) -> F64 {
+  length: Metres = @pipes[..@count].sum(pipe => pipe.length)
+  var weight = weight_of_bit + weight_per_metre * F64(length.units) / 100.0
+  if doing.ends_with("drilling") { weight -= F64(@hook.weight_on_bit) }
+  noise = if @hook.noise == 0 { 0 } else { @rng.between(-@hook.noise, @hook.noise) }
+  empty_hoist + @carried_share() * weight + F64(noise)
+}
+
+// Passes the string's weight to the slips, or back to the hoist.
+fn Crew.pass_weight(edit self, doing: Str) {
+  for second in 1..=@hook.transfer_seconds {
+    passed = F64(second) / F64(@hook.transfer_seconds + 1)
+    @share = if @is_carried { 1.0 - passed } else { passed }
+    @spend(doing, 1)
+  }
+
+  @share = none
+  @is_carried = not @is_carried
 }
 
 pub fn Crew.hoist_to(edit self, doing: Str, height: Metres, per_second: Metres = 0.5) {
@@ -75,13 +129,17 @@ pub fn Crew.hoist_to(edit self, doing: Str, height: Metres, per_second: Metres =
 pub fn Crew.connect(edit self, pipes: Int) {
   doing = if pipes > 0 { "adding pipe" } else if pipes < 0 { "removing pipe" } else { "in slips" }
   top: Metres = @pipes[..@count + pipes].sum(pipe => pipe.length) - @bit
-  @is_carried = false
+  from = @now
+  @pass_weight(doing)
   @spend(doing, 10)
   @hoist_to(doing, top + 4, 1)
   @hoist_to(doing, top)
   @spend(doing, 20)
   @count += pipes
-  @is_carried = true
+  @pass_weight(doing)
+  if pipes != 0 {
+    @connections.push(RealConnection { doing, from, to: @now, pipes: @count })
+  }
 }
 
 pub fn Crew.drill_down(edit self, per_second: Metres = 0.02) {
@@ -118,11 +176,23 @@ pub type Job = drill | circulate | trip(Stands) | wave_hoist | rest
 pub type Jobs = List<Job> where it.size <= 12
 pub type Pace = Int where 1 <= it <= 10
 pub type Noise = Int where 0 <= it <= 3
-pub data Shift { jobs: Jobs, seconds_per_reading: Pace, noise_cm: Noise, seed: u8 }
+pub data Shift { jobs: Jobs, seconds_per_reading: Pace, noise_cm: Noise, hook: Hook, seed: u8 }
+
+// Generated shifts lean toward a quiet hook, so this one has the worst of everything.
+pub fn rough_shift(seconds_per_reading: Pace, seed: u8) -> Shift {
+  Shift {
+    jobs: [:trip(3), :drill, :wave_hoist, :circulate, :trip(3), :drill],
+    seconds_per_reading,
+    noise_cm: 3,
+    hook: Hook { noise: 5, weight_on_bit: 40, transfer_seconds: 12, slack_cm: 10 },
+    seed,
+  }
+}
 
 // Each job begins and ends with the bit on the bottom.
 pub fn Shift.work(self) -> Crew {
   var crew = Crew(@seconds_per_reading, @noise_cm, @seed)
+  crew.hook = @hook
   crew.drill_down()
   for job in @jobs {
     match job {

@@ -1,17 +1,29 @@
-import ./crew { Crew, Shift, Twitch, nonsense, test_rig }
+import ./crew { Crew, Pace, Shift, Twitch, nonsense, rough_shift, test_rig }
 
 fn day_of(crew: Crew, options: LogOptions = LogOptions {}) -> Day {
   rebuild(records.parse(crew.records_file()), crew.pipes, test_rig, options)
 }
 
-test "each connection is timed from slips to slips" (shift: Shift) {
+test "each connection is timed from slips to slips" (shift: Shift) { check_connections(shift) }
+
+test "connections are timed on a rough rig too" (pace: Pace, seed: u8) {
+  check_connections(rough_shift(pace, seed))
+}
+
+// A connection begins and ends while the weight is passing, so if that takes no time, it's exact.
+fn check_connections(shift: Shift) {
   crew = shift.work()
-  expected = crew.truths
-    .chunks_by(truth => (truth.doing[..], truth.pipes))
-    .filter(spell => spell[0].doing.ends_with(" pipe"))
-    .map(spell => "{spell[0].doing} {spell.size * shift.seconds_per_reading}")
-  spans = day_of(crew).connections.map(connection => connection.span)
-  expect spans.map(span => "{span.activity.label} {(span.to - span.from).seconds()}") == expected
+  connections = day_of(crew).connections
+  expect connections.size == crew.connections.size
+  pace = 1s * shift.seconds_per_reading
+  transfer = 1s * shift.hook.transfer_seconds
+  for i, real in crew.connections {
+    span = connections[i].span
+    expect span.activity.label == real.doing
+    expect real.from <= span.from < real.from + transfer + pace
+    expect real.to - transfer <= span.to < real.to + pace
+    expect connections[i].after.pipes == real.pipes
+  }
 }
 
 test "a trip is one line each way, and its connections are still timed" {

@@ -22,6 +22,12 @@ test "a jolt is ignored, in either direction" {
   expect pattern([90, 20, 90, 20, 90, 20, 20]) == "#####.."
 }
 
+test "a lone reading is a jolt, unless the records are farther apart than a jolt lasts" {
+  readings = every_five_seconds([90, 20, 90])
+  expect carrying(readings, Rig { ..test_rig, max_spike: 5s }) == [true, true, true]
+  expect carrying(readings, Rig { ..test_rig, max_spike: 4s }) == [true, false, true]
+}
+
 fn set_down_at(heights: [Metres]) -> Metres {
   handover_height(every_five_seconds([90, 90, 20], heights), [true, true, false], test_rig, 1, 2)
 }

@@ -1,6 +1,6 @@
 // What has to be known about a rig, and about the start of its day, to make sense of its records.
 import ./records { Reading }
-import ./runs
+import ./runs { Run }
 import ./units { Distance, Metres }
 
 // The options in main.stet say what each field means.
@@ -30,10 +30,22 @@ pub fn Rig.without_spikes(self, readings: [Reading], take signal: List<Bool>) ->
   claim result.size == (old signal).size
 
   for run in runs.of(signal) {
-    if run.first == 0 or run.end == signal.size { continue }
-    if readings[run.end].at - readings[run.first - 1].at > @max_spike { continue }
+    if not @is_spike(readings, run) { continue }
     for i in run.first..run.end { signal[i] = signal[run.first - 1] }
   }
 
   signal
+}
+
+// One reading that's out of line is a spike even in records that are too far apart to show that it
+// was over in time. Otherwise a noisy load that crosses the threshold slowly would flicker.
+fn Rig.is_spike(self, readings: [Reading], run: Run) -> Bool {
+  if run.first == 0 or run.end == readings.size { return false }
+  lead = readings[run.first].at - readings[run.first - 1].at
+  length = readings[run.end].at - readings[run.first].at
+  if run.end - run.first == 1 {
+    max(lead, length) <= @max_spike
+  } else {
+    lead + length <= @max_spike
+  }
 }

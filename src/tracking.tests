@@ -1,14 +1,22 @@
-import ./crew { Crew, Shift, test_rig }
+import ./crew { Crew, Pace, Shift, rough_shift, test_rig }
 
 fn track_of(crew: Crew, rig: Rig = test_rig) -> Track { follow(crew.readings, crew.pipes, rig) }
 
 fn Track.end(self) -> Position { @positions[@positions.size - 1] }
 
 test "the bit and the count are where the crew really had them" (shift: Shift) {
+  check_track(shift)
+}
+
+test "the bit is followed on a rough rig too" (pace: Pace, seed: u8) {
+  check_track(rough_shift(pace, seed))
+}
+
+fn check_track(shift: Shift) {
   crew = shift.work()
   track = track_of(crew)
   for i, position in track.positions {
-    expect position.pipes == crew.truths[i].pipes
+    if not crew.truths[i].is_passing { expect position.pipes == crew.truths[i].pipes }
     expect units.apart(position.bit, crew.truths[i].bit).units <= shift.noise_cm + 20
   }
 
