@@ -50,6 +50,7 @@ Pipe and depth
 - After a gap, depths aren't logged or checked until the hoist carries the string again.
 - A hook load or a rotation that crosses its threshold and is back within `--max-spike` is ignored.
   So is a lone reading across it, if the readings on each side are within `--max-spike` of it.
+  Where such spikes adjoin, the briefest are ignored first.
 - A hoist height that leaps at more than 2 m a second, and leaps back within `--max-spike`, is ignored.
 - A disagreement shows its first and last readings, the two depths and the count at the first, and
   the largest difference. A sudden further jump in the difference starts a new one.

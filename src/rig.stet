@@ -26,12 +26,25 @@ pub fn Rig.has_gap_before(self, readings: [Reading], index: Size) -> Bool {
 }
 
 // Takes a signal that's on or off at each reading, and undoes any change that's too brief to trust.
+// The briefest go first, so that the seconds between a real change and a spike aren't taken for
+// one.
 pub fn Rig.without_spikes(self, readings: [Reading], take signal: List<Bool>) -> List<Bool> {
+  require signal.size == readings.size
   claim result.size == (old signal).size
 
-  for run in runs.of(signal) {
-    if not @is_spike(readings, run) { continue }
-    for i in run.first..run.end { signal[i] = signal[run.first - 1] }
+  var longest = 1, has_longer = true
+  while has_longer {
+    has_longer = false
+    for run in runs.of(signal) {
+      if not @is_spike(readings, run) { continue }
+      if run.end - run.first > longest {
+        has_longer = true
+      } else {
+        for i in run.first..run.end { signal[i] = signal[run.first - 1] }
+      }
+    }
+
+    longest *= 2
   }
 
   signal

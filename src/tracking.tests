@@ -115,3 +115,24 @@ test "a leap in height that lasts is believed" {
   for edit reading in crew.readings[20..40] { reading.hoist_height = 20 }
   expect track_of(crew).positions[30].bit == 95
 }
+
+test "a jolt soon after the hoist lets go doesn't make it move the bit" {
+  var crew = Crew()
+  crew.spend("idle", 60)
+  crew.is_carried = false
+  crew.hoist_to("in slips", 1)
+  crew.spend("in slips", 60)
+  crew.readings[60 + each(2..15)].hook_load = 90.0
+  expect track_of(crew).positions.all(position => position.bit == 105 and position.hole == 105)
+}
+
+test "a jolt soon after the hoist takes hold doesn't lose the string's travel" {
+  var crew = Crew()
+  crew.drill_down()
+  crew.connect(3)
+  taken = crew.readings.size
+  crew.hoist_to("running in", 1)
+  crew.spend("idle", 1)
+  crew.readings[taken + each(2..15)].hook_load = 20.0
+  expect track_of(crew).end() is Position { bit: 142.75, pipes: 15, .. }
+}
