@@ -39,6 +39,7 @@ const longest_sliver = 10s
 // Returns one activity for each pair of neighboring readings.
 pub fn recognize(readings: [Reading], positions: [Position], rig: Rig) -> List<Activity> {
   require readings.size == positions.size > 0
+  proved require records.are_in_order(readings)
   claim result.size == readings.size - 1
   claim every i, activity in result {
     if readings[i + 1].at - readings[i].at > rig.max_gap { activity == :unknown }

@@ -2,6 +2,7 @@
 import time
 import ./activity { Activity }
 import ./depth_check { Disagreement }
+import ./hoist
 import ./pipe_list { Pipe }
 import ./records { Records }
 import ./rig { Rig }
@@ -33,6 +34,13 @@ pub fn rebuild(
   rig: Rig,
   options: LogOptions,
 ) -> Day {
+  // The rules below are about what was given.
+  claim if succeeds {
+    identical(result.records, old records)
+      and result.pipes == old pipes
+      and identical(result.rig, rig)
+  }
+
   claim if succeeds {
     timeline.cover(result.log, result.period.from, result.period.to)
       and tracking.keeps_rules(result.track.positions)
@@ -42,6 +50,8 @@ pub fn rebuild(
   claim if succeeds {
     result.leaves_gaps_unknown() and result.reports_each_disagreement()
   }
+
+  claim if succeeds { result.goes_by_hook_load() }
 
   readings = records.readings[..]
   track = tracking.follow(readings, pipes, rig)
@@ -73,6 +83,10 @@ pub spec fn Day.leaves_gaps_unknown(self) -> Bool {
         timeline.show(@log, readings[i].at, readings[i + 1].at, :unknown)
       }
     }
+}
+
+pub spec fn Day.goes_by_hook_load(self) -> Bool {
+  hoist.goes_by_load(@records.readings, @rig, @track.positions.map(position => position.is_carried))
 }
 
 pub spec fn Day.reports_each_disagreement(self) -> Bool {

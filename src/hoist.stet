@@ -6,9 +6,17 @@ import ./units { Metres }
 // Says for each reading whether the hoist carries the string. A jolt that's over too soon for the
 // crew to have worked the slips is ignored.
 pub fn carrying(readings: [Reading], rig: Rig) -> List<Bool> {
+  proved require records.are_in_order(readings)
   claim result.size == readings.size
+  claim goes_by_load(readings, rig, result)
 
   rig.without_spikes(readings, readings.map(reading => reading.hook_load > rig.empty_load))
+}
+
+// A hook load that stays on one side of the empty load for longer than a spike is believed.
+pub spec fn goes_by_load(readings: [Reading], rig: Rig, is_carried: [Bool]) -> Bool {
+  is_heavy = readings.map(reading => reading.hook_load > rig.empty_load)
+  rig.keeps_what_lasts(readings, is_heavy, is_carried)
 }
 
 // No hoist goes farther than this in a second.
@@ -17,15 +25,26 @@ const top_speed: Metres = 2
 // Where the height leaps away and soon leaps back, it's held at its earlier value. Otherwise one
 // bad reading would deepen the hole for good, and hide the drilling that came after it.
 pub fn without_glitches(take readings: List<Reading>, rig: Rig) -> List<Reading> {
-  claim result.size == (old readings).size
+  proved require records.are_in_order(readings)
+  claim only_drops_glitches(old readings, rig, result)
 
   var departure: Size? = none
   for index in 1..readings.size {
+    invariant only_drops_glitches(old readings, rig, readings)
+    invariant every i in index - 1..readings.size {
+      readings[i].hoist_height == (old readings)[i].hoist_height
+    }
+
+    invariant if departure is some(first) {
+      0 < first < index and is_leap((old readings)[first - 1], (old readings)[first])
+    }
+
     direction = leap(readings[index - 1], readings[index])
     if direction == 0 { continue }
     if departure is some(first)
         and readings[index].at - readings[first].at <= rig.max_spike
         and direction == -leap(readings[first - 1], readings[first]) {
+      prove every i in first..index { follows_leap(old readings, rig, i) }
       for i in first..index { readings[i].hoist_height = readings[first - 1].hoist_height }
       departure = none
     } else {
@@ -34,6 +53,26 @@ pub fn without_glitches(take readings: List<Reading>, rig: Rig) -> List<Reading>
   }
 
   readings
+}
+
+// Nothing but a height changes, and that only within a spike's time of an impossible leap.
+pub spec fn only_drops_glitches(readings: [Reading], rig: Rig, steady: [Reading]) -> Bool {
+  steady.size == readings.size and every i, reading in readings {
+    identical(steady[i], Reading { ..reading, hoist_height: steady[i].hoist_height })
+      and (steady[i].hoist_height == reading.hoist_height or follows_leap(readings, rig, i))
+  }
+}
+
+pub spec fn follows_leap(readings: [Reading], rig: Rig, index: Int) -> Bool {
+  index < readings.size and any i in 1..=index {
+    is_leap(readings[i - 1], readings[i]) and readings[index].at - readings[i].at <= rig.max_spike
+  }
+}
+
+// More than 2 m for each second, or part of one.
+pub spec fn is_leap(before: Reading, after: Reading) -> Bool {
+  centimetres = (after.hoist_height.units - before.hoist_height.units).abs()
+  centimetres > 200 * (after.at - before.at).ms().ceil_div(1000)
 }
 
 // 1 for an impossible rise, -1 for an impossible fall, and otherwise 0.

@@ -19,7 +19,13 @@ pub type Records {
   pub readonly skipped_rows: Int,
 }
   claim @readings.size > 0
-  claim every i in 1..@readings.size { @readings[i - 1].at < @readings[i].at }
+  claim are_in_order(@readings)
+
+pub spec fn are_in_order(readings: [Reading]) -> Bool {
+  every later in 0..readings.size {
+    every earlier in 0..later { readings[earlier].at < readings[later].at }
+  }
+}
 
 const columns: [Str; 6] = [
   "time", "hook_load", "hoist_height", "rotation", "pump_flow", "bit_depth",

@@ -30,7 +30,9 @@ pub fn Rig.has_gap_before(self, readings: [Reading], index: Size) -> Bool {
 // one.
 pub fn Rig.without_spikes(self, readings: [Reading], take signal: List<Bool>) -> List<Bool> {
   require signal.size == readings.size
+  proved require records.are_in_order(readings)
   claim result.size == (old signal).size
+  claim @keeps_what_lasts(readings, old signal, result)
 
   var longest = 1, has_longer = true
   while has_longer {
@@ -48,6 +50,26 @@ pub fn Rig.without_spikes(self, readings: [Reading], take signal: List<Bool>) ->
   }
 
   signal
+}
+
+// Wherever the signal holds for longer than a spike, it's believed.
+pub spec fn Rig.keeps_what_lasts(
+  self,
+  readings: [Reading],
+  signal: [Bool],
+  believed: [Bool],
+) -> Bool {
+  signal.size == believed.size == readings.size and every last in 0..readings.size {
+    every first in 0..last {
+      if readings[last].at - readings[first].at > @max_spike and holds(signal, first, last) {
+        every i in first..=last { believed[i] == signal[first] }
+      }
+    }
+  }
+}
+
+pub spec fn holds(signal: [Bool], first: Int, last: Int) -> Bool {
+  0 <= first and last < signal.size and every i in first..=last { signal[i] == signal[first] }
 }
 
 // One reading that's out of line is a spike even in records that are too far apart to show that it

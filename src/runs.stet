@@ -9,6 +9,11 @@ pub fn of<T: Equal>(items: [T]) -> List<Run> {
     run.end <= items.size and every i in run.first + 1..run.end { items[i] == items[run.first] }
   }
 
+  claim every run in result {
+    (run.first == 0 or items[run.first - 1] != items[run.first])
+      and (run.end == items.size or items[run.end] != items[run.first])
+  }
+
   var found = List<Run>(), first: Size = 0
   while first < items.size {
     var end = first + 1

@@ -28,6 +28,7 @@ pub data Track { positions: List<Position>, changes: List<PipeChange>, tally: Ta
 pub type StartError = count_unknown | count_beyond_list
 
 pub fn follow(readings: [Reading], pipes: [Pipe], rig: Rig) -> Track {
+  proved require records.are_in_order(readings)
   claim if succeeds {
     result.positions.size == readings.size and keeps_rules(result.positions)
   }
@@ -36,6 +37,10 @@ pub fn follow(readings: [Reading], pipes: [Pipe], rig: Rig) -> Track {
     every i, position in result.positions {
       position.is_carried == hoist.carrying(readings, rig)[i]
     }
+  }
+
+  claim if succeeds {
+    hoist.goes_by_load(readings, rig, result.positions.map(position => position.is_carried))
   }
 
   claim if rig.pipes_in_hole is some(count) and count <= pipes.size { succeeds }
