@@ -51,6 +51,7 @@ pub fn rebuild(
     result.leaves_gaps_unknown() and result.reports_each_disagreement()
   }
 
+  claim if succeeds { result.reports_only_real_disagreements() }
   claim if succeeds { result.goes_by_hook_load() }
 
   readings = records.readings[..]
@@ -94,6 +95,13 @@ pub spec fn Day.reports_each_disagreement(self) -> Bool {
     if depth_check.differ(reading, @track.positions[i], @rig.depth_tolerance.units) == true {
       depth_check.is_reported(@disagreements, i)
     }
+  }
+}
+
+pub spec fn Day.reports_only_real_disagreements(self) -> Bool {
+  depth_check.are_separate(@disagreements) and every found in @disagreements {
+    depth_check.is_real(found, @records.readings, @track.positions, @rig.depth_tolerance)
+      and depth_check.shows_largest(found, @records.readings, @track.positions)
   }
 }
 

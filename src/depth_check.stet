@@ -15,11 +15,21 @@ pub fn find(readings: [Reading], positions: [Position], tolerance: Distance) -> 
   }
 
   claim every found in result { is_real(found, readings, positions, tolerance) }
+  claim every found in result { shows_largest(found, readings, positions) }
+  claim are_separate(result)
 
   var found = List<Disagreement>(), is_open = false, previous: Metres = 0, was_steady = false
   for index, reading in readings {
     invariant every each in found {
       each.last < index and is_real(each, readings, positions, tolerance)
+    }
+
+    invariant every each in found { shows_largest(each, readings, positions) }
+    invariant are_separate(found)
+    invariant if is_open and found.last() is some(open) {
+      open.largest.units.abs() > tolerance.units and every i in open.last + 1..index {
+        differ(readings[i], positions[i], tolerance.units) != true
+      }
     }
 
     invariant if is_open {
@@ -77,6 +87,27 @@ pub spec fn is_real(
     and differ(readings[found.first], positions[found.first], tolerance.units) == true
     and differ(readings[found.last], positions[found.last], tolerance.units) == true
     and stays_apart(readings, positions, found.first, found.last, tolerance)
+}
+
+// `largest` is the difference at one of its readings, and none of them has a larger one.
+pub spec fn shows_largest(found: Disagreement, readings: [Reading], positions: [Position]) -> Bool {
+  found.last < min(readings.size, positions.size)
+    and (any i in found.first..=found.last {
+      excess(readings[i], positions[i]) == some(found.largest.units)
+    })
+    and every i in found.first..=found.last {
+      differ(readings[i], positions[i], found.largest.units.abs()) != true
+    }
+}
+
+// How many centimetres deeper the recorded depth is.
+pub spec fn excess(reading: Reading, position: Position) -> Int? {
+  max((try reading.recorded_depth).units, 0) - max((try position.counted_depth).units, 0)
+}
+
+// They're in order of time, and no reading is in two of them.
+pub spec fn are_separate(found: [Disagreement]) -> Bool {
+  every i in 1..found.size { found[i - 1].last < found[i].first }
 }
 
 pub spec fn stays_apart(
