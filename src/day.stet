@@ -8,6 +8,7 @@ import ./records { Records }
 import ./rig { Rig }
 import ./runs
 import ./timeline { Period, Span }
+import ./track_rules
 import ./tracking { Position, Track }
 
 // From setting the string in the slips to picking it up again, with pipe added or removed.
@@ -43,7 +44,7 @@ pub fn rebuild(
 
   claim if succeeds {
     timeline.cover(result.log, result.period.from, result.period.to)
-      and tracking.keeps_rules(result.track.positions)
+      and track_rules.keeps_rules(result.track.positions)
   }
 
   claim if succeeds { timeline.encloses(result.period, result.records.readings) }
@@ -53,6 +54,12 @@ pub fn rebuild(
 
   claim if succeeds { result.reports_only_real_disagreements() }
   claim if succeeds { result.goes_by_hook_load() }
+  claim if succeeds { result.reports_each_miscount() }
+  claim if succeeds {
+    steady = hoist.without_glitches(result.records.readings, rig)
+    track_rules.counts_when_it_can(steady, rig, result.track.positions)
+      and track_rules.counts_by_the_list(steady, result.pipes, rig, result.track.positions)
+  }
 
   readings = records.readings[..]
   track = tracking.follow(readings, pipes, rig)
@@ -94,6 +101,19 @@ pub spec fn Day.reports_each_disagreement(self) -> Bool {
   @track.positions.size == @records.readings.size and every i, reading in @records.readings {
     if depth_check.differ(reading, @track.positions[i], @rig.depth_tolerance.units) == true {
       depth_check.is_reported(@disagreements, i)
+    }
+  }
+}
+
+// The same, from the records and the list themselves, for whenever the hoist is loaded.
+pub spec fn Day.reports_each_miscount(self) -> Bool {
+  @track.positions.size == @records.readings.size and every i, reading in @records.readings {
+    position = @track.positions[i]
+    counted = track_rules.listed_length(@pipes, position.pipes) - track_rules.height(reading, @rig)
+    if position.is_carried
+        and reading.recorded_depth is some(recorded)
+        and (max(recorded.units, 0) - max(counted, 0)).abs() > @rig.depth_tolerance.units {
+      depth_check.is_reported(@disagreements, i) or hoist.follows_leap(@records.readings, @rig, i)
     }
   }
 }

@@ -64,8 +64,15 @@ pub fn count_for(pipes: [Pipe], length: Metres) -> Size { nearest(running_totals
 
 pub fn Tally.new(pipes: [Pipe], count: Size) -> Tally {
   require count <= pipes.size
+  claim result.is_of(pipes)
 
   Tally { totals: running_totals(pipes), starting_count: count, count }
+}
+
+// Its totals are those of this list.
+pub spec fn Tally.is_of(self, pipes: [Pipe]) -> Bool {
+  @totals.size == pipes.size + 1
+    and every n, total in @totals { total.units == pipes[..n].sum(pipe => pipe.length.units) }
 }
 
 // The string's length by the list alone.

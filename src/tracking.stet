@@ -4,6 +4,9 @@ import ./pipe_list { Pipe }
 import ./records { Reading }
 import ./rig { Rig }
 import ./tally { Recount, Tally }
+import ./track_rules {
+  counts_by_the_list, counts_when_it_can, is_after_gap, is_unbroken, keeps_rules,
+}
 import ./units { Metres }
 import ./well { Well, is_at_surface }
 
@@ -43,6 +46,12 @@ pub fn follow(readings: [Reading], pipes: [Pipe], rig: Rig) -> Track {
     hoist.goes_by_load(readings, rig, result.positions.map(position => position.is_carried))
   }
 
+  claim if succeeds {
+    steady = hoist.without_glitches(readings, rig)
+    counts_when_it_can(steady, rig, result.positions)
+      and counts_by_the_list(steady, pipes, rig, result.positions)
+  }
+
   claim if rig.pipes_in_hole is some(count) and count <= pipes.size { succeeds }
 
   sensors = Sensors {
@@ -55,7 +64,15 @@ pub fn follow(readings: [Reading], pipes: [Pipe], rig: Rig) -> Track {
   var positions = List<Position>()
   for index in 0..readings.size {
     invariant positions.size == index and keeps_rules(positions)
-    invariant if positions.last() is some(last) { describes(last, tracker.well) }
+    invariant if positions.last() is some(last) { describes(last, tracker) }
+    invariant tracker.well.tally.is_of(pipes)
+    invariant counts_by_the_list(sensors.readings, pipes, rig, positions)
+    invariant if index == 0 { tracker.is_lost == sensors.starts_lost() }
+    invariant if index > 0 {
+      (positions[0].counted_depth is none) == sensors.starts_lost()
+    }
+
+    invariant track_rules.keeps_count(sensors.readings, rig, positions)
 
     tracker.advance(sensors, index)
     positions.push(tracker.position())
@@ -64,17 +81,14 @@ pub fn follow(readings: [Reading], pipes: [Pipe], rig: Rig) -> Track {
   Track { positions, changes: tracker.changes, tally: tracker.well.tally }
 }
 
-// The bit is within the hole, the hole never gets shallower, and the empty hoist moves no bit.
-pub spec fn keeps_rules(positions: [Position]) -> Bool {
-  (every position in positions { position.bit <= position.hole }) and every i in 1..positions.size {
-    before = positions[i - 1]
-    after = positions[i]
-    after.hole >= before.hole and (before.is_carried or after.is_carried or after.bit == before.bit)
-  }
-}
-
-spec fn describes(position: Position, well: Well) -> Bool {
-  position.is_carried == well.is_carried and position.bit == well.bit and position.hole == well.hole
+spec fn describes(position: Position, tracker: Tracker) -> Bool {
+  well = tracker.well
+  position.is_carried == well.is_carried
+    and position.bit == well.bit
+    and position.hole == well.hole
+    and position.pipes == well.tally.count
+    and position.string_length.units == well.tally.exact_length()
+    and (position.counted_depth is none) == tracker.is_lost
 }
 
 // The readings, with heights taken from the rig floor.
@@ -88,6 +102,10 @@ fn Sensors.handover_height(self, loaded: Size, empty: Size) -> Metres {
 
 // A day that begins in the slips has no known depth, unless unbroken records lead to a pick-up.
 fn Sensors.starts_lost(self) -> Bool {
+  claim result != any loaded in 0..@is_loaded.size {
+    @is_loaded[loaded] and is_unbroken(@readings, @rig, 0, loaded)
+  }
+
   first_loaded = @is_loaded.find(true) else return true
   for index in 1..=first_loaded {
     if @rig.has_gap_before(@readings, index) { return true }
@@ -98,6 +116,8 @@ fn Sensors.starts_lost(self) -> Bool {
 
 // Until the hoist first carries the string, the bit is wherever the hoist then finds it.
 fn starting_well(sensors: Sensors, pipes: [Pipe]) -> Well {
+  claim if succeeds { result.tally.is_of(pipes) }
+
   rig = sensors.rig
   first_loaded = sensors.is_loaded.find(true)
   var count =
@@ -143,6 +163,15 @@ fn Tracker.advance(edit self, sensors: Sensors, index: Size) {
   claim @well.is_carried == sensors.is_loaded[index]
   claim @well.hole >= old @well.hole
   claim if not old @well.is_carried and not @well.is_carried { @well.bit == old @well.bit }
+  claim @well.tally.totals == old @well.tally.totals
+  claim if @well.is_carried {
+    @well.tally.exact_length() - @well.bit.units
+      == track_rules.height(sensors.readings[index], sensors.rig)
+  }
+
+  claim @is_lost
+    == (not @well.is_carried
+      and (old @is_lost or is_after_gap(sensors.readings, sensors.rig, index)))
 
   reading = sensors.readings[index]
   if sensors.rig.has_gap_before(sensors.readings, index) {
@@ -188,7 +217,11 @@ fn Tracker.note(edit self, at: Moment, evidence: Evidence, recount: Recount) {
 }
 
 fn Tracker.position(self) -> Position {
-  claim describes(result, @well)
+  claim describes(result, self)
+  claim if result.counted_depth is some(depth) {
+    depth.units - @well.bit.units
+      == @well.tally.totals[@well.tally.count].units - @well.tally.exact_length()
+  }
 
   string_length = @well.tally.length()
   counted_depth = @well.bit - (string_length - @well.tally.listed_length())
