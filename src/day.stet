@@ -57,8 +57,7 @@ pub fn rebuild(
   claim if succeeds { result.reports_each_miscount() }
   claim if succeeds {
     steady = hoist.without_glitches(result.records.readings, rig)
-    track_rules.counts_when_it_can(steady, rig, result.track.positions)
-      and track_rules.counts_by_the_list(steady, result.pipes, rig, result.track.positions)
+    track_rules.hold(steady, result.pipes, rig, result.track.positions)
   }
 
   readings = records.readings[..]

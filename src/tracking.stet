@@ -4,9 +4,7 @@ import ./pipe_list { Pipe }
 import ./records { Reading }
 import ./rig { Rig }
 import ./tally { Recount, Tally }
-import ./track_rules {
-  counts_by_the_list, counts_when_it_can, is_after_gap, is_unbroken, keeps_rules,
-}
+import ./track_rules { counts_by_the_list, is_after_gap, is_unbroken, keeps_rules }
 import ./units { Metres }
 import ./well { Well, is_at_surface }
 
@@ -47,9 +45,7 @@ pub fn follow(readings: [Reading], pipes: [Pipe], rig: Rig) -> Track {
   }
 
   claim if succeeds {
-    steady = hoist.without_glitches(readings, rig)
-    counts_when_it_can(steady, rig, result.positions)
-      and counts_by_the_list(steady, pipes, rig, result.positions)
+    track_rules.hold(hoist.without_glitches(readings, rig), pipes, rig, result.positions)
   }
 
   claim if rig.pipes_in_hole is some(count) and count <= pipes.size { succeeds }
@@ -72,12 +68,19 @@ pub fn follow(readings: [Reading], pipes: [Pipe], rig: Rig) -> Track {
       (positions[0].counted_depth is none) == sensors.starts_lost()
     }
 
+    invariant tracker.well.tolerance == rig.pipe_tolerance
+    invariant every i, position in positions { position.is_carried == sensors.is_loaded[i] }
+    invariant if tracker.well.is_carried { not tracker.is_lost }
+    invariant track_rules.keeps_string(sensors.readings, rig, positions)
+    invariant track_rules.hands_over_in_place(sensors.readings, rig, sensors.is_loaded, positions)
     invariant track_rules.keeps_count(sensors.readings, rig, positions)
 
     tracker.advance(sensors, index)
     positions.push(tracker.position())
   }
 
+  prove positions.map(position => position.is_carried) == sensors.is_loaded
+  proof track_rules.bit_is_found(sensors.readings, rig, sensors.is_loaded, positions)
   Track { positions, changes: tracker.changes, tally: tracker.well.tally }
 }
 
@@ -163,7 +166,7 @@ fn Tracker.advance(edit self, sensors: Sensors, index: Size) {
   claim @well.is_carried == sensors.is_loaded[index]
   claim @well.hole >= old @well.hole
   claim if not old @well.is_carried and not @well.is_carried { @well.bit == old @well.bit }
-  claim @well.tally.totals == old @well.tally.totals
+  claim @well.tally.totals == old @well.tally.totals and @well.tolerance == old @well.tolerance
   claim if @well.is_carried {
     @well.tally.exact_length() - @well.bit.units
       == track_rules.height(sensors.readings[index], sensors.rig)
