@@ -43,6 +43,7 @@ Activities
 Pipe and depth
 - A change that doesn't fit the list is counted as the nearest number of pipes, and listed to be
   checked. The bit's depth then goes by what the hoist measured, and the counted depth by the list.
+- No pipe is counted out when the string grows, or in when it shrinks, even if that would fit the list.
 - If the hoist lets go with the bit within `--pipe-tolerance` of the floor, or above it, all the pipe
   has left the hole. A bit above the floor has a negative depth, which is compared as 0.
 - Pipe that moved during a gap is counted from the change in the recorded depth, and listed to be

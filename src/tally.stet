@@ -95,6 +95,10 @@ pub fn Tally.in_whole_pipes(self, change: Metres) -> Metres {
 pub fn Tally.recount(edit self, at: Moment, measured: Metres, tolerance: Distance) -> Recount {
   claim (@exact_length() - (old self).exact_length() - measured.units).abs() <= tolerance.units
 
+  // No pipe is said to leave as the string grows, or to enter as it shrinks.
+  claim if measured >= 0 { @count >= old @count }
+  claim if measured <= 0 { @count <= old @count }
+
   count_before = @count
   if measured.abs() <= tolerance {
     return Recount { count_before, count_after: @count, measured, listed: 0, fits_list: true }
@@ -103,13 +107,19 @@ pub fn Tally.recount(edit self, at: Moment, measured: Metres, tolerance: Distanc
   length = @length() + measured
   fitting = @unlisted_that_fits(length, measured, tolerance)
   if fitting is some(unlisted) { @unlisted = unlisted }
-  @move_to(at, nearest(@totals, length - @unlisted))
+  (least, most) = @possible_counts(measured)
+  @move_to(at, least + nearest(@totals[least..=most], length - @unlisted))
   misfit = length - @unlisted - @listed_length()
   fits_list = misfit.abs() <= tolerance
   @misfit = if fits_list { 0 } else { misfit }
 
   listed = @listed_length() - @totals[count_before]
   Recount { count_before, count_after: @count, measured, listed, fits_list }
+}
+
+// The fewest and the most pipes that can be in the hole after this change in length.
+fn Tally.possible_counts(self, change: Metres) -> (Size, Size) {
+  if change > 0 { (@count, @totals.size - 1) } else { (0, @count) }
 }
 
 // How much of a string of this length has to be unlisted for the rest to fit the list. The simplest
@@ -119,8 +129,9 @@ fn Tally.unlisted_that_fits(self, length: Metres, change: Metres, tolerance: Dis
 
   // A larger misfit is a long item that's still being put together, or pipe beyond the list's end.
   if @misfit.abs() + tolerance < change.abs() { choices.push(@unlisted + @misfit) }
+  (least, most) = @possible_counts(change)
   choices.first_where(
-    unlisted => @totals.any(total => apart(total + unlisted, length) <= tolerance)
+    unlisted => @totals[least..=most].any(total => apart(total + unlisted, length) <= tolerance)
   )
 }
 

@@ -57,3 +57,20 @@ test "nothing is left in a hole that's cleared" {
   tally.clear(noon)
   expect tally.length() == 0 and tally.moves.map(move => move.pipe) == [1, 0]
 }
+
+type Change = Int where -30 <= it <= 30
+
+test "pipe never moves against the change in length" (changes: List<Change>) {
+  var tally = tally_of(2)
+  for change in changes {
+    recount = tally.recount(noon, Metres(change), 1)
+    expect (recount.count_after - recount.count_before) * change >= 0
+  }
+}
+
+test "a string that grows isn't made to fit the list by taking a pipe out" {
+  var tally = tally_of(2)
+  for change in [-23, 2, 28] { _ = tally.recount(noon, Metres(change), 1) }
+  expect tally.recount(noon, 2, 1)
+    is Recount { count_before: 4, count_after: 4, fits_list: false, .. }
+}
