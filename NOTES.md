@@ -47,7 +47,8 @@ Pipe and depth
 - If the hoist lets go with the bit within `--pipe-tolerance` of the floor, or above it, all the pipe
   has left the hole. A bit above the floor has a negative depth, which is compared as 0.
 - Pipe that moved during a gap is counted from the change in the recorded depth, and listed to be
-  checked. A change of more than 0.5 m for each missing second isn't believed.
+  checked. A change of more than 0.5 m for each missing second isn't believed. If no depth is
+  recorded before the next spell in the slips or gap, the hoist's travel is all there is to go by.
 - After a gap, depths aren't logged or checked until the hoist carries the string again.
 - A hook load or a rotation that crosses its threshold and is back within `--max-spike` is ignored.
   So is a lone reading across it, if the readings on each side are within `--max-spike` of it.

@@ -123,8 +123,11 @@ fn starting_well(sensors: Sensors, pipes: [Pipe]) -> Well {
 
   rig = sensors.rig
   first_loaded = sensors.is_loaded.find(true)
-  var count =
-    rig.pipes_in_hole else tally.count_for(pipes, recorded_length(sensors, first_loaded else 0))
+  var count = rig.pipes_in_hole else {
+    recorded = sensors.recorded_length(first_loaded else 0) else fail StartError.count_unknown
+    tally.count_for(pipes, recorded)
+  }
+
   if count > pipes.size { fail StartError.count_beyond_list }
 
   length: Metres = pipes[..count].sum(pipe => pipe.length)
@@ -140,15 +143,15 @@ fn starting_well(sensors: Sensors, pipes: [Pipe]) -> Well {
 }
 
 // The string's length at this reading, by the next depth that's recorded before it could change.
-fn recorded_length(sensors: Sensors, from: Size) -> Metres {
-  for index in from..sensors.readings.size {
-    if sensors.is_loaded[index] != sensors.is_loaded[from] { break }
-    if index > from and sensors.rig.has_gap_before(sensors.readings, index) { break }
-    depth = sensors.readings[index].recorded_depth else continue
-    return if sensors.is_loaded[index] { depth + sensors.height(index) } else { depth }
+fn Sensors.recorded_length(self, from: Size) -> Metres? {
+  for index in from..@readings.size {
+    if @is_loaded[index] != @is_loaded[from] { break }
+    if index > from and @rig.has_gap_before(@readings, index) { break }
+    depth = @readings[index].recorded_depth else continue
+    return if @is_loaded[index] { depth + @height(index) } else { depth }
   }
 
-  fail StartError.count_unknown
+  none
 }
 
 type Tracker {
@@ -208,8 +211,7 @@ const fastest_trip: Metres = 0.5
 // is used, so an earlier disagreement isn't hidden. A change that no crew could have made is the
 // recorder's own, as when it restarts from 0.
 fn Tracker.unseen_growth(self, sensors: Sensors, index: Size) -> Metres? {
-  depth = try sensors.readings[index].recorded_depth
-  growth = depth - (try @recorder_error) + sensors.height(index) - @well.tally.length()
+  growth = (try sensors.recorded_length(index)) - (try @recorder_error) - @well.tally.length()
   if growth.abs() <= fastest_trip * @unseen.seconds() { growth } else { none }
 }
 

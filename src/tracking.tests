@@ -88,6 +88,20 @@ test "pipe that's added in a gap is counted, without taking on the recorder's ea
   expect track.changes is [PipeChange { evidence: :depth_across_gap, .. }]
 }
 
+test "pipe that's added in a gap is counted, even if the depth is slow to come back" {
+  var crew = Crew()
+  crew.drill_down()
+  crew.is_recording = false
+  crew.connect(1)
+  crew.now += 1m
+  crew.is_recording = true
+  resumed = crew.readings.size
+  crew.drill_down()
+  crew.spend("idle", 1)
+  for edit reading in crew.readings[resumed..resumed + 5] { reading.recorded_depth = none }
+  expect track_of(crew).end() is Position { bit: 123.6, pipes: 13, .. }
+}
+
 test "a recorder that restarts from 0 doesn't empty the hole" {
   var crew = Crew()
   crew.spend("idle", 5)
