@@ -57,7 +57,7 @@ pub fn rebuild(
   claim if succeeds { result.reports_each_miscount() }
   claim if succeeds {
     steady = hoist.without_glitches(result.records.readings, rig)
-    track_rules.hold(steady, result.pipes, rig, result.track.positions)
+    track_rules.hold(steady, result.pipes, rig, result.track)
   }
 
   readings = records.readings[..]

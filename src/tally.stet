@@ -28,7 +28,7 @@ pub type Tally {
   // Earlier misfits that were never explained, such as a short pipe that isn't on the list.
   pub readonly unlisted: Metres = 0,
 }
-  claim @count < @totals.size
+  claim @count < @totals.size and @totals[0] == 0
   // No move takes a pipe from under another, and what's in the hole is the start of the list.
   claim replay(range_list(0, @starting_count), @moves) == some(range_list(0, @count))
 
@@ -42,6 +42,19 @@ pub spec fn replay(start: [Int], moves: [Move]) -> List<Int>? {
     :left => if stack.last() == move.pipe { stack[..stack.size - 1] } else { none }
   }
 }
+
+// They're exactly the moves that take the count from one number to the other.
+pub spec fn go_between(moves: [Move], before: Int, after: Int) -> Bool {
+  moves.size == (after - before).abs() and every i, move in moves {
+    if after > before {
+      move.way == :entered and move.pipe == before + i
+    } else {
+      move.way == :left and move.pipe == before - 1 - i
+    }
+  }
+}
+
+pub spec fn made_at(moves: [Move], at: Moment) -> [Move] { moves.filter(move => move.at == at) }
 
 fn running_totals(pipes: [Pipe]) -> List<Metres> {
   claim result.size == pipes.size + 1
@@ -75,6 +88,15 @@ pub spec fn Tally.is_of(self, pipes: [Pipe]) -> Bool {
     and every n, total in @totals { total.units == pipes[..n].sum(pipe => pipe.length.units) }
 }
 
+// Since it was `earlier`, its only moves have been those that change the count, all at one time.
+pub spec fn Tally.follows(self, earlier: Tally, at: Moment) -> Bool {
+  @starting_count == earlier.starting_count
+    and @totals == earlier.totals
+    and earlier.moves.is_prefix_of(@moves)
+    and go_between(@moves[earlier.moves.size..], earlier.count, @count)
+    and every i in earlier.moves.size..@moves.size { @moves[i].at == at }
+}
+
 // The string's length by the list alone.
 pub fn Tally.listed_length(self) -> Metres { @totals[@count] }
 
@@ -85,6 +107,13 @@ pub spec fn Tally.exact_length(self) -> Int {
   @totals[@count].units + @unlisted.units + @misfit.units
 }
 
+pub spec fn Tally.counts_with_length(self, earlier: Tally) -> Bool {
+  (@count >= earlier.count or @exact_length() < earlier.exact_length())
+    and (@count <= earlier.count or @exact_length() > earlier.exact_length())
+}
+
+pub spec fn Tally.is_all_listed(self) -> Bool { @unlisted == 0 and @misfit == 0 }
+
 // Rounds a rough change in the string's length to one that listed pipes would make.
 pub fn Tally.in_whole_pipes(self, change: Metres) -> Metres {
   @totals[nearest(@totals, @listed_length() + change)] - @listed_length()
@@ -94,6 +123,10 @@ pub fn Tally.in_whole_pipes(self, change: Metres) -> Metres {
 // fit it, their listed lengths are believed, so that small errors of measurement don't add up.
 pub fn Tally.recount(edit self, at: Moment, measured: Metres, tolerance: Distance) -> Recount {
   claim (@exact_length() - (old self).exact_length() - measured.units).abs() <= tolerance.units
+
+  claim @follows(old self, at) and @counts_with_length(old self)
+  claim result.count_before == old @count and result.count_after == @count
+  claim if result.fits_list and (old self).is_all_listed() { @is_all_listed() }
 
   // No pipe is said to leave as the string grows, or to enter as it shrinks.
   claim if measured >= 0 { @count >= old @count }
@@ -137,7 +170,7 @@ fn Tally.unlisted_that_fits(self, length: Metres, change: Metres, tolerance: Dis
 
 // Takes out whatever is left, once the bit has reached the surface.
 pub fn Tally.clear(edit self, at: Moment) {
-  claim @count == 0
+  claim @count == 0 and @follows(old self, at)
 
   @move_to(at, 0)
   @misfit = 0
@@ -147,6 +180,7 @@ pub fn Tally.clear(edit self, at: Moment) {
 fn Tally.move_to(edit self, at: Moment, count: Size) {
   require count < @totals.size
   claim identical(self, Tally { ..old self, count, moves: @moves })
+  claim @follows(old self, at)
 
   while @count < count {
     @moves.push(Move { at, pipe: @count, way: :entered })

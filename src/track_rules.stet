@@ -1,13 +1,17 @@
 // What's claimed of the positions that tracking.stet works out, one for each reading. Nothing here
 // runs, or calls the code that it judges. Lengths are in centimetres, and the readings are those
 // that `hoist.without_glitches` returns.
+part proofs/track_rules
+
 import ./pipe_list { Pipe }
 import ./records { Reading }
 import ./rig { Rig }
-import ./tracking { Position }
+import ./tally { Move, go_between, made_at }
+import ./tracking { PipeChange, Position, Track }
 
 // All the rules below.
-pub spec fn hold(readings: [Reading], pipes: [Pipe], rig: Rig, positions: [Position]) -> Bool {
+pub spec fn hold(readings: [Reading], pipes: [Pipe], rig: Rig, track: Track) -> Bool {
+  positions = track.positions
   is_carried = positions.map(position => position.is_carried)
   positions.size == readings.size
     and keeps_rules(positions)
@@ -16,6 +20,11 @@ pub spec fn hold(readings: [Reading], pipes: [Pipe], rig: Rig, positions: [Posit
     and finds_bit_where_left(readings, rig, is_carried, positions)
     and counts_when_it_can(readings, rig, positions)
     and counts_by_the_list(readings, pipes, rig, positions)
+    and starts_with_given_count(rig, track)
+    and counts_with_the_string(positions)
+    and moves_match_counts(readings, positions, track.tally.moves)
+    and changes_match_moves(track.changes, track.tally.moves)
+    and notes_misfits(readings, pipes, positions, track.changes)
 }
 
 // The bit is within the hole, the hole never gets shallower, and the empty hoist moves no bit.
@@ -139,6 +148,60 @@ pub spec fn counts_by_the_list(
   }
 }
 
+// A count that's given is believed, unless the day begins with the bit at the surface.
+pub spec fn starts_with_given_count(rig: Rig, track: Track) -> Bool {
+  first = track.positions.first() else return true
+  is_out_of_hole = not first.is_carried and first.bit <= rig.pipe_tolerance
+  first.pipes == track.tally.starting_count
+    and if rig.pipes_in_hole is some(count) {
+      first.pipes == if is_out_of_hole { 0 } else { count }
+    }
+}
+
+// No pipe leaves a string that's found longer, or enters one that's found shorter.
+pub spec fn counts_with_the_string(positions: [Position]) -> Bool {
+  every i in 1..positions.size {
+    (before, after) = (positions[i - 1], positions[i])
+    if after.is_carried {
+      (after.string_length < before.string_length or after.pipes >= before.pipes)
+        and (after.string_length > before.string_length or after.pipes <= before.pipes)
+    }
+  }
+}
+
+// The moves are in order of time. They're made at the readings where the count changes, and are
+// just the ones that change it so.
+pub spec fn moves_match_counts(readings: [Reading], positions: [Position], moves: [Move]) -> Bool {
+  positions.size <= readings.size
+    and (every i in 1..moves.size { moves[i - 1].at <= moves[i].at })
+    and (every move in moves {
+      any i in 1..positions.size { move.at == readings[i].at }
+    })
+    and every i in 1..positions.size {
+      go_between(made_at(moves, readings[i].at), positions[i - 1].pipes, positions[i].pipes)
+    }
+}
+
+// The counts in each noted change are those of the moves that were made then.
+pub spec fn changes_match_moves(changes: [PipeChange], moves: [Move]) -> Bool {
+  every change in changes {
+    go_between(made_at(moves, change.at), change.recount.count_before, change.recount.count_after)
+  }
+}
+
+// The string is as long as the list says, until a change is noted that doesn't fit it.
+pub spec fn notes_misfits(
+  readings: [Reading],
+  pipes: [Pipe],
+  positions: [Position],
+  changes: [PipeChange],
+) -> Bool {
+  positions.size <= readings.size and every i, position in positions {
+    position.string_length.units == listed_length(pipes, position.pipes)
+      or any change in changes { change.at <= readings[i].at and not change.recount.fits_list }
+  }
+}
+
 pub spec fn listed_length(pipes: [Pipe], count: Int) -> Int {
   pipes[..count.clamp(0, pipes.size)].sum(pipe => pipe.length.units)
 }
@@ -153,47 +216,4 @@ pub spec fn is_after_gap(readings: [Reading], rig: Rig, index: Int) -> Bool {
 
 pub spec fn is_unbroken(readings: [Reading], rig: Rig, first: Int, last: Int) -> Bool {
   every i in first + 1..=last { not is_after_gap(readings, rig, i) }
-}
-
-pub proof fn bit_is_found(
-  readings: [Reading],
-  rig: Rig,
-  is_carried: [Bool],
-  positions: [Position],
-) {
-  require is_carried == positions.map(position => position.is_carried)
-  require keeps_rules(positions), keeps_count(readings, rig, positions)
-  require if is_carried.first() == true { positions[0].counted_depth is not none }
-  require hands_over_in_place(readings, rig, is_carried, positions)
-  claim finds_bit_where_left(readings, rig, is_carried, positions)
-
-  prove every found in 0..positions.size {
-    every left in 0..found - 1 {
-      if is_carried[left]
-          and (every i in left + 1..found { not is_carried[i] })
-          and is_unbroken(readings, rig, left, found) {
-        positions[found - 1].bit == positions[left + 1].bit
-          and positions[found - 1].counted_depth is not none
-      }
-    }
-  } by {
-    bit_rests(readings, rig, positions, left + 1, found - 1)
-  }
-}
-
-pub proof fn bit_rests(
-  readings: [Reading],
-  rig: Rig,
-  positions: [Position],
-  first: Int,
-  last: Int,
-) {
-  require 0 <= first <= last < positions.size
-  require keeps_rules(positions), keeps_count(readings, rig, positions)
-  require every i in first..=last { not positions[i].is_carried }
-  require is_unbroken(readings, rig, first, last)
-  claim positions[last].bit == positions[first].bit
-  claim (positions[last].counted_depth is none) == (positions[first].counted_depth is none)
-
-  if first < last { bit_rests(readings, rig, positions, first, last - 1) }
 }

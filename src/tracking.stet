@@ -1,10 +1,12 @@
 // Follows the bit, the hole and the pipe through a day's readings.
+part proofs/tracking
+
 import ./hoist
 import ./pipe_list { Pipe }
 import ./records { Reading }
 import ./rig { Rig }
 import ./tally { Recount, Tally }
-import ./track_rules { counts_by_the_list, is_after_gap, is_unbroken, keeps_rules }
+import ./track_rules
 import ./units { Metres }
 import ./well { Well, is_at_surface }
 
@@ -31,7 +33,7 @@ pub type StartError = count_unknown | count_beyond_list
 pub fn follow(readings: [Reading], pipes: [Pipe], rig: Rig) -> Track {
   proved require records.are_in_order(readings)
   claim if succeeds {
-    result.positions.size == readings.size and keeps_rules(result.positions)
+    result.positions.size == readings.size and track_rules.keeps_rules(result.positions)
   }
 
   claim if succeeds {
@@ -45,7 +47,7 @@ pub fn follow(readings: [Reading], pipes: [Pipe], rig: Rig) -> Track {
   }
 
   claim if succeeds {
-    track_rules.hold(hoist.without_glitches(readings, rig), pipes, rig, result.positions)
+    track_rules.hold(hoist.without_glitches(readings, rig), pipes, rig, result)
   }
 
   claim if rig.pipes_in_hole is some(count) and count <= pipes.size { succeeds }
@@ -57,41 +59,34 @@ pub fn follow(readings: [Reading], pipes: [Pipe], rig: Rig) -> Track {
   }
 
   var tracker = Tracker { well: starting_well(sensors, pipes), is_lost: sensors.starts_lost() }
+  spec start = tracker
+  prove has_not_begun(start)
   var positions = List<Position>()
   for index in 0..readings.size {
-    invariant positions.size == index and keeps_rules(positions)
-    invariant if positions.last() is some(last) { describes(last, tracker) }
-    invariant tracker.well.tally.is_of(pipes)
-    invariant counts_by_the_list(sensors.readings, pipes, rig, positions)
-    invariant if index == 0 { tracker.is_lost == sensors.starts_lost() }
-    invariant if index > 0 {
-      (positions[0].counted_depth is none) == sensors.starts_lost()
+    invariant positions.size == index and has_followed_bit(sensors, pipes, tracker, positions)
+    invariant if index == 0 {
+      identical(tracker, start)
+    } else {
+      has_followed_pipe(sensors.readings, pipes, tracker, positions)
+        and (positions[0].counted_depth is none) == start.is_lost
+        and (start.well.is_carried or positions[0].bit == start.well.bit)
+        and positions[0].pipes == start.well.tally.count
     }
 
-    invariant tracker.well.tolerance == rig.pipe_tolerance
-    invariant every i, position in positions { position.is_carried == sensors.is_loaded[i] }
-    invariant if tracker.well.is_carried { not tracker.is_lost }
-    invariant track_rules.keeps_string(sensors.readings, rig, positions)
-    invariant track_rules.hands_over_in_place(sensors.readings, rig, sensors.is_loaded, positions)
-    invariant track_rules.keeps_count(sensors.readings, rig, positions)
-
+    spec earlier = tracker
     tracker.advance(sensors, index)
-    positions.push(tracker.position())
+    position = tracker.position()
+    proof follows_bit(sensors, pipes, earlier, tracker, positions, position)
+    proof if index > 0 {
+      follows_pipe(sensors.readings, pipes, earlier, tracker, positions, position)
+    }
+
+    positions.push(position)
   }
 
   prove positions.map(position => position.is_carried) == sensors.is_loaded
   proof track_rules.bit_is_found(sensors.readings, rig, sensors.is_loaded, positions)
   Track { positions, changes: tracker.changes, tally: tracker.well.tally }
-}
-
-spec fn describes(position: Position, tracker: Tracker) -> Bool {
-  well = tracker.well
-  position.is_carried == well.is_carried
-    and position.bit == well.bit
-    and position.hole == well.hole
-    and position.pipes == well.tally.count
-    and position.string_length.units == well.tally.exact_length()
-    and (position.counted_depth is none) == tracker.is_lost
 }
 
 // The readings, with heights taken from the rig floor.
@@ -106,7 +101,7 @@ fn Sensors.handover_height(self, loaded: Size, empty: Size) -> Metres {
 // A day that begins in the slips has no known depth, unless unbroken records lead to a pick-up.
 fn Sensors.starts_lost(self) -> Bool {
   claim result != any loaded in 0..@is_loaded.size {
-    @is_loaded[loaded] and is_unbroken(@readings, @rig, 0, loaded)
+    @is_loaded[loaded] and track_rules.is_unbroken(@readings, @rig, 0, loaded)
   }
 
   first_loaded = @is_loaded.find(true) else return true
@@ -119,7 +114,14 @@ fn Sensors.starts_lost(self) -> Bool {
 
 // Until the hoist first carries the string, the bit is wherever the hoist then finds it.
 fn starting_well(sensors: Sensors, pipes: [Pipe]) -> Well {
-  claim if succeeds { result.tally.is_of(pipes) }
+  claim if succeeds {
+    result.tally.is_of(pipes) and result.tally.moves.size == 0 and result.tally.is_all_listed()
+  }
+
+  claim if succeeds and sensors.rig.pipes_in_hole is some(count) {
+    result.tally.count
+      == if not result.is_carried and result.bit <= result.tolerance { 0 } else { count }
+  }
 
   rig = sensors.rig
   first_loaded = sensors.is_loaded.find(true)
@@ -166,18 +168,9 @@ type Tracker {
 }
 
 fn Tracker.advance(edit self, sensors: Sensors, index: Size) {
-  claim @well.is_carried == sensors.is_loaded[index]
-  claim @well.hole >= old @well.hole
-  claim if not old @well.is_carried and not @well.is_carried { @well.bit == old @well.bit }
-  claim @well.tally.totals == old @well.tally.totals and @well.tolerance == old @well.tolerance
-  claim if @well.is_carried {
-    @well.tally.exact_length() - @well.bit.units
-      == track_rules.height(sensors.readings[index], sensors.rig)
-  }
-
-  claim @is_lost
-    == (not @well.is_carried
-      and (old @is_lost or is_after_gap(sensors.readings, sensors.rig, index)))
+  proved require @well.is_carried == sensors.is_loaded.get(max(index - 1, 0))
+  claim is_bit_step(sensors, index, old self, self)
+  claim is_pipe_step(sensors.readings[index].at, old self, self)
 
   reading = sensors.readings[index]
   if sensors.rig.has_gap_before(sensors.readings, index) {
@@ -223,10 +216,6 @@ fn Tracker.note(edit self, at: Moment, evidence: Evidence, recount: Recount) {
 
 fn Tracker.position(self) -> Position {
   claim describes(result, self)
-  claim if result.counted_depth is some(depth) {
-    depth.units - @well.bit.units
-      == @well.tally.totals[@well.tally.count].units - @well.tally.exact_length()
-  }
 
   string_length = @well.tally.length()
   counted_depth = @well.bit - (string_length - @well.tally.listed_length())

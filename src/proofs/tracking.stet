@@ -1,0 +1,168 @@
+// Why `follow` keeps the rules in track_rules.stet. The bit and the pipe each have a description of
+// one step, an invariant, and a lemma that the step keeps the invariant.
+part of tracking
+
+spec fn describes(position: Position, tracker: Tracker) -> Bool {
+  well = tracker.well
+  position.is_carried == well.is_carried
+    and position.bit == well.bit
+    and position.hole == well.hole
+    and position.pipes == well.tally.count
+    and position.string_length.units == well.tally.exact_length()
+    and match position.counted_depth {
+      none => tracker.is_lost
+      some(depth) => not tracker.is_lost
+        and depth.units - well.bit.units
+          == well.tally.totals[well.tally.count].units - well.tally.exact_length()
+    }
+}
+
+spec fn hangs_at(well: Well, sensors: Sensors, index: Int) -> Bool {
+  0 <= index < sensors.readings.size
+    and well.tally.exact_length() - well.bit.units
+      == track_rules.height(sensors.readings[index], sensors.rig)
+}
+
+spec fn descent(sensors: Sensors, index: Int) -> Int {
+  track_rules.loaded_descent(sensors.readings, sensors.rig, sensors.is_loaded, index)
+}
+
+spec fn is_bit_step(sensors: Sensors, index: Int, earlier: Tracker, later: Tracker) -> Bool {
+  (before, after) = (earlier.well, later.well)
+  is_followed =
+    not earlier.is_lost and not track_rules.is_after_gap(sensors.readings, sensors.rig, index)
+  moved = after.bit.units - before.bit.units
+  keeps_string = after.tally.count == before.tally.count
+    and after.tally.exact_length() == before.tally.exact_length()
+  sensors.is_loaded.get(index) == after.is_carried
+    and after.hole >= before.hole
+    and after.tolerance == before.tolerance
+    and after.tally.totals == before.tally.totals
+    and later.is_lost == not (after.is_carried or is_followed)
+    and (not after.is_carried or hangs_at(after, sensors, index))
+    and (not after.is_carried or after.tally.counts_with_length(before.tally))
+    and match (before.is_carried, after.is_carried) {
+      (false, false) => moved == 0 and keeps_string
+      (true, true) => not is_followed or keeps_string
+      (false, true) => not is_followed
+        or track_rules.is_up_to(moved, descent(sensors, index + 1), after.tolerance.units)
+      (true, false) => (not hangs_at(before, sensors, index - 1)
+          or track_rules.is_up_to(moved, descent(sensors, index - 1), 0))
+        and if after.bit <= after.tolerance {
+          after.tally.count == 0 and after.tally.exact_length() == 0
+        } else {
+          keeps_string
+        }
+    }
+}
+
+spec fn has_followed_bit(
+  sensors: Sensors,
+  pipes: [Pipe],
+  tracker: Tracker,
+  positions: [Position],
+) -> Bool {
+  (readings, rig) = (sensors.readings, sensors.rig)
+  positions.size <= readings.size == sensors.is_loaded.size
+    and tracker.well.tally.is_of(pipes)
+    and tracker.well.tolerance == rig.pipe_tolerance
+    and not (tracker.well.is_carried and tracker.is_lost)
+    and (positions.size == 0 or describes(positions[positions.size - 1], tracker))
+    and (every i, position in positions { position.is_carried == sensors.is_loaded[i] })
+    and track_rules.keeps_rules(positions)
+    and track_rules.keeps_string(readings, rig, positions)
+    and track_rules.hands_over_in_place(readings, rig, sensors.is_loaded, positions)
+    and track_rules.counts_with_the_string(positions)
+    and track_rules.keeps_count(readings, rig, positions)
+    and track_rules.counts_by_the_list(readings, pipes, rig, positions)
+}
+
+proof fn follows_bit(
+  sensors: Sensors,
+  pipes: [Pipe],
+  earlier: Tracker,
+  later: Tracker,
+  positions: [Position],
+  next: Position,
+) {
+  require has_followed_bit(sensors, pipes, earlier, positions)
+  require is_bit_step(sensors, positions.size, earlier, later), describes(next, later)
+  claim has_followed_bit(sensors, pipes, later, positions + [next])
+}
+
+spec fn is_pipe_step(at: Moment, earlier: Tracker, later: Tracker) -> Bool {
+  (before, after) = (earlier.well.tally, later.well.tally)
+  noted = earlier.changes.size
+  after.follows(before, at)
+    and earlier.changes.is_prefix_of(later.changes)
+    and (every i in noted..later.changes.size {
+      change = later.changes[i]
+      change.at == at
+        and change.recount.count_before == before.count
+        and change.recount.count_after == after.count
+    })
+    and (after.is_all_listed()
+      or not before.is_all_listed()
+      or (later.changes.size > noted and not later.changes[noted].recount.fits_list))
+}
+
+spec fn has_followed_pipe(
+  readings: [Reading],
+  pipes: [Pipe],
+  tracker: Tracker,
+  positions: [Position],
+) -> Bool {
+  counted = tracker.well.tally
+  0 < positions.size <= readings.size
+    and positions[0].pipes == counted.starting_count
+    and positions[positions.size - 1].pipes == counted.count
+    and (every change in tracker.changes { change.at <= readings[positions.size - 1].at })
+    and (counted.is_all_listed() or any change in tracker.changes { not change.recount.fits_list })
+    and track_rules.moves_match_counts(readings, positions, counted.moves)
+    and track_rules.changes_match_moves(tracker.changes, counted.moves)
+    and track_rules.notes_misfits(readings, pipes, positions, tracker.changes)
+}
+
+spec fn has_not_begun(tracker: Tracker) -> Bool {
+  counted = tracker.well.tally
+  counted.moves.size == 0
+    and tracker.changes.size == 0
+    and counted.count == counted.starting_count
+    and counted.is_all_listed()
+}
+
+proof fn follows_pipe(
+  readings: [Reading],
+  pipes: [Pipe],
+  earlier: Tracker,
+  later: Tracker,
+  positions: [Position],
+  next: Position,
+) {
+  require records.are_in_order(readings), positions.size < readings.size
+  require has_followed_pipe(readings, pipes, earlier, positions)
+  require is_pipe_step(readings[positions.size].at, earlier, later), describes(next, later)
+  require later.well.tally.is_of(pipes)
+  claim has_followed_pipe(readings, pipes, later, positions + [next])
+
+  at = readings[positions.size].at
+  prove every move in earlier.well.tally.moves { move.at < at }
+  keeps_other_times(earlier.well.tally, later.well.tally, at)
+  prove track_rules.moves_match_counts(readings, positions + [next], later.well.tally.moves)
+  prove track_rules.changes_match_moves(later.changes, later.well.tally.moves)
+  prove track_rules.notes_misfits(readings, pipes, positions + [next], later.changes)
+}
+
+proof fn keeps_other_times(earlier: Tally, later: Tally, at: Moment) {
+  require later.follows(earlier, at)
+  require every move in earlier.moves { move.at < at }
+  claim tally.go_between(tally.made_at(later.moves, at), earlier.count, later.count)
+  claim every other: Moment {
+    other == at or tally.made_at(later.moves, other) == tally.made_at(earlier.moves, other)
+  }
+
+  added = later.moves[earlier.moves.size..]
+  prove later.moves == earlier.moves + added
+  prove tally.made_at(earlier.moves, at) == []
+  prove tally.made_at(added, at) == added
+}
