@@ -41,9 +41,7 @@ pub fn recognize(readings: [Reading], positions: [Position], rig: Rig) -> List<A
   require readings.size == positions.size > 0
   proved require records.are_in_order(readings)
   claim result.size == readings.size - 1
-  claim every i, activity in result {
-    if readings[i + 1].at - readings[i].at > rig.max_gap { activity == :unknown }
-  }
+  claim every i, activity in result { fits_records(activity, readings, positions, rig, i) }
 
   is_rotating = readings.map(reading => may_be_rotating(reading, rig))
   day = Signals { readings, positions, is_rotating: rig.without_spikes(readings, is_rotating), rig }
@@ -63,6 +61,33 @@ pub fn recognize(readings: [Reading], positions: [Position], rig: Rig) -> List<A
   })
 }
 
+// The time from this reading to the next is unknown just if it's a gap, or the hoist is loaded and
+// there's no pump flow. And only an empty hoist is said to do an empty hoist's work.
+pub spec fn fits_records(
+  activity: Activity,
+  readings: [Reading],
+  positions: [Position],
+  rig: Rig,
+  index: Int,
+) -> Bool {
+  if not 0 <= index < min(readings.size, positions.size) - 1 { return false }
+  is_gap = readings[index + 1].at - readings[index].at > rig.max_gap
+  is_carried = positions[index].is_carried
+  (activity == :unknown) == (is_gap or (is_carried and readings[index].pump_flow is none))
+    and not (is_carried and activity.is_hoist_empty)
+}
+
+// Each is the same, or is one kind of a loaded hoist's known work in place of another.
+spec fn is_refined(work: [Activity], earlier: [Activity]) -> Bool {
+  work.size == earlier.size and every i, activity in work {
+    activity == earlier[i] or (is_loaded_work(activity) and is_loaded_work(earlier[i]))
+  }
+}
+
+spec fn is_loaded_work(activity: Activity) -> Bool {
+  activity != :unknown and not activity.is_hoist_empty
+}
+
 // Drilling is only called slide drilling if the string is known to be still.
 fn may_be_rotating(reading: Reading, rig: Rig) -> Bool {
   if reading.rotation is some(rate) { rate.abs() >= rig.min_rotation } else { true }
@@ -74,6 +99,9 @@ fn Signals.is_pumping(self, i: Size) -> Bool? { (try @readings[i].pump_flow) >= 
 
 // What the empty hoist was doing after each reading, and :unknown where it was loaded.
 fn Signals.empty_work(self) -> List<Activity> {
+  claim result.size == @positions.size
+  claim every i, activity in result { @positions[i].is_carried or activity.is_hoist_empty }
+
   var work = List<Activity>()
   for run in runs.of(@positions.map(position => position.is_carried)) {
     activity: Activity = if @positions[run.first].is_carried { :unknown } else { @slips_work(run) }
@@ -97,6 +125,12 @@ fn Signals.slips_work(self, spell: Run) -> Activity {
 
 // What the loaded hoist was doing after each reading, and :unknown where it was empty.
 fn Signals.loaded_work(self) -> List<Activity> {
+  proved require @readings.size == @positions.size
+  claim result.size == @readings.size - 1
+  claim every i, activity in result {
+    not @positions[i].is_carried or fits_records(activity, @readings, @positions, @rig, i)
+  }
+
   var work = List.filled_by(@readings.size - 1, i => @first_impression(i))
   @join_drilling(edit work)
   @drop_slight_progress(edit work)
@@ -142,6 +176,8 @@ fn relabel(edit work: List<Activity>, run: Run, activity: Activity) {
 }
 
 fn Signals.join_drilling(self, edit work: List<Activity>) {
+  claim is_refined(work, old work)
+
   for run in runs.of(work) {
     before = work.get(run.first - 1) else continue
     is_pause = work[run.first] == :circulating
@@ -158,6 +194,8 @@ fn Signals.stays_on_bottom(self, run: Run) -> Bool {
 }
 
 fn Signals.drop_slight_progress(self, edit work: List<Activity>) {
+  claim is_refined(work, old work)
+
   for run in runs.of(work) {
     drilled = @positions[run.end].hole - @positions[run.first].hole
     if work[run.first] is :drilling | :sliding and drilled < least_drilled {
@@ -176,6 +214,9 @@ fn Signals.absorb(
   longest: Duration,
   into: [Activity],
 ) {
+  proved require is_loaded_work(lull) and every activity in into { is_loaded_work(activity) }
+  claim is_refined(work, old work)
+
   for run in runs.of(work) {
     if work[run.first] != lull or @duration(run) > longest { continue }
     neighbors = [run.first - 1, run.end].filter_map(i => work.get(i))
@@ -187,6 +228,8 @@ fn Signals.absorb(
 
 // Lifting the string with the pumps on is only pulling out if the pipe that was lifted is removed.
 fn Signals.mark_pumping_out(self, edit loaded: List<Activity>, empty: [Activity]) {
+  claim is_refined(loaded, old loaded)
+
   var leads_to_removal = false
   for run in reverse runs.of(List.filled_by(loaded.size, i => (loaded[i], @movement(i)))) {
     if empty[run.end] == :removing_pipe { leads_to_removal = true }

@@ -53,7 +53,7 @@ pub fn rebuild(
   }
 
   claim if succeeds { result.reports_only_real_disagreements() }
-  claim if succeeds { result.goes_by_hook_load() }
+  claim if succeeds { result.goes_by_hook_load() and result.logs_what_it_knows() }
   claim if succeeds { result.reports_each_miscount() }
   claim if succeeds {
     steady = hoist.without_glitches(result.records.readings, rig)
@@ -90,6 +90,17 @@ pub spec fn Day.leaves_gaps_unknown(self) -> Bool {
         timeline.show(@log, readings[i].at, readings[i + 1].at, :unknown)
       }
     }
+}
+
+pub spec fn Day.logs_what_it_knows(self) -> Bool {
+  readings = @records.readings
+  every i in 0..readings.size - 1 {
+    every span in @log {
+      if max(span.from, readings[i].at) < min(span.to, readings[i + 1].at) {
+        activity.fits_records(span.activity, readings, @track.positions, @rig, i)
+      }
+    }
+  }
 }
 
 pub spec fn Day.goes_by_hook_load(self) -> Bool {

@@ -84,14 +84,18 @@ const longest_trip_stop = 10m
 // Makes each trip one activity, as a daily report has it, by counting its connections as part of
 // it.
 pub fn fold_trips(readings: [Reading], take activities: List<Activity>) -> List<Activity> {
-  claim result.size == (old activities).size
-  claim every i, activity in old activities {
-    if activity == :unknown { result[i] == :unknown }
-  }
+  claim only_folds(result, old activities)
 
   fold_trip(readings, edit activities, :pulling_out, :removing_pipe)
   fold_trip(readings, edit activities, :running_in, :adding_pipe)
   activities
+}
+
+// Each is the same, or was known and has become part of a trip.
+pub spec fn only_folds(folded: [Activity], activities: [Activity]) -> Bool {
+  folded.size == activities.size and every i, activity in activities {
+    folded[i] == activity or (activity != :unknown and folded[i] is :pulling_out | :running_in)
+  }
 }
 
 fn fold_trip(
@@ -100,10 +104,8 @@ fn fold_trip(
   moving: Activity,
   connecting: Activity,
 ) {
-  claim activities.size == (old activities).size
-  claim every i, activity in old activities {
-    if activity == :unknown { activities[i] == :unknown }
-  }
+  proved require moving is :pulling_out | :running_in
+  claim only_folds(activities, old activities)
 
   is_stopped =
     activities.map(activity => activity is :idle | :in_slips | :adding_pipe | :removing_pipe)
