@@ -2,6 +2,7 @@
 import ./records { Reading }
 import ./rig { Rig }
 import ./runs { Run }
+import ./track_rules
 import ./tracking { Position }
 import ./units { Metres, apart }
 
@@ -43,6 +44,8 @@ pub fn recognize(readings: [Reading], positions: [Position], rig: Rig) -> List<A
   claim result.size == readings.size - 1
   claim every i, activity in result { fits_records(activity, readings, positions, rig, i) }
 
+  claim marks_connections(result, readings, positions, rig)
+
   is_rotating = readings.map(reading => may_be_rotating(reading, rig))
   day = Signals { readings, positions, is_rotating: rig.without_spikes(readings, is_rotating), rig }
   empty = day.empty_work()
@@ -77,6 +80,59 @@ pub spec fn fits_records(
     and not (is_carried and activity.is_hoist_empty)
 }
 
+// The hoist is empty from reading `first` until `end`, the records show all of that and a loaded
+// reading on each side, and the string in the hole comes out of it with another length.
+pub spec fn is_connection(
+  readings: [Reading],
+  positions: [Position],
+  rig: Rig,
+  first: Int,
+  end: Int,
+) -> Bool {
+  0 < first < end < positions.size
+    and positions[first - 1].is_carried
+    and positions[end].is_carried
+    and (every i in first..end { not positions[i].is_carried })
+    and track_rules.is_unbroken(readings, rig, first - 1, end)
+    and positions[first].string_length != 0
+    and positions[first].string_length != positions[end].string_length
+}
+
+pub spec fn connection_work(before: Position, after: Position) -> Activity {
+  if after.string_length > before.string_length { :adding_pipe } else { :removing_pipe }
+}
+
+// All of each connection is adding or removing pipe, and nothing else is.
+pub spec fn marks_connections(
+  work: [Activity],
+  readings: [Reading],
+  positions: [Position],
+  rig: Rig,
+) -> Bool {
+  work.size <= positions.size
+    and (every end in 0..=work.size {
+      every first in 0..end {
+        if is_connection(readings, positions, rig, first, end) {
+          every i in first..end { work[i] == connection_work(positions[first], positions[end]) }
+        }
+      }
+    })
+    and every i, activity in work {
+      if activity is :adding_pipe | :removing_pipe { is_in_connection(readings, positions, rig, i) }
+    }
+}
+
+pub spec fn is_in_connection(
+  readings: [Reading],
+  positions: [Position],
+  rig: Rig,
+  index: Int,
+) -> Bool {
+  any end in index + 1..positions.size {
+    any first in 0..=index { is_connection(readings, positions, rig, first, end) }
+  }
+}
+
 // Each is the same, or is one kind of a loaded hoist's known work in place of another.
 spec fn is_refined(work: [Activity], earlier: [Activity]) -> Bool {
   work.size == earlier.size and every i, activity in work {
@@ -101,9 +157,35 @@ fn Signals.is_pumping(self, i: Size) -> Bool? { (try @readings[i].pump_flow) >= 
 fn Signals.empty_work(self) -> List<Activity> {
   claim result.size == @positions.size
   claim every i, activity in result { @positions[i].is_carried or activity.is_hoist_empty }
+  claim marks_connections(result, @readings, @positions, @rig)
 
   var work = List<Activity>()
-  for run in runs.of(@positions.map(position => position.is_carried)) {
+  spells = runs.of(@positions.map(position => position.is_carried))
+  for done, run in spells {
+    invariant work.size == if done == 0 { 0 } else { spells[done - 1].end }
+    invariant every i, activity in work { @positions[i].is_carried or activity.is_hoist_empty }
+    invariant marks_connections(work, @readings, @positions, @rig)
+
+    prove run.first == work.size
+    prove every i in run.first..run.end {
+      @positions[i].is_carried == @positions[run.first].is_carried
+    }
+
+    prove run.first == 0 or @positions[run.first - 1].is_carried != @positions[run.first].is_carried
+    prove run.end == @positions.size
+      or @positions[run.end].is_carried != @positions[run.first].is_carried
+    prove every end in run.first + 1..=run.end {
+      every first in 0..end {
+        if is_connection(@readings, @positions, @rig, first, end) {
+          first == run.first and end == run.end
+        }
+      }
+    }
+
+    prove if is_connection(@readings, @positions, @rig, run.first, run.end) {
+      every i in run.first..run.end { is_in_connection(@readings, @positions, @rig, i) }
+    }
+
     activity: Activity = if @positions[run.first].is_carried { :unknown } else { @slips_work(run) }
     work.grow_to(run.end, activity)
   }
@@ -113,6 +195,16 @@ fn Signals.empty_work(self) -> List<Activity> {
 
 // A spell with the hoist empty is a connection if it's recorded whole, and changes the string.
 fn Signals.slips_work(self, spell: Run) -> Activity {
+  proved require spell.end <= @positions.size
+  proved require every i in spell.first..spell.end { not @positions[i].is_carried }
+  proved require spell.first == 0 or @positions[spell.first - 1].is_carried
+  proved require spell.end == @positions.size or @positions[spell.end].is_carried
+  claim if is_connection(@readings, @positions, @rig, spell.first, spell.end) {
+    result == connection_work(@positions[spell.first], @positions[spell.end])
+  } else {
+    result is :in_slips | :out_of_hole
+  }
+
   if @positions[spell.first].string_length == 0 { return :out_of_hole }
   if spell.first == 0 or spell.end == @positions.size { return :in_slips }
   for index in spell.first..=spell.end {

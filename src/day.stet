@@ -1,18 +1,15 @@
 // Puts the whole day together from the records and the pipe list.
 import time
-import ./activity { Activity }
+import ./activity
+import ./connection { Connection }
 import ./depth_check { Disagreement }
 import ./hoist
 import ./pipe_list { Pipe }
 import ./records { Records }
 import ./rig { Rig }
-import ./runs
 import ./timeline { Period, Span }
 import ./track_rules
 import ./tracking { Position, Track }
-
-// From setting the string in the slips to picking it up again, with pipe added or removed.
-pub data Connection { span: Span, before: Position, after: Position }
 
 pub data Day {
   records: Records,
@@ -56,6 +53,10 @@ pub fn rebuild(
   claim if succeeds { result.goes_by_hook_load() and result.logs_what_it_knows() }
   claim if succeeds { result.reports_each_miscount() }
   claim if succeeds {
+    connection.are_all(result.connections, result.records.readings, result.track.positions, rig)
+  }
+
+  claim if succeeds {
     steady = hoist.without_glitches(result.records.readings, rig)
     track_rules.hold(steady, result.pipes, rig, result.track)
   }
@@ -63,17 +64,7 @@ pub fn rebuild(
   readings = records.readings[..]
   track = tracking.follow(readings, pipes, rig)
   var activities = activity.recognize(readings, track.positions, rig)
-  var connections = List<Connection>()
-  for run in runs.of(activities) {
-    work = activities[run.first]
-    if work is not :adding_pipe | :removing_pipe { continue }
-    connections.push(Connection {
-      span: Span { from: readings[run.first].at, to: readings[run.end].at, activity: work },
-      before: track.positions[run.first],
-      after: track.positions[run.end],
-    })
-  }
-
+  connections = connection.find(readings, track.positions, activities, rig)
   if not options.shows_each_stand { activities = timeline.fold_trips(readings, activities) }
   period = timeline.day_of(records, options.day_starts)
   log = timeline.lay_out(period, records, activities)

@@ -1,0 +1,100 @@
+// Times each connection.
+part proofs/connection
+
+import ./activity { Activity, connection_work, is_connection }
+import ./records { Reading }
+import ./rig { Rig }
+import ./runs { Run }
+import ./timeline { Span }
+import ./tracking { Position }
+
+// From setting the string in the slips to picking it up again, with pipe added or removed.
+pub data Connection { span: Span, before: Position, after: Position }
+
+pub fn find(
+  readings: [Reading],
+  positions: [Position],
+  activities: [Activity],
+  rig: Rig,
+) -> List<Connection> {
+  proved require records.are_in_order(readings)
+  proved require readings.size == positions.size == activities.size + 1
+  proved require activity.marks_connections(activities, readings, positions, rig)
+  claim are_all(result, readings, positions, rig)
+
+  var found = List<Connection>()
+  spells = runs.of(activities)
+  for done, run in spells {
+    invariant are_all_until(
+      found,
+      readings,
+      positions,
+      rig,
+      if done == 0 { 0 } else { spells[done - 1].end },
+    )
+
+    proof is_whole(readings, positions, activities, rig, run)
+    work = activities[run.first]
+    if work is not :adding_pipe | :removing_pipe { continue }
+    found.push(Connection {
+      span: Span { from: readings[run.first].at, to: readings[run.end].at, activity: work },
+      before: positions[run.first],
+      after: positions[run.end],
+    })
+
+    prove found[found.size - 1].is_from(readings, positions, run.first, run.end)
+  }
+
+  found
+}
+
+// They're the connections that the readings show, each once and in order.
+pub spec fn are_all(
+  found: [Connection],
+  readings: [Reading],
+  positions: [Position],
+  rig: Rig,
+) -> Bool {
+  are_all_until(found, readings, positions, rig, positions.size - 1)
+}
+
+pub spec fn are_all_until(
+  found: [Connection],
+  readings: [Reading],
+  positions: [Position],
+  rig: Rig,
+  last: Int,
+) -> Bool {
+  (every i in 1..found.size { found[i - 1].span.to <= found[i].span.from })
+    and (every each in found {
+      any end in 0..=last {
+        any first in 0..end {
+          is_connection(readings, positions, rig, first, end)
+            and each.is_from(readings, positions, first, end)
+        }
+      }
+    })
+    and every end in 0..=last {
+      every first in 0..end {
+        if is_connection(readings, positions, rig, first, end) {
+          any each in found { each.is_from(readings, positions, first, end) }
+        }
+      }
+    }
+}
+
+// It's timed from the first empty reading to the first loaded one.
+pub spec fn Connection.is_from(
+  self,
+  readings: [Reading],
+  positions: [Position],
+  first: Int,
+  end: Int,
+) -> Bool {
+  0 <= first < end < min(readings.size, positions.size)
+    and @span.from == readings[first].at
+    and @span.to == readings[end].at
+    and @span.activity == connection_work(@before, @after)
+    and @before == positions[first]
+    and @after == positions[end]
+}
