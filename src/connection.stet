@@ -5,7 +5,9 @@ import ./activity { Activity, connection_work, is_connection }
 import ./records { Reading }
 import ./rig { Rig }
 import ./runs { Run }
+import ./tally { Move }
 import ./timeline { Span }
+import ./track_rules
 import ./tracking { Position }
 
 // From setting the string in the slips to picking it up again, with pipe added or removed.
@@ -97,4 +99,16 @@ pub spec fn Connection.is_from(
     and @span.activity == connection_work(@before, @after)
     and @before == positions[first]
     and @after == positions[end]
+}
+
+// The pipes between its two counts are the only ones that move during it, and they move at its end,
+// the way that it says.
+pub spec fn Connection.matches(self, moves: [Move]) -> Bool {
+  tally.go_between(tally.made_at(moves, @span.to), @before.pipes, @after.pipes)
+    and (every move in moves { not @span.from < move.at < @span.to })
+    and if @span.activity == :adding_pipe {
+      @after.pipes >= @before.pipes
+    } else {
+      @after.pipes <= @before.pipes
+    }
 }

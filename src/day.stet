@@ -54,6 +54,7 @@ pub fn rebuild(
   claim if succeeds { result.reports_each_miscount() }
   claim if succeeds {
     connection.are_all(result.connections, result.records.readings, result.track.positions, rig)
+      and every each in result.connections { each.matches(result.track.tally.moves) }
   }
 
   claim if succeeds {
@@ -65,6 +66,7 @@ pub fn rebuild(
   track = tracking.follow(readings, pipes, rig)
   var activities = activity.recognize(readings, track.positions, rig)
   connections = connection.find(readings, track.positions, activities, rig)
+  proof connection.match_moves(connections, readings, track.positions, rig, track.tally.moves)
   if not options.shows_each_stand { activities = timeline.fold_trips(readings, activities) }
   period = timeline.day_of(records, options.day_starts)
   log = timeline.lay_out(period, records, activities)

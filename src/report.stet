@@ -4,6 +4,7 @@ import unicode
 import zone
 import ./activity { Activity }
 import ./day { Day }
+import ./tally
 import ./timeline { Span }
 import ./tracking { Evidence }
 import ./units { Metres }
@@ -153,12 +154,9 @@ fn connections(day: Day, style: Style) -> Table {
   table
 }
 
-// The pipes that take the count from one number to the other, in the order that they move.
 fn pipe_names(day: Day, before: Size, after: Size) -> Text {
   if before == after { return "(not on the list)" }
-  var names = day.pipes[min(before, after)..max(before, after)].map(pipe => pipe.id)
-  if after < before { names.reverse() }
-  names.join(", ")
+  tally.pipes_between(before, after).map(pipe => day.pipes[pipe].id).join(", ")
 }
 
 fn disagreements(day: Day, style: Style) -> Table {

@@ -92,3 +92,25 @@ test "the printed moves are last in, first out, whatever the sensors say" (twitc
 
   expect text(rebuilt).contains("Pipes in hole  12 to {stack.size} ")
 }
+
+// The pipes that entered or left at this time, by the table of moves.
+fn moved_at(rebuilt: Day, time: Str, way: Str) -> Text {
+  rows = csv.rows(as_csv(rebuilt, :pipes), ',')
+  names = rows.filter(row => row[0] == time and row[3] == way).map(row => row[1])
+  if names.is_empty() { "(not on the list)" } else { names.join(", ") }
+}
+
+test "the other tables name the pipes that moved, whatever the sensors say" (
+  twitches: List<Twitch>,
+) {
+  rebuilt = day_of(nonsense(twitches))
+  for row in csv.rows(as_csv(rebuilt, :connections), ',')[1..] {
+    expect row[6]
+      == moved_at(rebuilt, row[1], if row[3] == "adding pipe" { "entered" } else { "left" })
+  }
+
+  for row in csv.rows(as_csv(rebuilt, :doubts), ',')[1..] {
+    expect row[4]
+      == moved_at(rebuilt, row[0], if row[2].starts_with("-") { "left" } else { "entered" })
+  }
+}

@@ -54,6 +54,22 @@ pub spec fn go_between(moves: [Move], before: Int, after: Int) -> Bool {
   }
 }
 
+// The pipes that take the count from one number to the other, in the order that they move.
+pub fn pipes_between(before: Size, after: Size) -> List<Size> {
+  claim result.size == (after - before).abs()
+  claim every moves: List<Move> {
+    if go_between(moves, before, after) {
+      every i, move in moves { result[i] == move.pipe }
+    }
+  }
+
+  if after < before {
+    List.filled_by(before - after, i => before - 1 - i)
+  } else {
+    List.filled_by(after - before, i => before + i)
+  }
+}
+
 pub spec fn made_at(moves: [Move], at: Moment) -> [Move] { moves.filter(move => move.at == at) }
 
 fn running_totals(pipes: [Pipe]) -> List<Metres> {

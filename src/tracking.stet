@@ -50,6 +50,11 @@ pub fn follow(readings: [Reading], pipes: [Pipe], rig: Rig) -> Track {
     track_rules.hold(hoist.without_glitches(readings, rig), pipes, rig, result)
   }
 
+  claim if succeeds {
+    track_rules.keeps_string(readings, rig, result.positions)
+      and track_rules.moves_match_counts(readings, result.positions, result.tally.moves)
+  }
+
   claim if rig.pipes_in_hole is some(count) and count <= pipes.size { succeeds }
 
   sensors = Sensors {

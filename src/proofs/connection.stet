@@ -32,3 +32,52 @@ proof fn is_whole(
     }
   }
 }
+
+pub proof fn match_moves(
+  found: [Connection],
+  readings: [Reading],
+  positions: [Position],
+  rig: Rig,
+  moves: [Move],
+) {
+  require records.are_in_order(readings), readings.size == positions.size
+  require are_all(found, readings, positions, rig)
+  require track_rules.keeps_string(readings, rig, positions)
+  require track_rules.counts_with_the_string(positions)
+  require track_rules.moves_match_counts(readings, positions, moves)
+  claim every each in found { each.matches(moves) }
+
+  prove every each in found {
+    every end in 0..positions.size {
+      every first in 0..end {
+        if is_connection(readings, positions, rig, first, end)
+            and each.is_from(readings, positions, first, end) {
+          each.matches(moves)
+        }
+      }
+    }
+  } by {
+    keeps_string_in_slips(readings, positions, rig, first, end - 1)
+    prove every i in first + 1..end { positions[i].pipes == positions[i - 1].pipes }
+    prove every i in first + 1..end { tally.made_at(moves, readings[i].at).size == 0 }
+    prove every move in moves { not readings[first].at < move.at < readings[end].at }
+  }
+}
+
+proof fn keeps_string_in_slips(
+  readings: [Reading],
+  positions: [Position],
+  rig: Rig,
+  first: Int,
+  last: Int,
+) {
+  require 0 <= first <= last < positions.size
+  require track_rules.keeps_string(readings, rig, positions)
+  require every i in first..=last { not positions[i].is_carried }
+  claim positions[last].pipes == positions[first].pipes
+  claim positions[last].string_length == positions[first].string_length
+
+  if first < last {
+    keeps_string_in_slips(readings, positions, rig, first, last - 1)
+  }
+}
