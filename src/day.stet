@@ -1,4 +1,6 @@
 // Puts the whole day together from the records and the pipe list.
+part proofs/day
+
 import time
 import ./activity
 import ./connection { Connection }
@@ -9,7 +11,8 @@ import ./records { Records }
 import ./rig { Rig }
 import ./timeline { Period, Span }
 import ./track_rules
-import ./tracking { Position, Track }
+import ./tracking { Track }
+import ./units { Metres }
 
 pub data Day {
   records: Records,
@@ -52,6 +55,10 @@ pub fn rebuild(
   claim if succeeds { result.reports_only_real_disagreements() }
   claim if succeeds { result.goes_by_hook_load() and result.logs_what_it_knows() }
   claim if succeeds { result.reports_each_miscount() }
+  claim if succeeds {
+    track_rules.keeps_count(result.records.readings, rig, result.track.positions)
+  }
+
   claim if succeeds {
     connection.are_all(result.connections, result.records.readings, result.track.positions, rig)
       and every each in result.connections { each.matches(result.track.tally.moves) }
@@ -128,20 +135,75 @@ pub spec fn Day.reports_only_real_disagreements(self) -> Bool {
   }
 }
 
-// How things stood as one activity gave way to the next, or none if the records don't say. The
-// first loaded reading after a spell in the slips shows travel that belongs to the work that
-// follows.
-pub fn Day.position_at(self, at: Moment) -> Position? {
-  index = @records.readings.partition_point(reading => reading.at < at)
-  if @records.readings.get(index)?.at != at { return none }
-  position = @track.positions[index]
-  if position.counted_depth is none { return none }
-  before = @track.positions.get(index - 1) else return position
-  if before.is_carried
-      or before.counted_depth is none
-      or @rig.has_gap_before(@records.readings, index) {
-    return position
+pub data Depths { bit: Metres, hole: Metres }
+
+// The depths as one activity gave way to the next, or none if the records don't say. The first
+// loaded reading after a spell in the slips shows travel that belongs to the work that follows.
+pub fn Day.depths_at(self, at: Moment) -> Depths? {
+  claim if @is_well_formed() {
+    (result is not none) == any i, reading in @records.readings {
+      reading.at == at and @track.positions[i].counted_depth is not none
+    }
   }
 
-  Position { ..position, bit: before.bit, hole: before.hole }
+  claim if @is_well_formed() and result is some(depths) {
+    every i, reading in @records.readings { reading.at != at or @shows(depths, i) }
+  }
+
+  index = @records.readings.partition_point(reading => reading.at < at)
+  if @records.readings.get(index)?.at != at { return none }
+  if @track.positions[index].counted_depth is none { return none }
+  was_in_slips = @track.positions.get(index - 1) is some(before)
+    and not before.is_carried
+    and before.counted_depth is not none
+    and not @rig.has_gap_before(@records.readings, index)
+  position = @track.positions[if was_in_slips { index - 1 } else { index }]
+  Depths { bit: position.bit, hole: position.hole }
+}
+
+pub spec fn Day.is_well_formed(self) -> Bool { @track.positions.size == @records.readings.size }
+
+// They're the depths at this reading, or in the slips just before it if those are known.
+pub spec fn Day.shows(self, depths: Depths, index: Int) -> Bool {
+  if not 0 <= index < @track.positions.size { return false }
+  before = @track.positions[max(index - 1, 0)]
+  is_resting = not before.is_carried
+    and before.counted_depth is not none
+    and not track_rules.is_after_gap(@records.readings, @rig, index)
+  position = if is_resting { before } else { @track.positions[index] }
+  depths.bit == position.bit and depths.hole == position.hole
+}
+
+// The depths in the log keep the rules too. The hole never gets shallower, the bit is within it,
+// and a line of the empty hoist's work ends with the bit exactly where it began.
+pub proof fn logged_depths_keep_rules(
+  records: Records,
+  pipes: List<Pipe>,
+  rig: Rig,
+  options: LogOptions,
+  from: Moment,
+  to: Moment,
+) {
+  claim if rebuild(records, pipes, rig, options) returns day
+      and day.depths_at(from) is some(start) {
+    start.bit <= start.hole
+      and if from < to and day.depths_at(to) is some(end) {
+        is_empty = any span in day.log {
+          span.from == from and span.to == to and span.activity.is_hoist_empty
+        }
+
+        start.hole <= end.hole and (not is_empty or start.bit == end.bit)
+      }
+  }
+
+  if rebuild(records, pipes, rig, options) returns day
+      and day.depths_at(from) is some(start)
+      and from < to
+      and day.depths_at(to) is some(end) {
+    readings = day.records.readings
+    if readings.find_where(reading => reading.at == from) is some(first)
+        and readings.find_where(reading => reading.at == to) is some(last) {
+      depths_keep_rules(day, first, last, start, end)
+    }
+  }
 }

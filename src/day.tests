@@ -41,8 +41,8 @@ test "the log's depths keep the rules, whatever the sensors say" (twitches: List
   day = day_of(nonsense(twitches))
   expect day.period.duration() >= 24h
   for span in day.log {
-    start = day.position_at(span.from) else continue
-    end = day.position_at(span.to) else continue
+    start = day.depths_at(span.from) else continue
+    end = day.depths_at(span.to) else continue
     expect start.hole <= end.hole and end.bit <= end.hole
     if span.activity.is_hoist_empty { expect start.bit == end.bit }
   }
@@ -59,5 +59,5 @@ test "after a gap, the log gives no depth until the hoist finds the string again
   day = day_of(crew)
   slips = day.log[3]
   expect slips.activity == :in_slips
-  expect day.position_at(slips.from) is none and day.position_at(slips.to)?.bit == 114
+  expect day.depths_at(slips.from) is none and day.depths_at(slips.to)?.bit == 114
 }

@@ -117,8 +117,8 @@ fn table_for(section: Section, day: Day, style: Style) -> Table {
 fn activities(day: Day, style: Style) -> Table {
   var table = Table { columns: [:from, :to, :duration, :activity, :bit_from, :bit_to, :hole] }
   for span in day.log {
-    start = day.position_at(span.from)
-    end = day.position_at(span.to)
+    start = day.depths_at(span.from)
+    end = day.depths_at(span.to)
     table.rows.push(style.span(span) + [depth(start?.bit), depth(end?.bit), depth(end?.hole)])
   }
 

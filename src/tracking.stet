@@ -52,6 +52,7 @@ pub fn follow(readings: [Reading], pipes: [Pipe], rig: Rig) -> Track {
 
   claim if succeeds {
     track_rules.keeps_string(readings, rig, result.positions)
+      and track_rules.keeps_count(readings, rig, result.positions)
       and track_rules.moves_match_counts(readings, result.positions, result.tally.moves)
   }
 

@@ -1,0 +1,39 @@
+part of day
+
+proof fn depths_keep_rules(day: Day, first: Int, last: Int, start: Depths, end: Depths) {
+  spec readings = day.records.readings
+  spec positions = day.track.positions
+
+  require 0 <= first < last < readings.size == positions.size
+  require track_rules.keeps_rules(positions), track_rules.keeps_count(readings, day.rig, positions)
+  require day.logs_what_it_knows(), positions[first].counted_depth is not none
+  require day.shows(start, first), day.shows(end, last)
+
+  claim start.hole <= end.hole
+  claim every span in day.log {
+    if span.from == readings[first].at
+        and span.to == readings[last].at
+        and span.activity.is_hoist_empty {
+      start.bit == end.bit
+    }
+  }
+
+  prove every later in 0..positions.size {
+    every earlier in 0..later { positions[earlier].hole <= positions[later].hole }
+  }
+
+  prove every span in day.log {
+    if span.from == readings[first].at
+        and span.to == readings[last].at
+        and span.activity.is_hoist_empty {
+      start.bit == end.bit
+    }
+  } by {
+    prove every i in first..last {
+      activity.fits_records(span.activity, readings, positions, day.rig, i)
+    }
+
+    prove track_rules.is_unbroken(readings, day.rig, first, last)
+    track_rules.bit_rests(readings, day.rig, positions, first, last - 1)
+  }
+}
