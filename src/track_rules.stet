@@ -15,6 +15,7 @@ pub spec fn hold(readings: [Reading], pipes: [Pipe], rig: Rig, track: Track) -> 
   is_carried = positions.map(position => position.is_carried)
   positions.size == readings.size
     and keeps_rules(positions)
+    and is_dug_by_the_bit(rig, positions)
     and keeps_string(readings, rig, positions)
     and hands_over_in_place(readings, rig, is_carried, positions)
     and finds_bit_where_left(readings, rig, is_carried, positions)
@@ -33,6 +34,13 @@ pub spec fn keeps_rules(positions: [Position]) -> Bool {
     before = positions[i - 1]
     after = positions[i]
     after.hole >= before.hole and (before.is_carried or after.is_carried or after.bit == before.bit)
+  }
+}
+
+// The hole is no deeper than it was said to be, or than the bit has been.
+pub spec fn is_dug_by_the_bit(rig: Rig, positions: [Position]) -> Bool {
+  every i, position in positions {
+    position.hole == max(position.bit, if i == 0 { rig.hole_depth } else { positions[i - 1].hole })
   }
 }
 

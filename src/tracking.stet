@@ -129,6 +129,11 @@ fn starting_well(sensors: Sensors, pipes: [Pipe]) -> Well {
       == if not result.is_carried and result.bit <= result.tolerance { 0 } else { count }
   }
 
+  claim if succeeds {
+    result.hole == max(result.bit, sensors.rig.hole_depth)
+      and (not result.is_carried or hangs_at(result, sensors, 0))
+  }
+
   rig = sensors.rig
   first_loaded = sensors.is_loaded.find(true)
   var count = rig.pipes_in_hole else {

@@ -35,7 +35,7 @@ spec fn is_bit_step(sensors: Sensors, index: Int, earlier: Tracker, later: Track
   keeps_string = after.tally.count == before.tally.count
     and after.tally.exact_length() == before.tally.exact_length()
   sensors.is_loaded.get(index) == after.is_carried
-    and after.hole >= before.hole
+    and after.hole == max(before.hole, after.bit)
     and after.tolerance == before.tolerance
     and after.tally.totals == before.tally.totals
     and later.is_lost == not (after.is_carried or is_followed)
@@ -70,6 +70,7 @@ spec fn has_followed_bit(
     and (positions.size == 0 or describes(positions[positions.size - 1], tracker))
     and (every i, position in positions { position.is_carried == sensors.is_loaded[i] })
     and track_rules.keeps_rules(positions)
+    and track_rules.is_dug_by_the_bit(rig, positions)
     and track_rules.keeps_string(readings, rig, positions)
     and track_rules.hands_over_in_place(readings, rig, sensors.is_loaded, positions)
     and track_rules.counts_with_the_string(positions)
@@ -87,6 +88,7 @@ proof fn follows_bit(
 ) {
   require has_followed_bit(sensors, pipes, earlier, positions)
   require is_bit_step(sensors, positions.size, earlier, later), describes(next, later)
+  require positions.size > 0 or next.hole == max(next.bit, sensors.rig.hole_depth)
   claim has_followed_bit(sensors, pipes, later, positions + [next])
 }
 
