@@ -133,3 +133,10 @@ test "rotation that starts between two readings doesn't show as slide drilling" 
   crew.drill_down()
   expect story(crew) == "circulating, drilling"
 }
+
+test "drilling without a record of rotation isn't called slide drilling" {
+  var crew = Crew()
+  crew.drill_down()
+  for edit reading in crew.readings { reading.rotation = none }
+  expect story(crew) == "drilling"
+}

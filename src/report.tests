@@ -114,3 +114,26 @@ test "the other tables name the pipes that moved, whatever the sensors say" (
       == moved_at(rebuilt, row[0], if row[2].starts_with("-") { "left" } else { "entered" })
   }
 }
+
+test "the printed log has no gap, and the totals add it up" (twitches: List<Twitch>) {
+  rebuilt = day_of(nonsense(twitches))
+  var reached = "1970-01-01 00:00:00", seconds = Map<Text, Int>()
+  for row in csv.rows(as_csv(rebuilt, :activities), ',')[1..] {
+    expect row[0] == reached
+    reached = row[1]
+    seconds.get_or_insert(row[3], 0) += row[2].to_int() else panic("that's whole seconds")
+  }
+
+  expect reached == "1970-01-02 00:00:00" and seconds.values().sum() == 86_400
+  totals = csv.rows(as_csv(rebuilt, :totals), ',')[1..].map(row => "{row[0]} {row[1]}")
+  expect totals.sorted() == seconds.map((label, total) => "{label} {total}").sorted()
+}
+
+test "records that outlast the day have dates in the log" {
+  var crew = Crew()
+  crew.circulate(60)
+  crew.now += 24h
+  crew.circulate(60)
+  expect text(day_of(crew))
+    .contains("1970-01-02 06:01:00  1970-01-02 06:01:59   0:00:59  circulating")
+}

@@ -64,6 +64,15 @@ test "the starting count isn't guessed from a depth that's recorded after a conn
   expect track_of(crew) fails :count_unknown
 }
 
+test "nor from one that's recorded after a gap" {
+  var crew = Crew()
+  crew.spend("idle", 5)
+  for edit reading in crew.readings { reading.recorded_depth = none }
+  crew.now += 1h
+  crew.spend("idle", 5)
+  expect track_of(crew) fails :count_unknown
+}
+
 test "heights are taken from the rig floor" {
   var crew = Crew()
   crew.spend("idle", 5)
@@ -149,4 +158,14 @@ test "a jolt soon after the hoist takes hold doesn't lose the string's travel" {
   crew.spend("idle", 1)
   crew.readings[taken + each(2..15)].hook_load = 20.0
   expect track_of(crew).end() is Position { bit: 142.75, pipes: 15, .. }
+}
+
+test "a day that begins with the bit at the floor has no pipe in the hole" {
+  var crew = Crew { ..Crew(), count: 3, bit: 0, height: 28.75, is_carried: false }
+  crew.spend("out of hole", 60)
+  crew.is_carried = true
+  crew.hoist_to("running in", 1)
+  track = track_of(crew, Rig { ..test_rig, pipes_in_hole: 3 })
+  expect track.positions[0].pipes == 0 and track.end().pipes == 3
+  expect track.tally.moves.map(move => move.pipe) == [0, 1, 2]
 }

@@ -36,3 +36,11 @@ tail -n 1 connections | grep -q ',348,J348$'
 table disagreements
 period=$(sed 1d disagreements | tr -d '"' | cut -d, -f1,2)
 test "$period" = '2027-01-08 12:00:00,2027-01-09 00:00:00'
+
+# A report that can't be written isn't taken for a success.
+if [ -c /dev/full ]; then
+  status=0
+  "$PROGRAM" day.csv pipes.csv --empty-load 30 > /dev/full 2> error || status=$?
+  test "$status" = 3
+  grep -q '^rigday: the output is incomplete' error
+fi
