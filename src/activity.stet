@@ -1,4 +1,6 @@
 // Recognizes what the rig was doing between each reading and the next.
+part proofs/activity
+
 import ./records { Reading }
 import ./rig { Rig }
 import ./runs { Run }
@@ -166,26 +168,7 @@ fn Signals.empty_work(self) -> List<Activity> {
     invariant every i, activity in work { @positions[i].is_carried or activity.is_hoist_empty }
     invariant marks_connections(work, @readings, @positions, @rig)
 
-    prove run.first == work.size
-    prove every i in run.first..run.end {
-      @positions[i].is_carried == @positions[run.first].is_carried
-    }
-
-    prove run.first == 0 or @positions[run.first - 1].is_carried != @positions[run.first].is_carried
-    prove run.end == @positions.size
-      or @positions[run.end].is_carried != @positions[run.first].is_carried
-    prove every end in run.first + 1..=run.end {
-      every first in 0..end {
-        if is_connection(@readings, @positions, @rig, first, end) {
-          first == run.first and end == run.end
-        }
-      }
-    }
-
-    prove if is_connection(@readings, @positions, @rig, run.first, run.end) {
-      every i in run.first..run.end { is_in_connection(@readings, @positions, @rig, i) }
-    }
-
+    proof is_one_spell(@readings, @positions, @rig, run)
     activity: Activity = if @positions[run.first].is_carried { :unknown } else { @slips_work(run) }
     work.grow_to(run.end, activity)
   }

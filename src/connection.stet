@@ -43,8 +43,6 @@ pub fn find(
       before: positions[run.first],
       after: positions[run.end],
     })
-
-    prove found[found.size - 1].is_from(readings, positions, run.first, run.end)
   }
 
   found

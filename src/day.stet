@@ -42,31 +42,33 @@ pub fn rebuild(
       and identical(result.rig, rig)
   }
 
+  // The log.
   claim if succeeds {
-    timeline.cover(result.log, result.period.from, result.period.to)
-      and track_rules.keeps_rules(result.track.positions)
+    timeline.encloses(result.period, result.records.readings)
+      and timeline.cover(result.log, result.period.from, result.period.to)
+      and result.leaves_gaps_unknown()
+      and result.logs_what_it_knows()
   }
 
-  claim if succeeds { timeline.encloses(result.period, result.records.readings) }
+  // The bit, the hole and the pipe.
   claim if succeeds {
-    result.leaves_gaps_unknown() and result.reports_each_disagreement()
+    steady = hoist.without_glitches(result.records.readings, rig)
+    result.goes_by_hook_load()
+      and track_rules.hold(steady, result.pipes, rig, result.track)
+      and track_rules.keeps_count(result.records.readings, rig, result.track.positions)
   }
 
-  claim if succeeds { result.reports_only_real_disagreements() }
-  claim if succeeds { result.goes_by_hook_load() and result.logs_what_it_knows() }
-  claim if succeeds { result.reports_each_miscount() }
-  claim if succeeds {
-    track_rules.keeps_count(result.records.readings, rig, result.track.positions)
-  }
-
+  // The connections.
   claim if succeeds {
     connection.are_all(result.connections, result.records.readings, result.track.positions, rig)
       and every each in result.connections { each.matches(result.track.tally.moves) }
   }
 
+  // The disagreements.
   claim if succeeds {
-    steady = hoist.without_glitches(result.records.readings, rig)
-    track_rules.hold(steady, result.pipes, rig, result.track)
+    result.reports_each_disagreement()
+      and result.reports_each_miscount()
+      and result.reports_only_real_disagreements()
   }
 
   readings = records.readings[..]

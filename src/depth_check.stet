@@ -24,8 +24,6 @@ pub fn find(readings: [Reading], positions: [Position], tolerance: Distance) -> 
       each.last < index and is_real(each, readings, positions, tolerance)
     }
 
-    invariant every each in found { shows_largest(each, readings, positions) }
-    invariant are_separate(found)
     invariant if is_open and found.last() is some(open) {
       open.largest.units.abs() > tolerance.units and every i in open.last + 1..index {
         differ(readings[i], positions[i], tolerance.units) != true

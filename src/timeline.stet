@@ -58,9 +58,6 @@ pub fn lay_out(day: Period, records: Records, activities: [Activity]) -> List<Sp
     invariant cover(spans, day.from, readings[index].at)
     invariant every span in spans { span.to <= readings[index].at }
     invariant every i in 0..=index { readings[i].at <= readings[index].at }
-    invariant every i in 0..index {
-      show(spans, readings[i].at, readings[i + 1].at, activities[i])
-    }
 
     extend(edit spans, Span { from: readings[index].at, to: readings[index + 1].at, activity })
   }

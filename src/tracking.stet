@@ -50,6 +50,7 @@ pub fn follow(readings: [Reading], pipes: [Pipe], rig: Rig) -> Track {
     track_rules.hold(hoist.without_glitches(readings, rig), pipes, rig, result)
   }
 
+  // These don't look at heights, so they hold of the readings as they were given too.
   claim if succeeds {
     track_rules.keeps_string(readings, rig, result.positions)
       and track_rules.keeps_count(readings, rig, result.positions)
@@ -66,7 +67,6 @@ pub fn follow(readings: [Reading], pipes: [Pipe], rig: Rig) -> Track {
 
   var tracker = Tracker { well: starting_well(sensors, pipes), is_lost: sensors.starts_lost() }
   spec start = tracker
-  prove has_not_begun(start)
   var positions = List<Position>()
   for index in 0..readings.size {
     invariant positions.size == index and has_followed_bit(sensors, pipes, tracker, positions)
@@ -90,7 +90,6 @@ pub fn follow(readings: [Reading], pipes: [Pipe], rig: Rig) -> Track {
     positions.push(position)
   }
 
-  prove positions.map(position => position.is_carried) == sensors.is_loaded
   proof track_rules.bit_is_found(sensors.readings, rig, sensors.is_loaded, positions)
   Track { positions, changes: tracker.changes, tally: tracker.well.tally }
 }

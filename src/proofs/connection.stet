@@ -59,8 +59,6 @@ pub proof fn match_moves(
   } by {
     keeps_string_in_slips(readings, positions, rig, first, end - 1)
     prove every i in first + 1..end { positions[i].pipes == positions[i - 1].pipes }
-    prove every i in first + 1..end { tally.made_at(moves, readings[i].at).size == 0 }
-    prove every move in moves { not readings[first].at < move.at < readings[end].at }
   }
 }
 

@@ -18,6 +18,7 @@ proof fn depths_keep_rules(day: Day, first: Int, last: Int, start: Depths, end: 
     }
   }
 
+  // What holds from each reading to the next holds between any two.
   prove every later in 0..positions.size {
     every earlier in 0..later { positions[earlier].hole <= positions[later].hole }
   }
@@ -33,7 +34,6 @@ proof fn depths_keep_rules(day: Day, first: Int, last: Int, start: Depths, end: 
       activity.fits_records(span.activity, readings, positions, day.rig, i)
     }
 
-    prove track_rules.is_unbroken(readings, day.rig, first, last)
     track_rules.bit_rests(readings, day.rig, positions, first, last - 1)
   }
 }

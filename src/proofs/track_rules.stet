@@ -22,8 +22,6 @@ pub proof fn bit_is_found(
           and positions[found - 1].counted_depth is not none
       }
     }
-  } by {
-    bit_rests(readings, rig, positions, left + 1, found - 1)
   }
 }
 

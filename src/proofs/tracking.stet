@@ -125,14 +125,6 @@ spec fn has_followed_pipe(
     and track_rules.notes_misfits(readings, pipes, positions, tracker.changes)
 }
 
-spec fn has_not_begun(tracker: Tracker) -> Bool {
-  counted = tracker.well.tally
-  counted.moves.size == 0
-    and tracker.changes.size == 0
-    and counted.count == counted.starting_count
-    and counted.is_all_listed()
-}
-
 proof fn follows_pipe(
   readings: [Reading],
   pipes: [Pipe],
@@ -148,11 +140,7 @@ proof fn follows_pipe(
   claim has_followed_pipe(readings, pipes, later, positions + [next])
 
   at = readings[positions.size].at
-  prove every move in earlier.well.tally.moves { move.at < at }
   keeps_other_times(earlier.well.tally, later.well.tally, at)
-  prove track_rules.moves_match_counts(readings, positions + [next], later.well.tally.moves)
-  prove track_rules.changes_match_moves(later.changes, later.well.tally.moves)
-  prove track_rules.notes_misfits(readings, pipes, positions + [next], later.changes)
 }
 
 proof fn keeps_other_times(earlier: Tally, later: Tally, at: Moment) {
@@ -164,7 +152,6 @@ proof fn keeps_other_times(earlier: Tally, later: Tally, at: Moment) {
   }
 
   added = later.moves[earlier.moves.size..]
-  prove later.moves == earlier.moves + added
   prove tally.made_at(earlier.moves, at) == []
   prove tally.made_at(added, at) == added
 }
