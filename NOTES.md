@@ -8,6 +8,9 @@
   with a kelly would need the kelly's length accounted for.
 - A run has one pipe list, and pipe that's pulled goes back in the same order. A day on which the
   string is rebuilt differently, or casing is run, has to be split into two runs.
+- One `--empty-load` serves the whole run. If weight on the bit takes the hook load down to it, as
+  it may in a shallow hole, the hoist looks empty and that drilling is missed. It shows as a
+  disagreement, if a depth is recorded.
 
 ## Rules that must always hold
 1. Every moment of the day is in exactly one activity, and time that the records don't explain is

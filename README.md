@@ -82,28 +82,67 @@ These options matter most, and `--help` lists the rest.
 
 | Option | What to give |
 |-|-|
-| `--empty-load` | Required. A hook load above the empty hoist's and below the lightest string's. |
+| `--empty-load` | Required. A hook load above the empty hoist's and below the lightest string's, even with weight on the bit. |
 | `--floor-height` | The hoist's height when the top of the pipe is level with the rig floor, if that isn't 0. |
 | `--in-hole` | How many listed pipes hang from the hoist when it's first loaded. Without it, the first recorded depth is believed, so a miscount from the day before goes unnoticed. |
 | `--hole-depth` | The hole's depth, if the day starts with the bit off the bottom. Without it, washing down through old hole looks like drilling. |
 
 ## What's proved, and what's tested
 
-Proved, for any records:
-- The activities run from the start of the reported period to its end, with no gap or overlap. Each
-  gap in the records is labeled unknown, and so is the time before and after them.
-- The bit stays where it is from one reading to the next if the hoist is empty at both. When the
-  hoist takes the string again, matching it to the list corrects the depth by no more than
-  `--pipe-tolerance`, unless the records had a gap. Deciding when the hoist is empty, and at what
-  height it took hold, is only tested.
-- Pipe enters in the order of the list, and a pipe only leaves if it's the latest in the hole to have
-  entered. How many pipes a connection moves is only tested.
-- The hole never gets shallower, and the bit is never below its bottom.
-- Each reading whose recorded and counted depths differ by more than `--depth-tolerance` is inside
-  a disagreement. Each disagreement begins and ends with such a reading, and never comes within
-  half of the tolerance. Working out the counted depth is only tested.
+These are proved of the rebuilt day, for any records, list and options. The claims are on `rebuild`
+in src/day.stet. No day is refused once its files are read, if `--in-hole` is given and within the
+list.
 
-Also only tested: which activity is recognized, the connections' times, the period's start and end,
-reading the files and printing the report. The tests compare the rebuilt day with what a simulated
-crew really did, and run a whole day of ten readings a second. It hasn't been tried on a real rig's
-records. Indexes and sums that the compiler couldn't prove safe are checked at run time.
+**The log**
+- The activities run from the start of the reported period to its end, with no gap or overlap.
+- Time is unknown if it's before or after the records, in a gap, or on a loaded hoist with no pump
+  flow recorded. No other time is.
+- The log's own depths keep the rules: the hole never gets shallower, the bit is within it, and a
+  line for the slips, a connection or time out of the hole ends with the bit exactly where it began.
+
+**The bit and the hole**
+- A hook load that stays on one side of `--empty-load` for longer than `--max-spike` decides whether
+  the hoist is empty. What's made of a briefer one is only tested.
+- The bit stays where it is from one reading to the next if the hoist is empty at both.
+- Wherever the empty hoist goes, the bit is found where it was left, unless the records had a gap.
+  Matching the string to the list may correct it by up to `--pipe-tolerance`. A hoist that was
+  moving as the weight changed hands may also move it, at each end, as far as it went between the
+  two nearest loaded readings. Where it falls within those limits is only tested.
+- The hole never gets shallower, and the bit is never below its bottom. It's no deeper than
+  `--hole-depth` or the deepest that the bit has been.
+- A hoist height is only overruled within `--max-spike` of an impossible leap. That such a glitch is
+  dropped, and what takes its place, are only tested.
+
+**The pipe**
+- Pipe enters in the order of the list, and a pipe only leaves if it's the latest in the hole to
+  have entered. The moves are in order of time, and match the count at every reading.
+- The count only changes when the hoist takes the string, after a gap, or when the hoist lets go at
+  the surface. It begins at `--in-hole`, if that's given and the day doesn't begin out of the hole.
+- Every spell in the slips that's recorded whole, and changes the length of a string that's in the
+  hole, is listed as a connection, from its first empty reading to the first loaded one. Nothing
+  else is.
+- The pipes between the two counts of a connection, or of a change to check, are just those that
+  moved then. None leaves while pipe is being added, or enters while it's being removed.
+- The string is as long as the list makes it, until a change is noted that doesn't fit. That a
+  change which does fit isn't noted, and how one that doesn't is counted, are only tested. So is
+  taking a count from the recorded depth, at the start or across a gap.
+
+**The disagreements**
+- There's a counted depth whenever the hoist is loaded, and from then until a gap. There's one from
+  the start, if no gap comes before the first loaded reading. At any other time, and where no depth
+  is recorded, nothing is checked, and the report doesn't say so.
+- The counted depth is the listed length of the pipe in the hole, less the height of its top.
+- Each reading whose recorded and counted depths differ by more than `--depth-tolerance` is inside
+  just one disagreement. Each disagreement begins and ends with such a reading, never comes within
+  half of the tolerance, and has its largest difference right. Where one is split in two is only
+  tested.
+
+Also only tested: which of the other activities is recognized, the period's start and end, reading
+the files and the options, and printing the report, which includes the pipes' names and the totals.
+Indexes and sums that the compiler couldn't prove safe are checked at run time, and the proofs are
+about the runs that finish.
+
+The tests compare the rebuilt day with what a simulated crew really did. Its hook load is noisy,
+grows with the string, drops with weight on the bit, and takes up to 12 seconds to pass to the
+slips. They also run a whole day of ten readings a second. It hasn't been tried on a real rig's
+records.

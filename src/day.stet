@@ -35,6 +35,8 @@ pub fn rebuild(
   rig: Rig,
   options: LogOptions,
 ) -> Day {
+  claim if rig.pipes_in_hole is some(count) and count <= (old pipes).size { succeeds }
+
   // The rules below are about what was given.
   claim if succeeds {
     identical(result.records, old records)
