@@ -132,6 +132,15 @@ test "a few rows of zeros don't deepen the hole" {
   expect track_of(crew).positions.all(position => position.bit == 105 and position.hole == 105)
 }
 
+test "nor does a glitch that leaps more than once" {
+  var crew = Crew()
+  crew.spend("idle", 60)
+  (first, second) = each((20, 0), (5, 0), (0, 5))
+  crew.readings[20].hoist_height = Metres(first)
+  crew.readings[21].hoist_height = Metres(second)
+  expect track_of(crew).positions.all(position => position.bit == 105 and position.hole == 105)
+}
+
 test "a leap in height that lasts is believed" {
   var crew = Crew()
   crew.spend("idle", 60)
