@@ -56,6 +56,7 @@ pub fn rebuild(
   claim if succeeds {
     steady = hoist.without_glitches(result.records.readings, rig)
     result.goes_by_hook_load()
+      and hoist.has_no_glitch(steady, rig)
       and track_rules.hold(steady, result.pipes, rig, result.track)
       and track_rules.keeps_count(result.records.readings, rig, result.track.positions)
   }

@@ -27,6 +27,7 @@ const top_speed: Metres = 2
 pub fn without_glitches(take readings: List<Reading>, rig: Rig) -> List<Reading> {
   proved require records.are_in_order(readings)
   claim only_drops_glitches(old readings, rig, result)
+  claim has_no_glitch(result, rig)
 
   var departure: Size? = none
   for index in 1..readings.size {
@@ -65,6 +66,24 @@ pub spec fn follows_leap(readings: [Reading], rig: Rig, index: Int) -> Bool {
   index < readings.size and any i in 1..=index {
     is_leap(readings[i - 1], readings[i]) and readings[index].at - readings[i].at <= rig.max_spike
   }
+}
+
+// No impossible leap is followed by one the other way within a spike's time.
+pub spec fn has_no_glitch(readings: [Reading], rig: Rig) -> Bool {
+  every away in 1..readings.size { not is_glitch(readings, rig, away) }
+}
+
+pub spec fn is_glitch(readings: [Reading], rig: Rig, away: Int) -> Bool {
+  0 < away and any back in away + 1..readings.size {
+    is_leap(readings[away - 1], readings[away])
+      and is_leap(readings[back - 1], readings[back])
+      and rises(readings[away - 1], readings[away]) != rises(readings[back - 1], readings[back])
+      and readings[back].at - readings[away].at <= rig.max_spike
+  }
+}
+
+pub spec fn rises(before: Reading, after: Reading) -> Bool {
+  after.hoist_height > before.hoist_height
 }
 
 // More than 2 m for each second, or part of one.
