@@ -29,29 +29,38 @@ pub fn without_glitches(take readings: List<Reading>, rig: Rig) -> List<Reading>
   claim only_drops_glitches(old readings, rig, result)
   claim has_no_glitch(result, rig)
 
-  var departure: Size? = none
-  for index in 1..readings.size {
-    invariant every i in index - 1..readings.size {
-      readings[i].hoist_height == (old readings)[i].hoist_height
+  for away in 1..readings.size {
+    invariant every i in 1..away { not is_glitch(readings, rig, i) }
+    invariant only_drops_glitches(old readings, rig, readings)
+    invariant every i in away..readings.size {
+      not is_leap(readings[i - 1], readings[i]) or is_leap((old readings)[i - 1], (old readings)[i])
     }
 
-    invariant if departure is some(first) {
-      0 < first < index and is_leap((old readings)[first - 1], (old readings)[first])
-    }
-
-    direction = leap(readings[index - 1], readings[index])
-    if direction == 0 { continue }
-    if departure is some(first)
-        and readings[index].at - readings[first].at <= rig.max_spike
-        and direction == -leap(readings[first - 1], readings[first]) {
-      for i in first..index { readings[i].hoist_height = readings[first - 1].hoist_height }
-      departure = none
-    } else {
-      departure = index
-    }
+    back = leap_back(readings, rig, away) else continue
+    for i in away..back { readings[i].hoist_height = readings[away - 1].hoist_height }
   }
 
   readings
+}
+
+// If the height leaps to this reading, finds where it first leaps the other way, if that's soon.
+fn leap_back(readings: [Reading], rig: Rig, away: Size) -> Size? {
+  proved require records.are_in_order(readings), 0 < away < readings.size
+  claim (result is not none) == is_glitch(readings, rig, away)
+  claim if result is some(back) {
+    away < back < readings.size
+      and is_leap(readings[back - 1], readings[back])
+      and readings[back].at - readings[away].at <= rig.max_spike
+  }
+
+  direction = leap(readings[away - 1], readings[away])
+  if direction == 0 { return none }
+  for back in away + 1..readings.size {
+    if readings[back].at - readings[away].at > rig.max_spike { break }
+    if leap(readings[back - 1], readings[back]) == -direction { return back }
+  }
+
+  none
 }
 
 // Nothing but a height changes, and that only within a spike's time of an impossible leap.
