@@ -140,3 +140,25 @@ test "drilling without a record of rotation isn't called slide drilling" {
   for edit reading in crew.readings { reading.rotation = none }
   expect story(crew) == "drilling"
 }
+
+test "drilling is still drilling if the string turns in short bursts" {
+  var crew = Crew()
+  crew.is_pumping = true
+  for burst in 0..20 {
+    crew.is_rotating = burst % 2 == 0
+    for _ in 0..5 {
+      crew.hoist_to("drilling", crew.height - 0.01)
+      crew.spend("drilling", 3)
+    }
+  }
+
+  expect activities_of(crew)[60..340].all(activity => activity is :drilling | :sliding)
+}
+
+test "or if the pump's flow drops out of a row now and then" {
+  var crew = Crew()
+  crew.drill_down(0.01)
+  flow: F64? = each(none, 0.0)
+  for i in 0..crew.readings.size by 8 { crew.readings[i].pump_flow = flow }
+  expect not activities_of(crew)[60..840].has(:circulating)
+}
