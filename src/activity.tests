@@ -162,3 +162,44 @@ test "or if the pump's flow drops out of a row now and then" {
   for i in 0..crew.readings.size by 8 { crew.readings[i].pump_flow = flow }
   expect not activities_of(crew)[60..840].has(:circulating)
 }
+
+type Seconds = Int where 1 <= it <= 30
+type Dropout = no | blank | zero
+
+// A stretch of drilling, which may begin with a reading that has lost the pump's flow.
+data Stretch { seconds: Seconds, is_rotating: Bool, dropout: Dropout }
+
+test "steady progress is drilling, however it's broken up" (
+  stretches: List<Stretch>,
+  seconds_per_cm: Pace,
+) {
+  pattern = stretches + [Stretch { seconds: 10, is_rotating: true, dropout: :no }]
+  var crew = Crew()
+  crew.is_pumping = true
+  while crew.bit < 106 {
+    for stretch in pattern.last_items(8) {
+      crew.is_rotating = stretch.is_rotating
+      first = crew.readings.size
+      for _ in 0..stretch.seconds + 10 {
+        crew.spend("drilling", 1)
+        if crew.readings.size % seconds_per_cm == 0 {
+          crew.height -= 0.01
+          crew.bit += 0.01
+        }
+      }
+
+      match stretch.dropout {
+        :no => {}
+        :blank => crew.readings[first].pump_flow = none
+        :zero => crew.readings[first].pump_flow = 0.0
+      }
+    }
+  }
+
+  // At either end, it takes 0.1 m to tell drilling from noise, and a piece may be as long again.
+  for i, activity in activities_of(crew) {
+    if 105.2 <= crew.truths[i].bit <= crew.bit - 0.2 and crew.readings[i].pump_flow is not none {
+      expect activity is :drilling | :sliding
+    }
+  }
+}
