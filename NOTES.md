@@ -32,7 +32,8 @@ Time
 
 Activities
 - Drilling is making at least 0.1 m of new hole with the pumps on, and may pause on the bottom for 2
-  minutes. It's slide drilling if the string is known not to turn.
+  minutes. It's slide drilling if the string is known not to turn. The 0.1 m is of the whole spell,
+  across changes of rotation and dropouts of the flow.
 - Other time with the pumps on is circulating, which includes reaming. The exceptions are a
   connection, time out of the hole, and lifting pipe that's then removed, which is pulling out.
 - With the pumps off, a move of 0.5 m or more is pulling out or running in, and the rest is idle.

@@ -208,7 +208,8 @@ fn Signals.loaded_work(self) -> List<Activity> {
 
   var work = List.filled_by(@readings.size - 1, i => @first_impression(i))
   @join_drilling(edit work)
-  @drop_slight_progress(edit work)
+  @drop_slight_drilling(edit work)
+  @drop_slight_moves(edit work)
   @absorb(edit work, :circulating, longest_sliver, into: [:drilling, :sliding])
   @absorb(edit work, :idle, longest_changeover, into: [
     :drilling,
@@ -224,7 +225,10 @@ fn Signals.first_impression(self, i: Size) -> Activity {
   if not @positions[i].is_carried or @rig.has_gap_before(@readings, i + 1) { return :unknown }
   is_pumping = @is_pumping(i) else return :unknown
   if not is_pumping { return @movement(i) }
-  if @positions[i + 1].hole == @positions[i].hole { return :circulating }
+  if @new_hole(i, i + 1) == 0 { :circulating } else { @kind_of_drilling(i) }
+}
+
+fn Signals.kind_of_drilling(self, i: Size) -> Activity {
   if @is_rotating[i] or @is_rotating[i + 1] { :drilling } else { :sliding }
 }
 
@@ -250,32 +254,75 @@ fn relabel(edit work: List<Activity>, run: Run, activity: Activity) {
   for i in run.first..run.end { work[i] = activity }
 }
 
+fn is_drilling(activity: Activity) -> Bool { activity is :drilling | :sliding }
+
+// The brief stops between one piece of drilling and the next, with the bit hanging on the bottom.
+fn Signals.pauses(self, work: [Activity]) -> List<Run> {
+  runs.of(work.map(is_drilling)).filter(run => {
+    0 < run.first
+      and run.end < work.size
+      and not is_drilling(work[run.first])
+      and @duration(run) <= longest_drilling_pause
+      and @stays_on_bottom(run)
+  })
+}
+
+fn Signals.stays_on_bottom(self, run: Run) -> Bool {
+  for i in run.first..run.end {
+    position = @positions[i]
+    if not position.is_carried or @rig.has_gap_before(@readings, i + 1) { return false }
+    if position.hole - position.bit >= least_travel { return false }
+  }
+
+  true
+}
+
 fn Signals.join_drilling(self, edit work: List<Activity>) {
   claim is_refined(work, old work)
 
-  for run in runs.of(work) {
-    before = work.get(run.first - 1) else continue
-    is_pause = work[run.first] == :circulating
-      and before is :drilling | :sliding
-      and work.get(run.end) == before
-    if is_pause and @duration(run) <= longest_drilling_pause and @stays_on_bottom(run) {
-      relabel(edit work, run, before)
+  for pause in @pauses(work) {
+    (before, after) = (work[pause.first - 1], work[pause.end])
+    for i in pause.first..pause.end {
+      if work[i] != :circulating { continue }
+      work[i] = if before == after { before } else { @kind_of_drilling(i) }
     }
   }
 }
 
-fn Signals.stays_on_bottom(self, run: Run) -> Bool {
-  @positions[run.first..run.end].all(position => position.hole - position.bit < least_travel)
+// Each spell of drilling of either kind, with its pauses.
+fn Signals.drilling_spells(self, work: [Activity]) -> List<Run> {
+  var is_in_spell = work.map(is_drilling)
+  for pause in @pauses(work) {
+    for i in pause.first..pause.end { is_in_spell[i] = true }
+  }
+
+  runs.of(is_in_spell).filter(run => is_in_spell[run.first])
 }
 
-fn Signals.drop_slight_progress(self, edit work: List<Activity>) {
+// A little new hole at either end of a spell may be noise. Further in, it's part of the drilling.
+fn Signals.drop_slight_drilling(self, edit work: List<Activity>) {
+  claim is_refined(work, old work)
+
+  for spell in @drilling_spells(work) {
+    for piece in runs.of(work[spell.first..spell.end]) {
+      run = Run { first: spell.first + piece.first, end: spell.first + piece.end }
+      drilled = min(@new_hole(spell.first, run.end), @new_hole(run.first, spell.end))
+      if is_drilling(work[run.first]) and drilled < least_drilled {
+        relabel(edit work, run, :circulating)
+      }
+    }
+  }
+}
+
+fn Signals.new_hole(self, first: Size, last: Size) -> Metres {
+  @positions[last].hole - @positions[first].hole
+}
+
+fn Signals.drop_slight_moves(self, edit work: List<Activity>) {
   claim is_refined(work, old work)
 
   for run in runs.of(work) {
-    drilled = @positions[run.end].hole - @positions[run.first].hole
-    if work[run.first] is :drilling | :sliding and drilled < least_drilled {
-      relabel(edit work, run, :circulating)
-    } else if work[run.first] is :pulling_out | :running_in and @travel(run) < least_travel {
+    if work[run.first] is :pulling_out | :running_in and @travel(run) < least_travel {
       relabel(edit work, run, :idle)
     }
   }
