@@ -203,3 +203,10 @@ test "steady progress is drilling, however it's broken up" (
     }
   }
 }
+
+test "the last stand is pulled out with the pumps on, as the others are" {
+  var crew = Crew { ..Crew(), count: 3, bit: 27.75, height: 1, is_pumping: true }
+  crew.hoist_to("pulling out", 28.75)
+  crew.connect(0)
+  expect story(crew) == "pulling out, out of hole"
+}
