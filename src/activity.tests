@@ -1,4 +1,4 @@
-import ./crew { Crew, Hook, Pace, Shift, rough_shift, test_rig }
+import ./crew { Crew, Hook, Pace, Shift, Stands, rough_shift, test_rig }
 
 fn activities_of(crew: Crew) -> List<Activity> {
   recognize(crew.readings, tracking.follow(crew.readings, crew.pipes, test_rig).positions, test_rig)
@@ -209,4 +209,23 @@ test "the last stand is pulled out with the pumps on, as the others are" {
   crew.hoist_to("pulling out", 28.75)
   crew.connect(0)
   expect story(crew) == "pulling out, out of hole"
+}
+
+test "every lift on the way to the surface is pulling out" (
+  stands: Stands,
+  pace: Pace,
+  is_pumping: [Bool; 4],
+) {
+  var crew = Crew { ..Crew(pace), count: 3 * (stands + 1), height: 1 }
+  crew.bit = crew.pipes[..crew.count].sum(pipe => pipe.length) - crew.height
+  for stand in 0..=stands {
+    crew.is_pumping = is_pumping[stand]
+    crew.hoist_to("pulling out", if stand < stands { 29.75 } else { 28.75 })
+    crew.is_pumping = false
+    crew.connect(if stand < stands { -3 } else { 0 })
+  }
+
+  for i, activity in activities_of(crew) {
+    if crew.truths[i].doing == "pulling out" { expect activity == :pulling_out }
+  }
 }
