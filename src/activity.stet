@@ -354,7 +354,7 @@ fn Signals.mark_pumping_out(self, edit loaded: List<Activity>, empty: [Activity]
 
   var leads_to_removal = false
   for run in reverse runs.of(List.filled_by(loaded.size, i => (loaded[i], @movement(i)))) {
-    if empty[run.end] == :removing_pipe { leads_to_removal = true }
+    if empty[run.end] is :removing_pipe | :out_of_hole { leads_to_removal = true }
     movement = @movement(run.first)
     if loaded[run.first] == :unknown or (movement != :pulling_out and @is_substantial(run)) {
       leads_to_removal = false
