@@ -137,3 +137,31 @@ test "records that outlast the day have dates in the log" {
   expect text(day_of(crew))
     .contains("1970-01-02 06:01:00  1970-01-02 06:01:59   0:00:59  circulating")
 }
+
+// A pipe is added while the records are lost.
+fn connection_in_gap(recorder_error: Metres) -> Crew {
+  var crew = Crew()
+  crew.drill_down()
+  crew.is_recording = false
+  crew.connect(1)
+  crew.now += 1m
+  crew.is_recording = true
+  crew.recorder_error = recorder_error
+  crew.drill_down()
+  crew
+}
+
+test "a gap is pointed out if the recorder may have missed a pipe in it" {
+  expect as_csv(day_of(connection_in_gap(-9.6)), :doubts).lines()[1..]
+    == [`1970-01-01 06:09:22,,0.00,"counted from the recorded depth, across a gap",(none counted)`]
+}
+
+test "and so is one that has no believable depth to count by" {
+  var crew = connection_in_gap(-114)
+  if each(false, true) {
+    for edit reading in crew.readings[450..] { reading.recorded_depth = none }
+  }
+
+  expect as_csv(day_of(crew), :doubts).lines()[1..]
+    == ["1970-01-01 06:09:22,,0.00,no depth to count by across a gap,(none counted)"]
+}
