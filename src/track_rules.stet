@@ -26,6 +26,7 @@ pub spec fn hold(readings: [Reading], pipes: [Pipe], rig: Rig, track: Track) -> 
     and moves_match_counts(readings, positions, track.tally.moves)
     and changes_match_moves(track.changes, track.tally.moves)
     and notes_misfits(readings, pipes, positions, track.changes)
+    and notes_gaps(readings, rig, positions, track.changes)
 }
 
 // The bit is within the hole, the hole never gets shallower, and the empty hoist moves no bit.
@@ -207,6 +208,26 @@ pub spec fn notes_misfits(
   positions.size <= readings.size and every i, position in positions {
     position.string_length.units == listed_length(pipes, position.pipes)
       or any change in changes { change.at <= readings[i].at and not change.recount.fits_list }
+  }
+}
+
+// When the hoist next carries the string after a gap, the count is the same and the bit is where it
+// was left, or else a change is noted that's put down to the gap.
+pub spec fn notes_gaps(
+  readings: [Reading],
+  rig: Rig,
+  positions: [Position],
+  changes: [PipeChange],
+) -> Bool {
+  positions.size <= readings.size and every i in 1..positions.size {
+    (before, after) = (positions[i - 1], positions[i])
+    if after.is_carried and (before.counted_depth is none or is_after_gap(readings, rig, i)) {
+      (after.pipes == before.pipes
+          and (after.bit.units - before.bit.units).abs() <= rig.pipe_tolerance.units)
+        or any change in changes {
+          change.at == readings[i].at and change.evidence != :hoist_travel
+        }
+    }
   }
 }
 
