@@ -53,6 +53,8 @@ Pipe and depth
 - Pipe that moved during a gap is counted from the change in the recorded depth, and listed to be
   checked. A change of more than 0.5 m for each missing second isn't believed. If no depth is
   recorded before the next spell in the slips or gap, the hoist's travel is all there is to go by.
+- A gap is listed to be checked even if no pipe is counted, unless a recorded depth confirms the
+  count, and the bit is within `--pipe-tolerance` of where it was.
 - After a gap, depths aren't logged or checked until the hoist carries the string again.
 - A hook load or a rotation that crosses its threshold and is back within `--max-spike` is ignored.
   So is a lone reading across it, if the readings on each side are within `--max-spike` of it.

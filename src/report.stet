@@ -147,15 +147,17 @@ fn connections(day: Day, style: Style) -> Table {
   var table = Table { columns: [:from, :to, :duration, :activity, :bit, :in_hole, :pipe] }
   for connection in day.connections {
     (before, after) = (connection.before, connection.after)
-    names = pipe_names(day, before.pipes, after.pipes)
+    names = pipe_names(day, before.pipes, after.pipes) else unlisted
     table.rows.push(style.span(connection.span) + ["{before.bit}", "{after.pipes}", names])
   }
 
   table
 }
 
-fn pipe_names(day: Day, before: Size, after: Size) -> Text {
-  if before == after { return "(not on the list)" }
+const unlisted = "(not on the list)"
+
+fn pipe_names(day: Day, before: Size, after: Size) -> Text? {
+  if before == after { return none }
   tally.pipes_between(before, after).map(pipe => day.pipes[pipe].id).join(", ")
 }
 
@@ -178,9 +180,10 @@ fn disagreements(day: Day, style: Style) -> Table {
 }
 
 table doubt(evidence: Evidence, fits_list: Bool) -> Str? {
-  :depth_across_gap | _     => "counted from the recorded depth, across a gap"
-  :hoist_travel     | false => "the hoist's travel doesn't fit the list"
-  :hoist_travel     | true  => none
+  :depth_across_gap  | _     => "counted from the recorded depth, across a gap"
+  :gap_without_depth | _     => "no depth to count by across a gap"
+  :hoist_travel      | false => "the hoist's travel doesn't fit the list"
+  :hoist_travel      | true  => none
 }
 
 fn doubts(day: Day, style: Style) -> Table {
@@ -188,12 +191,14 @@ fn doubts(day: Day, style: Style) -> Table {
   for change in day.track.changes {
     recount = change.recount
     reason = doubt(change.evidence, recount.fits_list) else continue
+    is_measured = change.evidence == :hoist_travel
+    if_same = if is_measured { unlisted } else { "(none counted)" }
     table.rows.push([
       style.time(change.at),
-      if change.evidence == :hoist_travel { "{recount.measured}" } else { "" },
+      if is_measured { "{recount.measured}" } else { "" },
       "{recount.listed}",
       reason,
-      pipe_names(day, recount.count_before, recount.count_after),
+      pipe_names(day, recount.count_before, recount.count_after) else if_same,
     ])
   }
 

@@ -94,10 +94,10 @@ test "the printed moves are last in, first out, whatever the sensors say" (twitc
 }
 
 // The pipes that entered or left at this time, by the table of moves.
-fn moved_at(rebuilt: Day, time: Str, way: Str) -> Text {
+fn moved_at(rebuilt: Day, time: Str, way: Str) -> Text? {
   rows = csv.rows(as_csv(rebuilt, :pipes), ',')
   names = rows.filter(row => row[0] == time and row[3] == way).map(row => row[1])
-  if names.is_empty() { "(not on the list)" } else { names.join(", ") }
+  if names.is_empty() { none } else { names.join(", ") }
 }
 
 test "the other tables name the pipes that moved, whatever the sensors say" (
@@ -105,13 +105,14 @@ test "the other tables name the pipes that moved, whatever the sensors say" (
 ) {
   rebuilt = day_of(nonsense(twitches))
   for row in csv.rows(as_csv(rebuilt, :connections), ',')[1..] {
-    expect row[6]
-      == moved_at(rebuilt, row[1], if row[3] == "adding pipe" { "entered" } else { "left" })
+    way = if row[3] == "adding pipe" { "entered" } else { "left" }
+    expect row[6] == (moved_at(rebuilt, row[1], way) else "(not on the list)")
   }
 
   for row in csv.rows(as_csv(rebuilt, :doubts), ',')[1..] {
-    expect row[4]
-      == moved_at(rebuilt, row[0], if row[2].starts_with("-") { "left" } else { "entered" })
+    way = if row[2].starts_with("-") { "left" } else { "entered" }
+    if_none = if row[3].ends_with("a gap") { "(none counted)" } else { "(not on the list)" }
+    expect row[4] == (moved_at(rebuilt, row[0], way) else if_none)
   }
 }
 
@@ -151,9 +152,13 @@ fn connection_in_gap(recorder_error: Metres) -> Crew {
   crew
 }
 
+fn doubts_of(crew: Crew) -> List<Text> {
+  csv.rows(as_csv(day_of(crew), :doubts), ',')[1..].map(row => row.join("|"))
+}
+
 test "a gap is pointed out if the recorder may have missed a pipe in it" {
-  expect as_csv(day_of(connection_in_gap(-9.6)), :doubts).lines()[1..]
-    == [`1970-01-01 06:09:22,,0.00,"counted from the recorded depth, across a gap",(none counted)`]
+  expect doubts_of(connection_in_gap(-9.6))
+    == ["1970-01-01 06:09:22||0.00|counted from the recorded depth, across a gap|(none counted)"]
 }
 
 test "and so is one that has no believable depth to count by" {
@@ -162,6 +167,14 @@ test "and so is one that has no believable depth to count by" {
     for edit reading in crew.readings[450..] { reading.recorded_depth = none }
   }
 
-  expect as_csv(day_of(crew), :doubts).lines()[1..]
-    == ["1970-01-01 06:09:22,,0.00,no depth to count by across a gap,(none counted)"]
+  expect doubts_of(crew)
+    == ["1970-01-01 06:09:22||0.00|no depth to count by across a gap|(none counted)"]
+}
+
+test "a gap in which nothing moved leaves nothing to check" {
+  var crew = Crew()
+  crew.circulate(60)
+  crew.now += 1h
+  crew.circulate(60)
+  expect doubts_of(crew).is_empty()
 }

@@ -16,6 +16,8 @@ pub data Recount {
   fits_list: Bool,
 }
 
+pub fn Recount.is_news(self) -> Bool { @count_after != @count_before or not @fits_list }
+
 pub type Tally {
   // `totals[n]` is the listed length of the first n pipes.
   pub readonly totals: List<Metres>,

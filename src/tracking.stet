@@ -7,7 +7,7 @@ import ./records { Reading }
 import ./rig { Rig }
 import ./tally { Recount, Tally }
 import ./track_rules
-import ./units { Metres }
+import ./units { Metres, apart }
 import ./well { Well, is_at_surface }
 
 // How things stood at one reading.
@@ -22,7 +22,7 @@ pub data Position {
   counted_depth: Metres?,
 }
 
-pub type Evidence = hoist_travel | depth_across_gap
+pub type Evidence = hoist_travel | depth_across_gap | gap_without_depth
 
 pub data PipeChange { at: Moment, evidence: Evidence, recount: Recount }
 
@@ -74,6 +74,7 @@ pub fn follow(readings: [Reading], pipes: [Pipe], rig: Rig) -> Track {
       identical(tracker, start)
     } else {
       has_followed_pipe(sensors.readings, pipes, tracker, positions)
+        and track_rules.notes_gaps(sensors.readings, rig, positions, tracker.changes)
         and (positions[0].counted_depth is none) == start.is_lost
         and (start.well.is_carried or positions[0].bit == start.well.bit)
         and positions[0].pipes == start.well.tally.count
@@ -85,6 +86,7 @@ pub fn follow(readings: [Reading], pipes: [Pipe], rig: Rig) -> Track {
     proof follows_bit(sensors, pipes, earlier, tracker, positions, position)
     proof if index > 0 {
       follows_pipe(sensors.readings, pipes, earlier, tracker, positions, position)
+      follows_gaps(sensors, earlier, tracker, positions, position)
     }
 
     positions.push(position)
@@ -181,6 +183,7 @@ fn Tracker.advance(edit self, sensors: Sensors, index: Size) {
   proved require @well.is_carried == sensors.is_loaded.get(max(index - 1, 0))
   claim is_bit_step(sensors, index, old self, self)
   claim is_pipe_step(sensors.readings[index].at, old self, self)
+  claim is_gap_step(sensors, index, old self, self)
 
   reading = sensors.readings[index]
   if sensors.rig.has_gap_before(sensors.readings, index) {
@@ -192,11 +195,11 @@ fn Tracker.advance(edit self, sensors: Sensors, index: Size) {
     if @well.is_carried {
       @well.set_down(reading.at, sensors.handover_height(index - 1, index))
     }
-  } else if @is_lost and @unseen_growth(sensors, index) is some(growth) {
-    @note(reading.at, :depth_across_gap, @well.resume(reading.at, growth))
+  } else if @is_lost {
+    @find_string(sensors, index)
   } else if not @well.is_carried {
-    height = sensors.handover_height(index, index - 1)
-    @note(reading.at, :hoist_travel, @well.pick_up(reading.at, height))
+    recount = @well.pick_up(reading.at, sensors.handover_height(index, index - 1))
+    if recount.is_news() { @note(reading.at, :hoist_travel, recount) }
   }
 
   @well.move_hoist(sensors.height(index))
@@ -204,6 +207,26 @@ fn Tracker.advance(edit self, sensors: Sensors, index: Size) {
     @is_lost = false
     @unseen = 0s
     if reading.recorded_depth is some(depth) { @recorder_error = depth - @well.bit }
+  }
+}
+
+// The hoist carries the string again after a gap. That's noted unless the recorded depth says that
+// nothing happened, since a bit that seems to have moved may be a pipe that the recorder missed.
+fn Tracker.find_string(edit self, sensors: Sensors, index: Size) {
+  at = sensors.readings[index].at
+  left_at = @well.bit
+  growth = @unseen_growth(sensors, index)
+  recount = if growth is none and not @well.is_carried {
+    @well.pick_up(at, sensors.handover_height(index, index - 1))
+  } else {
+    @well.resume(at, growth else 0)
+  }
+
+  @well.move_hoist(sensors.height(index))
+  if growth is none {
+    @note(at, :gap_without_depth, recount)
+  } else if recount.is_news() or apart(@well.bit, left_at) > @well.tolerance {
+    @note(at, :depth_across_gap, recount)
   }
 }
 
@@ -219,9 +242,7 @@ fn Tracker.unseen_growth(self, sensors: Sensors, index: Size) -> Metres? {
 }
 
 fn Tracker.note(edit self, at: Moment, evidence: Evidence, recount: Recount) {
-  if recount.count_after != recount.count_before or not recount.fits_list {
-    @changes.push(PipeChange { at, evidence, recount })
-  }
+  @changes.push(PipeChange { at, evidence, recount })
 }
 
 fn Tracker.position(self) -> Position {

@@ -155,3 +155,31 @@ proof fn keeps_other_times(earlier: Tally, later: Tally, at: Moment) {
   prove tally.made_at(earlier.moves, at) == []
   prove tally.made_at(added, at) == added
 }
+
+spec fn is_gap_step(sensors: Sensors, index: Int, earlier: Tracker, later: Tracker) -> Bool {
+  (before, after) = (earlier.well, later.well)
+  was_lost = earlier.is_lost or track_rules.is_after_gap(sensors.readings, sensors.rig, index)
+  0 <= index < sensors.readings.size
+    and earlier.changes.is_prefix_of(later.changes)
+    and if was_lost and after.is_carried {
+      (after.tally.count == before.tally.count
+          and (after.bit.units - before.bit.units).abs() <= after.tolerance.units)
+        or (later.changes.last() is some(change)
+          and change.at == sensors.readings[index].at
+          and change.evidence != :hoist_travel)
+    }
+}
+
+proof fn follows_gaps(
+  sensors: Sensors,
+  earlier: Tracker,
+  later: Tracker,
+  positions: [Position],
+  next: Position,
+) {
+  require positions.last() is some(last) and describes(last, earlier), describes(next, later)
+  require later.well.tolerance == sensors.rig.pipe_tolerance
+  require track_rules.notes_gaps(sensors.readings, sensors.rig, positions, earlier.changes)
+  require is_gap_step(sensors, positions.size, earlier, later)
+  claim track_rules.notes_gaps(sensors.readings, sensors.rig, positions + [next], later.changes)
+}
