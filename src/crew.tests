@@ -214,6 +214,14 @@ pub fn Shift.work(self) -> Crew {
   crew
 }
 
+// Leaves out the readings between these times.
+pub fn Crew.lose_records(edit self, from: Moment, to: Moment) {
+  first = @readings.partition_point(reading => reading.at <= from)
+  end = @readings.partition_point(reading => reading.at < to)
+  @readings.remove_range(first, end)
+  @truths.remove_range(first, end)
+}
+
 pub fn Crew.records_file(self) -> Text {
   var text = "time,hook_load,hoist_height,rotation,pump_flow,bit_depth\n"
   for row in @readings {

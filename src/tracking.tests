@@ -178,3 +178,15 @@ test "a day that begins with the bit at the floor has no pipe in the hole" {
   expect track.positions[0].pipes == 0 and track.end().pipes == 3
   expect track.tally.moves.map(move => move.pipe) == [0, 1, 2]
 }
+
+test "a short gap on a trip doesn't lose the stands that are removed on each side of it" {
+  var crew = Crew()
+  crew.drill_down()
+  crew.round_trip(3)
+  crew.spend("idle", 1)
+
+  // From the end of the first connection to the start of the second.
+  crew.lose_records(crew.connections[0].to - 5s, crew.connections[1].from + 5s)
+  positions = track_of(crew).positions
+  expect positions.map(position => position.pipes).min() == 3
+}
