@@ -190,3 +190,17 @@ test "a short gap on a trip doesn't lose the stands that are removed on each sid
   positions = track_of(crew).positions
   expect positions.map(position => position.pipes).min() == 3
 }
+
+test "an honest recorder brings the count through a gap, wherever it falls" (pace: Pace) {
+  var crew = Crew(pace)
+  crew.drill_down(0.1)
+  crew.round_trip(3)
+  crew.connect(1)
+  crew.drill_down(0.1)
+
+  from = crew.readings[0].at + 20s * each(0..55)
+  crew.lose_records(from, from + each(61s, 80s, 200s))
+  for i, position in track_of(crew).positions {
+    if position.is_carried { expect position.pipes == crew.truths[i].pipes }
+  }
+}
