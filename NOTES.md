@@ -51,8 +51,9 @@ Pipe and depth
 - If the hoist lets go with the bit within `--pipe-tolerance` of the floor, or above it, all the pipe
   has left the hole. A bit above the floor has a negative depth, which is compared as 0.
 - Pipe that moved during a gap is counted from the change in the recorded depth, and listed to be
-  checked. A change of more than 0.5 m for each missing second isn't believed. If no depth is
-  recorded before the next spell in the slips or gap, the hoist's travel is all there is to go by.
+  checked. A change of more than 0.5 m for each missing second, and 30 m for each end of the gap
+  that's in the slips, isn't believed. If no depth is recorded before the next spell in the slips or
+  gap, the hoist's travel is all there is to go by.
 - A gap is listed to be checked even if no pipe is counted, unless a recorded depth confirms the
   count, and the bit is within `--pipe-tolerance` of where it was.
 - After a gap, depths aren't logged or checked until the hoist carries the string again.

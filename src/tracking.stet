@@ -174,7 +174,7 @@ type Tracker {
   is_lost: Bool,
   // How much deeper than the bit the recorded depth was, when the hoist last carried the string.
   recorder_error: Metres? = none,
-  // How long the gaps since then have lasted.
+  // How long the gaps since then have lasted, with a stand's time for the slips on either side.
   unseen: Duration = 0s,
   changes: List<PipeChange> = [],
 }
@@ -188,7 +188,8 @@ fn Tracker.advance(edit self, sensors: Sensors, index: Size) {
   reading = sensors.readings[index]
   if sensors.rig.has_gap_before(sensors.readings, index) {
     @is_lost = true
-    @unseen += reading.at - sensors.readings[index - 1].at
+    spells_cut = sensors.is_loaded[index - 1..=index].count(is_loaded => not is_loaded)
+    @unseen += reading.at - sensors.readings[index - 1].at + time_for_stand * spells_cut
   }
 
   if not sensors.is_loaded[index] {
@@ -232,6 +233,10 @@ fn Tracker.find_string(edit self, sensors: Sensors, index: Size) {
 
 // No crew adds or removes more pipe than this in a second, over a whole stand.
 const fastest_trip: Metres = 0.5
+
+// A spell in the slips that a gap cuts into may move a stand too, which takes this long at that
+// rate.
+const time_for_stand = 1m
 
 // Nothing but the recorded depth can say how much pipe went in or out during a gap. Only its change
 // is used, so an earlier disagreement isn't hidden. A change that no crew could have made is the
