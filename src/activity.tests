@@ -229,3 +229,30 @@ test "every lift on the way to the surface is pulling out" (
     if crew.truths[i].doing == "pulling out" { expect activity == :pulling_out }
   }
 }
+
+test "a string that went back in during a gap is no longer out of the hole" {
+  var crew = Crew { ..Crew(), count: 3, bit: 27.75, height: 1 }
+  crew.hoist_to("pulling out", 28.75)
+  crew.connect(0)
+  crew.is_recording = false
+  crew.hoist_to("running in", 1)
+  crew.now += 1h
+  crew.is_recording = true
+  crew.is_carried = false
+  crew.spend("in slips", 100)
+  crew.circulate(100)
+  for i in crew.readings.size - 150..crew.readings.size by 7 {
+    crew.readings[i].recorded_depth = none
+  }
+
+  expect story(crew) == "pulling out, out of hole, unknown, in slips, circulating"
+}
+
+test "but one that stayed out still is" {
+  var crew = Crew { ..Crew(), count: 3, bit: 27.75, height: 1 }
+  crew.hoist_to("pulling out", 28.75)
+  crew.connect(0)
+  crew.now += 1h
+  crew.connect(0)
+  expect story(crew) == "pulling out, out of hole, unknown, out of hole"
+}
