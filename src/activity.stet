@@ -67,7 +67,8 @@ pub fn recognize(readings: [Reading], positions: [Position], rig: Rig) -> List<A
 }
 
 // The time from this reading to the next is unknown just if it's a gap, or the hoist is loaded and
-// there's no pump flow. And only an empty hoist is said to do an empty hoist's work.
+// there's no pump flow. Only an empty hoist is said to do an empty hoist's work. And where a gap
+// has left no count to go by, a bit that's recorded in the hole isn't said to be out of it.
 pub spec fn fits_records(
   activity: Activity,
   readings: [Reading],
@@ -80,6 +81,9 @@ pub spec fn fits_records(
   is_carried = positions[index].is_carried
   (activity == :unknown) == (is_gap or (is_carried and readings[index].pump_flow is none))
     and not (is_carried and activity.is_hoist_empty)
+    and if activity == :out_of_hole and positions[index].counted_depth is none {
+      (readings[index].recorded_depth else 0) <= rig.pipe_tolerance
+    }
 }
 
 // The hoist is empty from reading `first` until `end`, the records show all of that and a loaded
