@@ -56,7 +56,8 @@ Pipe and depth
   gap, the hoist's travel is all there is to go by.
 - A gap is listed to be checked even if no pipe is counted, unless a recorded depth confirms the
   count, and the bit is within `--pipe-tolerance` of where it was.
-- After a gap, depths aren't logged or checked until the hoist carries the string again.
+- After a gap, depths aren't logged or checked until the hoist carries the string again. Until then,
+  the empty hoist is only out of hole if it was before the gap, and no recorded depth says otherwise.
 - A hook load or a rotation that crosses its threshold and is back within `--max-spike` is ignored.
   So is a lone reading across it, if the readings on each side are within `--max-spike` of it.
   Where such spikes adjoin, the briefest are ignored first.

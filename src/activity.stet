@@ -7,6 +7,7 @@ import ./runs { Run }
 import ./track_rules
 import ./tracking { Position }
 import ./units { Metres, apart }
+import ./well { is_at_surface }
 
 pub table Activity | label: Str       | is_hoist_empty: Bool {
   drilling         | "drilling"       | false
@@ -53,15 +54,22 @@ pub fn recognize(readings: [Reading], positions: [Position], rig: Rig) -> List<A
   empty = day.empty_work()
   var loaded = day.loaded_work()
   day.mark_pumping_out(edit loaded, empty)
+  is_back_in_hole = day.back_in_hole()
   List.filled_by(readings.size - 1, i => {
+    work: Activity = if empty[i] == :out_of_hole and is_back_in_hole[i] {
+      :in_slips
+    } else {
+      empty[i]
+    }
+
     if rig.has_gap_before(readings, i + 1) {
       :unknown
     } else if positions[i].is_carried {
       loaded[i]
-    } else if empty[i] == :in_slips and day.is_pumping(i) == true {
+    } else if work == :in_slips and day.is_pumping(i) == true {
       :circulating
     } else {
-      empty[i]
+      work
     }
   })
 }
@@ -200,6 +208,29 @@ fn Signals.slips_work(self, spell: Run) -> Activity {
 
   growth = @positions[spell.end].string_length - @positions[spell.first].string_length
   if growth > 0 { :adding_pipe } else if growth < 0 { :removing_pipe } else { :in_slips }
+}
+
+// Whether a gap has made the count stale, and the latest depth since then has the bit in the hole.
+fn Signals.back_in_hole(self) -> List<Bool> {
+  proved require @readings.size == @positions.size
+  claim result.size == @positions.size and every i, position in @positions {
+    result[i]
+      or position.counted_depth is not none
+      or (@readings[i].recorded_depth else 0) <= @rig.pipe_tolerance
+  }
+
+  var is_back = List<Bool>()
+  for i, position in @positions {
+    if position.counted_depth is not none {
+      is_back.push(false)
+    } else if @readings[i].recorded_depth is some(depth) {
+      is_back.push(not is_at_surface(depth, @rig.pipe_tolerance))
+    } else {
+      is_back.push(is_back.last() == true)
+    }
+  }
+
+  is_back
 }
 
 // What the loaded hoist was doing after each reading, and :unknown where it was empty.
