@@ -178,3 +178,22 @@ test "a gap in which nothing moved leaves nothing to check" {
   crew.circulate(60)
   expect doubts_of(crew).is_empty()
 }
+
+// What the summary says after this label.
+fn summary_line(crew: Crew, label: Str) -> Text {
+  summary(day_of(crew)).lines().filter_map(line => line.strip_prefix(label)).join("").trim()
+}
+
+test "the summary doesn't end the day with the depths from before a gap" {
+  var crew = Crew()
+  crew.spend("idle", 60)
+  crew.is_recording = false
+  crew.drill_down()
+  crew.connect(1)
+  crew.drill_down()
+  crew.is_recording = true
+  crew.connect(0)
+  expect summary_line(crew, "Hole depth") == "105.00 m to unknown"
+  expect summary_line(crew, "Bit depth") == "105.00 m to unknown"
+  expect summary_line(crew, "Pipes in hole").starts_with("12 to unknown")
+}
