@@ -197,3 +197,23 @@ test "the summary doesn't end the day with the depths from before a gap" {
   expect summary_line(crew, "Bit depth") == "105.00 m to unknown"
   expect summary_line(crew, "Pipes in hole").starts_with("12 to unknown")
 }
+
+test "the summary's depths are true or unknown, wherever the records are cut" {
+  var crew = Crew(5)
+  for _ in 0..4 {
+    crew.drill_down(0.1)
+    crew.connect(1)
+  }
+
+  start = crew.readings[0].at + 30s * each(0..6)
+  crew.lose_records(Moment.epoch(), start)
+  crew.lose_records(start + 200s + 30s * each(0..6), crew.now)
+  crew.lose_records(start + 10s, start + 190s)
+  truths = [crew.truths[0], crew.truths[crew.truths.size - 1]]
+  for label in ["Hole depth", "Bit depth"] {
+    for i, shown in summary_line(crew, label).split_text(" to ").list() {
+      is_in_slips = truths[i].doing == "adding pipe"
+      expect shown == "{truths[i].bit} m" or (is_in_slips and shown == "unknown")
+    }
+  }
+}
