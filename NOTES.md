@@ -58,6 +58,7 @@ Pipe and depth
   count, and the bit is within `--pipe-tolerance` of where it was.
 - After a gap, depths aren't logged or checked until the hoist carries the string again. Until then,
   the empty hoist is only out of hole if it was before the gap, and no recorded depth says otherwise.
+- The summary's depths and count are unknown at either end of the day that has no counted depth.
 - A hook load or a rotation that crosses its threshold and is back within `--max-spike` is ignored.
   So is a lone reading across it, if the readings on each side are within `--max-spike` of it.
   Where such spikes adjoin, the briefest are ignored first.

@@ -6,7 +6,7 @@ import ./activity { Activity }
 import ./day { Day }
 import ./tally
 import ./timeline { Span }
-import ./tracking { Evidence }
+import ./tracking { Evidence, Position }
 import ./units { Metres }
 
 pub table Section | title: Str {
@@ -42,18 +42,24 @@ pub fn as_csv(day: Day, section: Section) -> Text {
 }
 
 fn summary(day: Day) -> Text {
-  start = day.track.positions[0]
-  end = day.track.positions[day.track.positions.size - 1]
   dated = Style.several_days
   guess = if day.rig.pipes_in_hole is none { " (starting from the recorded depth)" } else { "" }
   rows: List<List<Text>> = [
     ["Day", "{dated.time(day.period.from)} to {dated.time(day.period.to)}"],
     ["Readings", "{day.records.readings.size} used, {day.records.skipped_rows} skipped"],
-    ["Hole depth", "{start.hole} m to {end.hole} m"],
-    ["Bit depth", "{start.bit} m to {end.bit} m"],
-    ["Pipes in hole", "{start.pipes} to {end.pipes}{guess}"],
+    ["Hole depth", first_to_last(day, position => "{position.hole} m")],
+    ["Bit depth", first_to_last(day, position => "{position.bit} m")],
+    ["Pipes in hole", first_to_last(day, position => "{position.pipes}") + guess],
   ]
   unicode.format_table(rows, [])
+}
+
+// Where there's no counted depth, a position is left over from the other side of a gap.
+fn first_to_last(day: Day, show: fn(Position) -> Text) -> Text {
+  positions = day.track.positions[..]
+  [positions[0], positions[positions.size - 1]]
+    .map(position => if position.counted_depth is none { "unknown" } else { show(position) })
+    .join(" to ")
 }
 
 type Style = one_day | several_days | exact

@@ -90,7 +90,10 @@ test "the printed moves are last in, first out, whatever the sensors say" (twitc
     if row[3] == "entered" { stack.push(row[1]) } else { expect stack.pop() == row[1] }
   }
 
-  expect text(rebuilt).contains("Pipes in hole  12 to {stack.size} ")
+  is_lost = rebuilt.track.positions.last()?.counted_depth is none
+  count = if is_lost { "unknown" } else { "{stack.size}" }
+  expect rebuilt.track.tally.count == stack.size
+  expect text(rebuilt).contains("Pipes in hole  12 to {count} ")
 }
 
 // The pipes that entered or left at this time, by the table of moves.
