@@ -220,3 +220,9 @@ test "the summary's depths are true or unknown, wherever the records are cut" {
     }
   }
 }
+
+test "a day whose depth was never checked doesn't get a clean bill" {
+  var crew = short_day()
+  for edit reading in crew.readings { reading.hook_load = 20.0 }
+  expect text(day_of(crew)).contains("disagree\nno depth could be checked\n")
+}
