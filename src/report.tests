@@ -1,4 +1,5 @@
 import ./crew { Crew, Twitch, nonsense, test_rig }
+import ./depth_check
 import ./records
 
 fn day_of(crew: Crew) -> Day {
@@ -225,4 +226,23 @@ test "a day whose depth was never checked doesn't get a clean bill" {
   var crew = short_day()
   for edit reading in crew.readings { reading.hook_load = 20.0 }
   expect text(day_of(crew)).contains("disagree\nno depth could be checked\n")
+}
+
+test "the summary says at how many readings a wrong depth would be noticed" (
+  twitches: List<Twitch>,
+  has_depth: List<Bool>,
+) {
+  var crew = nonsense(twitches)
+  for i, is_recorded in has_depth.first_items(crew.readings.size - 1) {
+    if not is_recorded { crew.readings[i + 1].recorded_depth = none }
+  }
+
+  rebuilt = day_of(crew)
+  noticed = List.filled_by(crew.readings.size, i => i).count(i => {
+    var reading = crew.readings[i]
+    reading.recorded_depth = reading.recorded_depth.map(_ => units.longest)
+    not depth_check.find([reading], [rebuilt.track.positions[i]], 1).is_empty()
+  })
+
+  expect summary_line(crew, "Depth checked") == "at {noticed} of {crew.readings.size} readings"
 }
