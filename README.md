@@ -14,6 +14,7 @@ In this made-up example, the depth recorder misses a pipe, and five minutes of r
 ```
 Day            2027-01-08 06:00:00 to 2027-01-09 06:00:00
 Readings       256 used, 0 skipped
+Depth checked  at 256 of 256 readings
 Hole depth     420.03 m to 443.98 m
 Bit depth      420.03 m to 341.84 m
 Pipes in hole  45 to 38 (starting from the recorded depth)
@@ -130,7 +131,7 @@ list.
 **The disagreements**
 - There's a counted depth whenever the hoist is loaded, and from then until a gap. There's one from
   the start, if no gap comes before the first loaded reading. At any other time, and where no depth
-  is recorded, nothing is checked, and the report doesn't say so.
+  is recorded, nothing is checked. The summary's count of the readings that were is only tested.
 - The counted depth is the listed length of the pipe in the hole, less the height of its top.
 - Each reading whose recorded and counted depths differ by more than `--depth-tolerance` is inside
   just one disagreement. Each disagreement begins and ends with such a reading, never comes within

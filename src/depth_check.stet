@@ -58,6 +58,18 @@ pub fn find(readings: [Reading], positions: [Position], tolerance: Distance) -> 
   found
 }
 
+// How many readings have both depths to compare.
+pub fn count_checked(readings: [Reading], positions: [Position]) -> Int {
+  require readings.size == positions.size
+
+  var checked = 0
+  for index, reading in readings {
+    if difference(reading, positions[index]) is not none { checked += 1 }
+  }
+
+  checked
+}
+
 // A recorder shows 0 for a bit that's above the floor, so all such depths count as 0.
 fn difference(reading: Reading, position: Position) -> Metres? {
   max(try reading.recorded_depth, 0) - max(try position.counted_depth, 0)

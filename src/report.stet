@@ -4,6 +4,7 @@ import unicode
 import zone
 import ./activity { Activity }
 import ./day { Day }
+import ./depth_check
 import ./tally
 import ./timeline { Span }
 import ./tracking { Evidence, Position }
@@ -23,11 +24,16 @@ const reported: [Section; 5] = [:activities, :totals, :connections, :disagreemen
 
 pub fn text(day: Day) -> Text {
   style: Style = if day.period.duration() > 24h { :several_days } else { :one_day }
-  var report = summary(day)
+  checked = depth_check.count_checked(day.records.readings, day.track.positions)
+  var report = summary(day, checked)
   for section in reported {
     table = table_for(section, day, style)
     report.add("\n{section.title}\n")
-    report.add(if table.rows.is_empty() { "none\n" } else { table.aligned() })
+    if section == :disagreements and checked == 0 {
+      report.add("no depth could be checked\n")
+    } else {
+      report.add(if table.rows.is_empty() { "none\n" } else { table.aligned() })
+    }
   }
 
   report
@@ -41,12 +47,13 @@ pub fn as_csv(day: Day, section: Section) -> Text {
   writer.take_text()
 }
 
-fn summary(day: Day) -> Text {
+fn summary(day: Day, checked: Int) -> Text {
   dated = Style.several_days
   guess = if day.rig.pipes_in_hole is none { " (starting from the recorded depth)" } else { "" }
   rows: List<List<Text>> = [
     ["Day", "{dated.time(day.period.from)} to {dated.time(day.period.to)}"],
     ["Readings", "{day.records.readings.size} used, {day.records.skipped_rows} skipped"],
+    ["Depth checked", "at {checked} of {day.records.readings.size} readings"],
     ["Hole depth", first_to_last(day, position => "{position.hole} m")],
     ["Bit depth", first_to_last(day, position => "{position.bit} m")],
     ["Pipes in hole", first_to_last(day, position => "{position.pipes}") + guess],

@@ -25,6 +25,7 @@ test "the whole report" {
   expect text(day_of(short_day())) == """
     Day            1970-01-01 00:00:00 to 1970-01-02 00:00:00
     Readings       1461 used, 0 skipped
+    Depth checked  at 1461 of 1461 readings
     Hole depth     105.00 m to 123.60 m
     Bit depth      105.00 m to 66.35 m
     Pipes in hole  12 to 10 (starting from the recorded depth)
@@ -185,7 +186,7 @@ test "a gap in which nothing moved leaves nothing to check" {
 
 // What the summary says after this label.
 fn summary_line(crew: Crew, label: Str) -> Text {
-  summary(day_of(crew)).lines().filter_map(line => line.strip_prefix(label)).join("").trim()
+  text(day_of(crew)).lines().filter_map(line => line.strip_prefix(label)).join("").trim()
 }
 
 test "the summary doesn't end the day with the depths from before a gap" {
