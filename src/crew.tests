@@ -43,6 +43,9 @@ pub data Crew {
   noise_cm: Int,
   rng: random.Rng,
   hook: Hook = Hook {},
+  // How long the empty hoist stays still after it lets go, and before it takes hold.
+  seconds_to_unlatch: Int = 10,
+  seconds_to_latch: Int = 20,
   now: Moment = Moment.epoch() + 6h,
   is_carried: Bool = true,
   // The part of the string's weight that's on the hoist, while it passes to or from the slips.
@@ -131,10 +134,10 @@ pub fn Crew.connect(edit self, pipes: Int) {
   top: Metres = @pipes[..@count + pipes].sum(pipe => pipe.length) - @bit
   from = @now
   @pass_weight(doing)
-  @spend(doing, 10)
+  @spend(doing, @seconds_to_unlatch)
   @hoist_to(doing, top + 4, 1)
   @hoist_to(doing, top)
-  @spend(doing, 20)
+  @spend(doing, @seconds_to_latch)
   @count += pipes
   @pass_weight(doing)
   if pipes != 0 {

@@ -204,3 +204,16 @@ test "an honest recorder brings the count through a gap, wherever it falls" (pac
     if position.is_carried { expect position.pipes == crew.truths[i].pipes }
   }
 }
+
+test "a crew that latches on between two readings doesn't throw the count out" {
+  var crew = Crew { ..Crew(10), count: 57, height: 1, seconds_to_latch: 1 }
+  crew.bit = crew.pipes[..57].sum(pipe => pipe.length) - crew.height
+  for _ in 0..18 {
+    crew.hoist_to("pulling out", 29.75, 0.6)
+    crew.connect(-3)
+  }
+
+  crew.hoist_to("pulling out", 10)
+  crew.spend("idle", 30)
+  expect track_of(crew).end() is Position { pipes: 3, bit: 18.75, .. }
+}
