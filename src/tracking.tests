@@ -217,3 +217,41 @@ test "a crew that latches on between two readings doesn't throw the count out" {
   crew.spend("idle", 30)
   expect track_of(crew).end() is Position { pipes: 3, bit: 18.75, .. }
 }
+
+type Pause = Int where 0 <= it <= 12
+type Speed = Int where 20 <= it <= 80
+
+// Breaking out or making up a pipe takes a while, but the other end of a connection may not.
+test "the bit and the count survive a trip, however quickly the crew works the latch" (
+  pace: Pace,
+  pause: Pause,
+  cm_per_second: Speed,
+) {
+  var crew = Crew(pace)
+  crew.drill_down(0.1)
+  crew.spend("idle", each(0..10))
+  speed = Metres.units(cm_per_second)
+  crew.seconds_to_unlatch = 25
+  crew.seconds_to_latch = pause
+  for _ in 0..3 {
+    crew.hoist_to("pulling out", 29.75, speed)
+    crew.connect(-3)
+  }
+
+  crew.hoist_to("pulling out", 29, speed)
+  crew.hoist_to("running in", 1, speed)
+  crew.seconds_to_unlatch = pause
+  crew.seconds_to_latch = 25
+  for _ in 0..3 {
+    crew.connect(3)
+    crew.hoist_to("running in", 1, speed)
+  }
+
+  track = track_of(crew)
+  expect track.changes.all(change => change.recount.fits_list)
+  for i, position in track.positions {
+    expect position.pipes == crew.truths[i].pipes
+    error = apart(position.bit, crew.truths[i].bit)
+    expect error <= if position.is_carried { 0 } else { test_rig.pipe_tolerance }
+  }
+}
