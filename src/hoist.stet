@@ -1,7 +1,7 @@
 // Works out when the hoist carries the string, and where it takes hold and lets go.
 import ./records { Reading }
 import ./rig { Rig }
-import ./units { Metres }
+import ./units { Metres, apart }
 
 // Says for each reading whether the hoist carries the string. A jolt that's over too soon for the
 // crew to have worked the slips is ignored.
@@ -111,23 +111,38 @@ fn leap(before: Reading, after: Reading) -> Int {
   }
 }
 
-// The hoist's height when the weight changed hands, between two neighboring readings. A hoist that
-// was moving may have gone on with the load after the loaded reading, or begun before it, but no
-// farther than it went between that reading and the next loaded one.
-pub fn handover_height(
+// The hoist's height when the weight changed hands, as far as the readings show it.
+pub data Handover { likeliest: Metres, lowest: Metres, highest: Metres }
+
+fn exactly(height: Metres) -> Handover {
+  Handover { likeliest: height, lowest: height, highest: height }
+}
+
+// An empty hoist that goes no farther than this between two readings is standing still.
+const sway: Metres = 0.25
+
+// The handover is between two neighboring readings. A hoist that was moving may have gone on with
+// the load after the loaded reading, or begun before it, but no farther than it went between that
+// reading and the next loaded one. The empty hoist only shows where, if it's standing still.
+pub fn handover(
   readings: [Reading],
   is_loaded: [Bool],
   rig: Rig,
   loaded: Size,
   empty: Size,
-) -> Metres {
+) -> Handover {
   height = readings[loaded].hoist_height
   neighbor = loaded + (loaded - empty)
-  if is_loaded.get(neighbor) != true { return height }
+  if is_loaded.get(neighbor) != true { return exactly(height) }
   if rig.has_gap_before(readings, loaded) or rig.has_gap_before(readings, loaded + 1) {
-    return height
+    return exactly(height)
   }
 
   reach = height + (height - readings[neighbor].hoist_height)
-  readings[empty].hoist_height.clamp(min(height, reach), max(height, reach))
+  (lowest, highest) = (min(height, reach), max(height, reach))
+  likeliest = readings[empty].hoist_height.clamp(lowest, highest)
+  beyond = empty + (empty - loaded)
+  is_still = is_loaded.get(beyond) == false
+    and apart(readings[beyond].hoist_height, readings[empty].hoist_height) <= sway
+  if is_still { exactly(likeliest) } else { Handover { likeliest, lowest, highest } }
 }

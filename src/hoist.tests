@@ -29,7 +29,8 @@ test "a lone reading is a jolt, unless the records are farther apart than a jolt
 }
 
 fn set_down_at(heights: [Metres]) -> Metres {
-  handover_height(every_five_seconds([90, 90, 20], heights), [true, true, false], test_rig, 1, 2)
+  readings = every_five_seconds([90, 90, 20], heights)
+  handover(readings, [true, true, false], test_rig, 1, 2).likeliest
 }
 
 test "a hoist that was still moving lets go farther on" {
@@ -44,5 +45,13 @@ test "the empty hoist's own travel isn't taken for the string's" {
 
 test "a hoist that's already moving took hold earlier" {
   readings = every_five_seconds([20, 90, 90], [1, 3, 8])
-  expect handover_height(readings, [false, true, true], test_rig, 1, 0) == 1
+  expect handover(readings, [false, true, true], test_rig, 1, 0).likeliest == 1
+}
+
+test "only an empty hoist that stands still says just where it let go" {
+  is_loaded = [true, true, false, false]
+  expect handover(every_five_seconds([90, 90, 20, 20], [7, 3, 1, 1.1]), is_loaded, test_rig, 1, 2)
+    == Handover { likeliest: 1, lowest: 1, highest: 1 }
+  expect handover(every_five_seconds([90, 90, 20, 20], [7, 3, 4, 9]), is_loaded, test_rig, 1, 2)
+    == Handover { likeliest: 3, lowest: -1, highest: 3 }
 }

@@ -137,6 +137,25 @@ pub fn Tally.in_whole_pipes(self, change: Metres) -> Metres {
   @totals[nearest(@totals, @listed_length() + change)] - @listed_length()
 }
 
+// Settles a change in the string's length that's only known to be from `least` to `most`. If the
+// likeliest doesn't fit the list, it's the nearest there that whole pipes would make, if any would.
+pub fn Tally.best_fit(
+  self,
+  likeliest: Metres,
+  least: Metres,
+  most: Metres,
+  tolerance: Distance,
+) -> Metres {
+  fits = likeliest.abs() <= tolerance
+    or @unlisted_that_fits(@length() + likeliest, likeliest, tolerance) is not none
+  if fits { return likeliest }
+  @totals
+      .map(total => total - @listed_length())
+      .filter(change => least - tolerance <= change <= most + tolerance)
+      .min_by(change => apart(change, likeliest))
+    else likeliest
+}
+
 // Adds or removes the pipes that best explain a measured change in the string's length. Where they
 // fit it, their listed lengths are believed, so that small errors of measurement don't add up.
 pub fn Tally.recount(edit self, at: Moment, measured: Metres, tolerance: Distance) -> Recount {

@@ -74,3 +74,10 @@ test "a string that grows isn't made to fit the list by taking a pipe out" {
   expect tally.recount(noon, 2, 1)
     is Recount { count_before: 4, count_after: 4, fits_list: false, .. }
 }
+
+test "the list settles an uncertain change, but only within what the readings allow" {
+  tally = tally_of(1)
+  expect tally.best_fit(6, 6, 11, 1) == 9.5
+  expect tally.best_fit(9, 6, 11, 1) == 9
+  expect tally.best_fit(6, 4, 8, 1) == 6
+}

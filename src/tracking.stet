@@ -1,7 +1,7 @@
 // Follows the bit, the hole and the pipe through a day's readings.
 part proofs/tracking
 
-import ./hoist
+import ./hoist { Handover }
 import ./pipe_list { Pipe }
 import ./records { Reading }
 import ./rig { Rig }
@@ -101,8 +101,23 @@ type Sensors { readings: List<Reading>, is_loaded: List<Bool>, rig: Rig }
 
 fn Sensors.height(self, index: Size) -> Metres { @readings[index].hoist_height - @rig.floor_height }
 
-fn Sensors.handover_height(self, loaded: Size, empty: Size) -> Metres {
-  hoist.handover_height(@readings, @is_loaded, @rig, loaded, empty) - @rig.floor_height
+fn Sensors.handover(self, loaded: Size, empty: Size) -> Handover {
+  found = hoist.handover(@readings, @is_loaded, @rig, loaded, empty)
+  Handover {
+    likeliest: found.likeliest - @rig.floor_height,
+    lowest: found.lowest - @rig.floor_height,
+    highest: found.highest - @rig.floor_height,
+  }
+}
+
+// Where the hoist next takes hold after this empty reading, if no gap comes first.
+fn Sensors.next_pick_up(self, from: Size) -> Handover? {
+  for index in from + 1..@readings.size {
+    if @rig.has_gap_before(@readings, index) { break }
+    if @is_loaded[index] { return @handover(index, index - 1) }
+  }
+
+  none
 }
 
 // A day that begins in the slips has no known depth, unless unbroken records lead to a pick-up.
@@ -147,7 +162,7 @@ fn starting_well(sensors: Sensors, pipes: [Pipe]) -> Well {
   length: Metres = pipes[..count].sum(pipe => pipe.length)
   bit = match first_loaded {
     some(0) => length - sensors.height(0)
-    some(index) => length - sensors.handover_height(index, index - 1)
+    some(index) => length - sensors.handover(index, index - 1).likeliest
     none => sensors.readings.filter_map(reading => reading.recorded_depth).first() else length
   }
 
@@ -193,13 +208,11 @@ fn Tracker.advance(edit self, sensors: Sensors, index: Size) {
   }
 
   if not sensors.is_loaded[index] {
-    if @well.is_carried {
-      @well.set_down(reading.at, sensors.handover_height(index - 1, index))
-    }
+    if @well.is_carried { @well.set_down(reading.at, @set_down_height(sensors, index)) }
   } else if @is_lost {
     @find_string(sensors, index)
   } else if not @well.is_carried {
-    recount = @well.pick_up(reading.at, sensors.handover_height(index, index - 1))
+    recount = @well.pick_up(reading.at, @pick_up_height(sensors, index))
     if recount.is_news() { @note(reading.at, :hoist_travel, recount) }
   }
 
@@ -211,6 +224,28 @@ fn Tracker.advance(edit self, sensors: Sensors, index: Size) {
   }
 }
 
+// Where the readings leave the height open, it's the one that makes the connection fit the list.
+fn Tracker.set_down_height(self, sensors: Sensors, index: Size) -> Metres {
+  down = sensors.handover(index - 1, index)
+  if is_at_surface(@well.tally.length() - down.likeliest, @well.tolerance) { return down.likeliest }
+  up = sensors.next_pick_up(index) else return down.likeliest
+  growth = @well.tally.best_fit(
+    up.likeliest - down.likeliest,
+    up.lowest - down.highest,
+    up.highest - down.lowest,
+    @well.tolerance,
+  )
+  (up.likeliest - growth).clamp(down.lowest, down.highest)
+}
+
+fn Tracker.pick_up_height(self, sensors: Sensors, index: Size) -> Metres {
+  up = sensors.handover(index, index - 1)
+  top = @well.tally.length() - @well.bit
+  growth =
+    @well.tally.best_fit(up.likeliest - top, up.lowest - top, up.highest - top, @well.tolerance)
+  (top + growth).clamp(up.lowest, up.highest)
+}
+
 // The hoist carries the string again after a gap. That's noted unless the recorded depth says that
 // nothing happened, since a bit that seems to have moved may be a pipe that the recorder missed.
 fn Tracker.find_string(edit self, sensors: Sensors, index: Size) {
@@ -218,7 +253,7 @@ fn Tracker.find_string(edit self, sensors: Sensors, index: Size) {
   left_at = @well.bit
   growth = @unseen_growth(sensors, index)
   recount = if growth is none and not @well.is_carried {
-    @well.pick_up(at, sensors.handover_height(index, index - 1))
+    @well.pick_up(at, @pick_up_height(sensors, index))
   } else {
     @well.resume(at, growth else 0)
   }
