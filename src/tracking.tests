@@ -231,7 +231,8 @@ test "the bit and the count survive a trip, however quickly the crew works the l
   crew.drill_down(0.1)
   crew.spend("idle", each(0..10))
   speed = Metres.units(cm_per_second)
-  crew.seconds_to_unlatch = 25
+  long_pause = each(12, 25)
+  crew.seconds_to_unlatch = long_pause
   crew.seconds_to_latch = pause
   for _ in 0..3 {
     crew.hoist_to("pulling out", 29.75, speed)
@@ -241,7 +242,7 @@ test "the bit and the count survive a trip, however quickly the crew works the l
   crew.hoist_to("pulling out", 29, speed)
   crew.hoist_to("running in", 1, speed)
   crew.seconds_to_unlatch = pause
-  crew.seconds_to_latch = 25
+  crew.seconds_to_latch = long_pause
   for _ in 0..3 {
     crew.connect(3)
     crew.hoist_to("running in", 1, speed)
@@ -251,7 +252,6 @@ test "the bit and the count survive a trip, however quickly the crew works the l
   expect track.changes.all(change => change.recount.fits_list)
   for i, position in track.positions {
     expect position.pipes == crew.truths[i].pipes
-    error = apart(position.bit, crew.truths[i].bit)
-    expect error <= if position.is_carried { 0 } else { test_rig.pipe_tolerance }
+    expect position.bit == crew.truths[i].bit
   }
 }
