@@ -47,8 +47,8 @@ Activities
 Pipe and depth
 - A change that doesn't fit the list is counted as the nearest number of pipes, and listed to be
   checked. The bit's depth then goes by what the hoist measured, and the counted depth by the list.
-- If the hoist was moving on both sides of letting go or taking hold, and the change doesn't fit the
-  list, any whole pipes that would fit within one reading's travel are believed, and not listed.
+- If the hoist was moving on both sides of letting go or taking hold, the height there is only known
+  to within a reading's travel. Whole pipes that fit within that are believed, and not listed to check.
 - No pipe is counted out when the string grows, or in when it shrinks, even if that would fit the list.
 - If the hoist lets go with the bit within `--pipe-tolerance` of the floor, or above it, all the pipe
   has left the hole. A bit above the floor has a negative depth, which is compared as 0.

@@ -112,10 +112,16 @@ fn leap(before: Reading, after: Reading) -> Int {
 }
 
 // The hoist's height when the weight changed hands, as far as the readings show it.
-pub data Handover { likeliest: Metres, lowest: Metres, highest: Metres }
+pub data Handover {
+  likeliest: Metres,
+  lowest: Metres,
+  highest: Metres,
+  // How far the empty hoist went between its two nearest readings, if the height is left open.
+  empty_travel: Metres,
+}
 
 fn exactly(height: Metres) -> Handover {
-  Handover { likeliest: height, lowest: height, highest: height }
+  Handover { likeliest: height, lowest: height, highest: height, empty_travel: 0 }
 }
 
 // An empty hoist that goes no farther than this between two readings is standing still.
@@ -142,7 +148,8 @@ pub fn handover(
   (lowest, highest) = (min(height, reach), max(height, reach))
   likeliest = readings[empty].hoist_height.clamp(lowest, highest)
   beyond = empty + (empty - loaded)
-  is_still = is_loaded.get(beyond) == false
-    and apart(readings[beyond].hoist_height, readings[empty].hoist_height) <= sway
-  if is_still { exactly(likeliest) } else { Handover { likeliest, lowest, highest } }
+  if is_loaded.get(beyond) != false { return exactly(likeliest) }
+  empty_travel = apart(readings[beyond].hoist_height, readings[empty].hoist_height)
+  if empty_travel <= sway { return exactly(likeliest) }
+  Handover { likeliest, lowest, highest, empty_travel }
 }

@@ -51,7 +51,7 @@ test "a hoist that's already moving took hold earlier" {
 test "only an empty hoist that stands still says just where it let go" {
   is_loaded = [true, true, false, false]
   expect handover(every_five_seconds([90, 90, 20, 20], [7, 3, 1, 1.1]), is_loaded, test_rig, 1, 2)
-    == Handover { likeliest: 1, lowest: 1, highest: 1 }
+    == Handover { likeliest: 1, lowest: 1, highest: 1, empty_travel: 0 }
   expect handover(every_five_seconds([90, 90, 20, 20], [7, 3, 4, 9]), is_loaded, test_rig, 1, 2)
-    == Handover { likeliest: 3, lowest: -1, highest: 3 }
+    == Handover { likeliest: 3, lowest: -1, highest: 3, empty_travel: 5 }
 }

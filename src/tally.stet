@@ -137,8 +137,8 @@ pub fn Tally.in_whole_pipes(self, change: Metres) -> Metres {
   @totals[nearest(@totals, @listed_length() + change)] - @listed_length()
 }
 
-// Settles a change in the string's length that's only known to be from `least` to `most`. If the
-// likeliest doesn't fit the list, it's the nearest there that whole pipes would make, if any would.
+// Settles a change in the string's length that's only known to be from `least` to `most`. It's the
+// nearest there to the likeliest that whole pipes would make, if any would.
 pub fn Tally.best_fit(
   self,
   likeliest: Metres,
@@ -146,9 +146,12 @@ pub fn Tally.best_fit(
   most: Metres,
   tolerance: Distance,
 ) -> Metres {
-  fits = likeliest.abs() <= tolerance
-    or @unlisted_that_fits(@length() + likeliest, likeliest, tolerance) is not none
-  if fits { return likeliest }
+  // Pipe that isn't listed may be coming out, which whole pipes wouldn't explain.
+  if @length() != @listed_length()
+      and @unlisted_that_fits(@length() + likeliest, likeliest, tolerance) is not none {
+    return likeliest
+  }
+
   @totals
       .map(total => total - @listed_length())
       .filter(change => least - tolerance <= change <= most + tolerance)

@@ -77,7 +77,12 @@ test "a string that grows isn't made to fit the list by taking a pipe out" {
 
 test "the list settles an uncertain change, but only within what the readings allow" {
   tally = tally_of(1)
-  expect tally.best_fit(6, 6, 11, 1) == 9.5
-  expect tally.best_fit(9, 6, 11, 1) == 9
+  expect tally.best_fit(each(6, 9), 6, 11, 1) == 9.5
   expect tally.best_fit(6, 4, 8, 1) == 6
+}
+
+test "an uncertain change may still be the short pipe that isn't listed, coming out" {
+  var tally = tally_of(2)
+  _ = tally.recount(noon, 4.5, 1)
+  expect tally.best_fit(-4.5, -10, -4.5, 1) == -4.5
 }

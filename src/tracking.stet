@@ -104,6 +104,7 @@ fn Sensors.height(self, index: Size) -> Metres { @readings[index].hoist_height -
 fn Sensors.handover(self, loaded: Size, empty: Size) -> Handover {
   found = hoist.handover(@readings, @is_loaded, @rig, loaded, empty)
   Handover {
+    ..found,
     likeliest: found.likeliest - @rig.floor_height,
     lowest: found.lowest - @rig.floor_height,
     highest: found.highest - @rig.floor_height,
@@ -235,7 +236,15 @@ fn Tracker.set_down_height(self, sensors: Sensors, index: Size) -> Metres {
     up.highest - down.lowest,
     @well.tolerance,
   )
-  (up.likeliest - growth).clamp(down.lowest, down.highest)
+
+  // The end where the empty hoist was moving faster is the likelier to have been misjudged.
+  taken_at = if up.empty_travel > down.empty_travel {
+    (down.likeliest + growth).clamp(up.lowest, up.highest)
+  } else {
+    up.likeliest
+  }
+
+  (taken_at - growth).clamp(down.lowest, down.highest)
 }
 
 fn Tracker.pick_up_height(self, sensors: Sensors, index: Size) -> Metres {
