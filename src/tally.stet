@@ -168,6 +168,17 @@ pub fn Tally.recount(edit self, at: Moment, measured: Metres, tolerance: Distanc
   claim result.count_before == old @count and result.count_after == @count
   claim if result.fits_list and (old self).is_all_listed() { @is_all_listed() }
 
+  // While the string is as listed, a change that listed pipes would make is never doubted.
+  claim every n, total in @totals {
+    change = total.units - (old self).exact_length()
+    is_that_way = if measured > 0 { n >= old @count } else { n <= old @count }
+    if (old self).is_all_listed()
+        and is_that_way
+        and (change - measured.units).abs() <= tolerance.units {
+      result.fits_list
+    }
+  }
+
   // No pipe is said to leave as the string grows, or to enter as it shrinks.
   claim if measured >= 0 { @count >= old @count }
   claim if measured <= 0 { @count <= old @count }
