@@ -256,3 +256,10 @@ test "but one that stayed out still is" {
   crew.connect(0)
   expect story(crew) == "pulling out, out of hole, unknown, out of hole"
 }
+
+test "a lift isn't idling if every other row lacks the pump's flow" {
+  var crew = Crew()
+  crew.hoist_to("pulling out", 29.75, 0.3)
+  for i in 0..crew.readings.size by 2 { crew.readings[i].pump_flow = none }
+  expect not activities_of(crew).has(:idle)
+}
