@@ -215,18 +215,26 @@ test "every lift on the way to the surface is pulling out" (
   stands: Stands,
   pace: Pace,
   is_pumping: [Bool; 4],
+  blank_every: Pace?,
 ) {
   var crew = Crew { ..Crew(pace), count: 3 * (stands + 1), height: 1 }
   crew.bit = crew.pipes[..crew.count].sum(pipe => pipe.length) - crew.height
+  crew.circulate(120)
   for stand in 0..=stands {
     crew.is_pumping = is_pumping[stand]
-    crew.hoist_to("pulling out", if stand < stands { 29.75 } else { 28.75 })
+    crew.hoist_to("pulling out", if stand < stands { 29.75 } else { 28.75 }, 0.3)
     crew.is_pumping = false
     crew.connect(if stand < stands { -3 } else { 0 })
   }
 
+  for i, edit reading in crew.readings {
+    if blank_every is some(rows) and i % (rows + 1) == 0 { reading.pump_flow = none }
+  }
+
   for i, activity in activities_of(crew) {
+    if crew.readings[i].pump_flow is none { continue }
     if crew.truths[i].doing == "pulling out" { expect activity == :pulling_out }
+    if i * pace < 100 { expect activity == :circulating }
   }
 }
 
