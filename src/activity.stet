@@ -256,8 +256,13 @@ fn Signals.loaded_work(self) -> List<Activity> {
   work
 }
 
+// Whether the string hangs from the hoist at this reading, with no gap before the next.
+fn Signals.is_seen_loaded(self, i: Size) -> Bool {
+  @positions[i].is_carried and not @rig.has_gap_before(@readings, i + 1)
+}
+
 fn Signals.first_impression(self, i: Size) -> Activity {
-  if not @positions[i].is_carried or @rig.has_gap_before(@readings, i + 1) { return :unknown }
+  if not @is_seen_loaded(i) { return :unknown }
   is_pumping = @is_pumping(i) else return :unknown
   if not is_pumping { return @movement(i) }
   if @new_hole(i, i + 1) == 0 { :circulating } else { @kind_of_drilling(i) }
@@ -269,6 +274,7 @@ fn Signals.kind_of_drilling(self, i: Size) -> Activity {
 
 // The string is moving if it has just gone one way, and goes on that way.
 fn Signals.movement(self, i: Size) -> Activity {
+  if not @is_seen_loaded(i) { return :unknown }
   from = @readings[i + 1].at - movement_window
   to = @readings[i].at + movement_window
   earlier = min(i, @readings.partition_point(reading => reading.at < from))
@@ -285,8 +291,10 @@ fn Signals.travel(self, run: Run) -> Metres {
   apart(@positions[run.first].bit, @positions[run.end].bit)
 }
 
-fn relabel(edit work: List<Activity>, run: Run, activity: Activity) {
-  for i in run.first..run.end { work[i] = activity }
+fn relabel(edit work: List<Activity>, run: Run, from: Activity, to: Activity) {
+  for i in run.first..run.end {
+    if work[i] == from { work[i] = to }
+  }
 }
 
 fn is_drilling(activity: Activity) -> Bool { activity is :drilling | :sliding }
@@ -305,8 +313,7 @@ fn Signals.pauses(self, work: [Activity]) -> List<Run> {
 fn Signals.stays_on_bottom(self, run: Run) -> Bool {
   for i in run.first..run.end {
     position = @positions[i]
-    if not position.is_carried or @rig.has_gap_before(@readings, i + 1) { return false }
-    if position.hole - position.bit >= least_travel { return false }
+    if not @is_seen_loaded(i) or position.hole - position.bit >= least_travel { return false }
   }
 
   true
@@ -343,7 +350,7 @@ fn Signals.drop_slight_drilling(self, edit work: List<Activity>) {
       run = Run { first: spell.first + piece.first, end: spell.first + piece.end }
       drilled = min(@new_hole(spell.first, run.end), @new_hole(run.first, spell.end))
       if is_drilling(work[run.first]) and drilled < least_drilled {
-        relabel(edit work, run, :circulating)
+        relabel(edit work, run, work[run.first], :circulating)
       }
     }
   }
@@ -353,12 +360,14 @@ fn Signals.new_hole(self, first: Size, last: Size) -> Metres {
   @positions[last].hole - @positions[first].hole
 }
 
+// A move is measured whole, across any readings that lack the pump's flow.
 fn Signals.drop_slight_moves(self, edit work: List<Activity>) {
   claim is_refined(work, old work)
 
-  for run in runs.of(work) {
-    if work[run.first] is :pulling_out | :running_in and @travel(run) < least_travel {
-      relabel(edit work, run, :idle)
+  moves = List.filled_by(work.size, i => if work[i] == :unknown { @movement(i) } else { work[i] })
+  for run in runs.of(moves) {
+    if moves[run.first] is :pulling_out | :running_in and @travel(run) < least_travel {
+      relabel(edit work, run, moves[run.first], :idle)
     }
   }
 }
@@ -378,7 +387,7 @@ fn Signals.absorb(
     if work[run.first] != lull or @duration(run) > longest { continue }
     neighbors = [run.first - 1, run.end].filter_map(i => work.get(i))
     if neighbors.first_where(neighbor => into.has(neighbor)) is some(activity) {
-      relabel(edit work, run, activity)
+      relabel(edit work, run, lull, activity)
     }
   }
 }
@@ -388,16 +397,14 @@ fn Signals.mark_pumping_out(self, edit loaded: List<Activity>, empty: [Activity]
   claim is_refined(loaded, old loaded)
 
   var leads_to_removal = false
-  for run in reverse runs.of(List.filled_by(loaded.size, i => (loaded[i], @movement(i)))) {
+  for run in reverse runs.of(List.filled_by(loaded.size, i => @movement(i))) {
     if empty[run.end] is :removing_pipe | :out_of_hole { leads_to_removal = true }
     movement = @movement(run.first)
-    if loaded[run.first] == :unknown or (movement != :pulling_out and @is_substantial(run)) {
+    if movement == :unknown or (movement != :pulling_out and @is_substantial(run)) {
       leads_to_removal = false
     }
 
-    if leads_to_removal and loaded[run.first] == :circulating {
-      relabel(edit loaded, run, :pulling_out)
-    }
+    if leads_to_removal { relabel(edit loaded, run, :circulating, :pulling_out) }
   }
 }
 
