@@ -9,8 +9,21 @@
 - A run has one pipe list, and pipe that's pulled goes back in the same order. A day on which the
   string is rebuilt differently, or casing is run, has to be split into two runs.
 - One `--empty-load` serves the whole run. If weight on the bit takes the hook load down to it, as
-  it may in a shallow hole, the hoist looks empty and that drilling is missed. It shows as a
-  disagreement, if a depth is recorded.
+  it may in a shallow hole, the hoist looks empty. That drilling is missed, and may be listed as a
+  connection that removes a pipe. It shows as a disagreement, if a depth is recorded. Should turning
+  with the pumps on count as a loaded hoist, whatever the load?
+- A change in length within `--pipe-tolerance` is taken for the hoist's error, so the bit moves by
+  it, against rule 2. A listed piece that short, added by itself, is missed until the next
+  connection, and two in a row leave the bit's depth out. Should the default of 1 m be smaller?
+- Out of the hole, the bit is taken to be picked up at the height where it was left. If it isn't,
+  that's listed to be checked, but the bit's depth is out by the difference until the next trip.
+  Should the list be believed there, and the bit be allowed to move?
+- Readings up to `--max-gap` apart are taken to miss nothing. A whole connection on a trip can fit in
+  the default minute, and is then logged as the string's travel, and the recorder is blamed. Should
+  the default be shorter, and slower records be unknown?
+- A wrong height that lasts beyond `--max-spike`, that's too small to be a leap, or that's at either
+  end of the records or of a gap, is believed. It can deepen the hole for good, and shows as a
+  disagreement. Should the recorded depth be allowed to overrule it?
 
 ## Rules that must always hold
 1. Every moment of the day is in exactly one activity, and time that the records don't explain is
@@ -35,8 +48,10 @@ Activities
   minutes. It's slide drilling if the string is known not to turn. The 0.1 m is of the whole spell,
   across changes of rotation and dropouts of the flow.
 - Other time with the pumps on is circulating, which includes reaming. The exceptions are a
-  connection, time out of the hole, and lifting pipe that's then removed, which is pulling out.
+  connection, time out of the hole, and lifting pipe that's removed within 30 seconds, which is
+  pulling out.
 - With the pumps off, a move of 0.5 m or more is pulling out or running in, and the rest is idle.
+  With the pumps on or off, travel of 0.1 m or less in 10 seconds isn't a move.
 - Loaded time without a pump flow is unknown.
 - Up to 30 seconds of idling, or 10 of circulating beside drilling, counts as the work next to it.
 - A connection is timed from the first empty reading to the first loaded one. If a gap or either end
@@ -48,7 +63,8 @@ Pipe and depth
 - A change that doesn't fit the list is counted as the nearest number of pipes, and listed to be
   checked. The bit's depth then goes by what the hoist measured, and the counted depth by the list.
 - If the hoist was moving on both sides of letting go or taking hold, the height there is only known
-  to within a reading's travel. Whole pipes that fit within that are believed, and not listed to check.
+  to within a reading's travel. Whole pipes that fit within that are believed, and aren't listed to
+  be checked.
 - No pipe is counted out when the string grows, or in when it shrinks, even if that would fit the list.
 - If the hoist lets go with the bit within `--pipe-tolerance` of the floor, or above it, all the pipe
   has left the hole. A bit above the floor has a negative depth, which is compared as 0.
@@ -60,10 +76,12 @@ Pipe and depth
   count, and the bit is within `--pipe-tolerance` of where it was.
 - After a gap, depths aren't logged or checked until the hoist carries the string again. Until then,
   the empty hoist is only out of hole if it was before the gap, and no recorded depth says otherwise.
+  So a string that came out during the gap is logged as in slips.
 - The summary's depths and count are unknown at either end of the day that has no counted depth.
 - A hook load or a rotation that crosses its threshold and is back within `--max-spike` is ignored.
   So is a lone reading across it, if the readings on each side are within `--max-spike` of it.
   Where such spikes adjoin, the briefest are ignored first.
-- A hoist height that leaps at more than 2 m a second, and leaps back within `--max-spike`, is ignored.
+- A hoist height that leaps by more than 2 m for each second or part of one, and leaps back within
+  `--max-spike`, is ignored.
 - A disagreement shows its first and last readings, the two depths and the count at the first, and
   the largest difference. A sudden further jump in the difference starts a new one.

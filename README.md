@@ -86,6 +86,7 @@ These options matter most, and `--help` lists the rest.
 | `--empty-load` | Required. A hook load above the empty hoist's and below the lightest string's, even with weight on the bit. |
 | `--floor-height` | The hoist's height when the top of the pipe is level with the rig floor, if that isn't 0. |
 | `--in-hole` | How many listed pipes hang from the hoist when it's first loaded. Without it, the first recorded depth is believed, so a miscount from the day before goes unnoticed. |
+| `--pipe-tolerance` | Less than the shortest piece that's added or removed by itself, if that's 1 m or less. |
 | `--hole-depth` | The hole's depth, if the day starts with the bit off the bottom. Without it, washing down through old hole looks like drilling. |
 
 ## What's proved, and what's tested
@@ -98,6 +99,8 @@ list.
 - The activities run from the start of the reported period to its end, with no gap or overlap.
 - Time is unknown if it's before or after the records, in a gap, or on a loaded hoist with no pump
   flow recorded. No other time is.
+- While a gap leaves no count to go by, a reading whose recorded depth is in the hole isn't logged
+  as out of hole.
 - The log's own depths keep the rules: the hole never gets shallower, the bit is within it, and a
   line for the slips, a connection or time out of the hole ends with the bit exactly where it began.
 
@@ -111,8 +114,8 @@ list.
   two nearest loaded readings. Where it falls within those limits is only tested.
 - The hole never gets shallower, and the bit is never below its bottom. It's no deeper than
   `--hole-depth` or the deepest that the bit has been.
-- A hoist height is only overruled within `--max-spike` of an impossible leap. That such a glitch is
-  dropped, and what takes its place, are only tested.
+- A hoist height is only overruled within `--max-spike` of an impossible leap, and no leap is left
+  that has one the other way that soon after it. What takes a glitch's place is only tested.
 
 **The pipe**
 - Pipe enters in the order of the list, and a pipe only leaves if it's the latest in the hole to
@@ -124,14 +127,17 @@ list.
   else is.
 - The pipes between the two counts of a connection, or of a change to check, are just those that
   moved then. None leaves while pipe is being added, or enters while it's being removed.
-- The string is as long as the list makes it, until a change is noted that doesn't fit. That a
-  change which does fit isn't noted, and how one that doesn't is counted, are only tested. So is
-  taking a count from the recorded depth, at the start or across a gap.
+- The string is as long as the list makes it, until a change is noted that doesn't fit. Until then,
+  a measured change that listed pipes would make is taken to fit (`Tally.recount`). What the hoist
+  is taken to have measured, and how a change that doesn't fit is counted, are only tested.
+- When the hoist next carries the string after a gap, the count is the same and the bit is within
+  `--pipe-tolerance` of where it was, or else the gap is noted as a change to check. Taking a count
+  from the recorded depth, at the start or across a gap, is only tested.
 
 **The disagreements**
 - There's a counted depth whenever the hoist is loaded, and from then until a gap. There's one from
   the start, if no gap comes before the first loaded reading. At any other time, and where no depth
-  is recorded, nothing is checked. The summary's count of the readings that were is only tested.
+  is recorded, nothing is checked. The summary says how many readings were, which is only tested.
 - The counted depth is the listed length of the pipe in the hole, less the height of its top.
 - Each reading whose recorded and counted depths differ by more than `--depth-tolerance` is inside
   just one disagreement. Each disagreement begins and ends with such a reading, never comes within
@@ -145,5 +151,5 @@ about the runs that finish.
 
 The tests compare the rebuilt day with what a simulated crew really did. Its hook load is noisy,
 grows with the string, drops with weight on the bit, and takes up to 12 seconds to pass to the
-slips. They also run a whole day of ten readings a second. It hasn't been tried on a real rig's
-records.
+slips. Other tests have it work between two readings, lose values and lose minutes of its records.
+They also run a whole day of ten readings a second. It hasn't been tried on a real rig's records.
