@@ -151,9 +151,7 @@ proof fn keeps_other_times(earlier: Tally, later: Tally, at: Moment) {
     other == at or tally.made_at(later.moves, other) == tally.made_at(earlier.moves, other)
   }
 
-  added = later.moves[earlier.moves.size..]
   prove tally.made_at(earlier.moves, at) == []
-  prove tally.made_at(added, at) == added
 }
 
 spec fn is_gap_step(sensors: Sensors, index: Int, earlier: Tracker, later: Tracker) -> Bool {
