@@ -16,7 +16,7 @@
   it, against rule 2. A listed piece that short, added by itself, is missed until the next
   connection, and two in a row leave the bit's depth out. Should the default of 1 m be smaller?
 - Out of the hole, the bit is taken to be picked up at the height where it was left. If it isn't,
-  that's listed to be checked, but the bit's depth is out by the difference until the next trip.
+  that's listed to be checked, but the bit's depth is out by the difference until it's next out.
   Should the list be believed there, and the bit be allowed to move?
 - Readings up to `--max-gap` apart are taken to miss nothing. A whole connection on a trip can fit in
   the default minute, and is then logged as the string's travel, and the recorder is blamed. Should
