@@ -104,3 +104,51 @@ test "the example prints what the README shows" with scenarios {
     expect readme.contains("```\n{result.stdout}```")
   })
 }
+
+const ten_pipes: Text = List.filled_by(10, i => "P{i + 1},10\n").join("")
+
+// Each row's time is in minutes and seconds after midnight.
+fn rigday_on(rows: Str, options: Str, pipes: Str = ten_pipes) -> CommandResult {
+  header = "time,hook_load,hoist_height,rotation,pump_flow,bit_depth\n"
+  write_file("day", header + rows.lines().map(row => "2027-01-08 00:{row}\n").join(""))
+  write_file("pipes", "id,length\n{pipes}")
+  run_command("day pipes --empty-load 27 {options}")
+}
+
+fn expect_output(rows: Str, options: Str, output: Str, pipes: Str = ten_pipes) {
+  with_tool(() => {
+    expect rigday_on(rows, options, pipes) == CommandResult { exit_code: 0, stdout: output }
+  })
+}
+
+test "a bit that's picked up 3 m above where it was let go has its true depth" with scenarios {
+  rows = """
+    00:00,40,2,0,0,8
+    00:10,40,2,0,0,8
+    00:20,40,10,0,0,0
+    00:30,40,10,0,0,0
+    00:40,20,10,0,0,0
+    00:50,20,10,0,0,0
+    01:00,20,13,0,0,0
+    01:10,20,13,0,0,0
+    01:20,40,13,0,0,0
+    01:30,40,13,0,0,0
+    01:40,40,2,0,0,8
+    01:50,40,2,0,0,8
+    02:00,20,2,0,0,8
+    02:10,20,2,0,0,8
+    02:20,20,12,0,0,8
+    02:30,20,12,0,0,8
+    02:40,40,12,0,0,8
+    02:50,40,12,0,0,8
+    """
+  expect_output(
+    rows,
+    "--in-hole 1 --csv connections",
+    """
+      from,to,duration,activity,bit,in_hole,pipe
+      2027-01-08 00:02:00,2027-01-08 00:02:40,40,adding pipe,8.00,2,P2
+
+      """,
+  )
+}
