@@ -145,6 +145,18 @@ pub fn Crew.connect(edit self, pipes: Int) {
   }
 }
 
+// Lets go of the bit at the surface, and picks up this many pipes with the bit at this depth.
+pub fn Crew.change_bit(edit self, pipes: Int, bit: Metres) {
+  @spend("idle", 20)
+  @pass_weight("out of hole")
+  @spend("out of hole", 30)
+  @hoist_to("out of hole", @pipes[..pipes].sum(pipe => pipe.length) - bit)
+  @spend("out of hole", 30)
+  @count = pipes
+  @bit = bit
+  @pass_weight("out of hole")
+}
+
 pub fn Crew.drill_down(edit self, per_second: Metres = 0.02) {
   @is_pumping = true
   @is_rotating = true

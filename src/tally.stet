@@ -121,6 +121,9 @@ pub fn Tally.listed_length(self) -> Metres { @totals[@count] }
 // The string's length, including what the hoist measured and the list doesn't explain.
 pub fn Tally.length(self) -> Metres { @listed_length() + @unlisted + @misfit }
 
+// Nothing is in the hole, listed or not.
+pub fn Tally.is_empty(self) -> Bool { @count == 0 and @length() == 0 }
+
 pub spec fn Tally.exact_length(self) -> Int {
   @totals[@count].units + @unlisted.units + @misfit.units
 }

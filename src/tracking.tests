@@ -255,3 +255,42 @@ test "the bit and the count survive a trip, however quickly the crew works the l
     expect position.bit == crew.truths[i].bit
   }
 }
+
+// The last stand is let go with the bit at one depth, and some pipes are picked up at another.
+fn bit_trip(let_go: Metres, picked_up: Metres, pipes: Int = 3, pace: Pace = 1) -> Crew {
+  var crew = Crew { ..Crew(pace), count: 3, bit: 27.75, height: 1 }
+  crew.hoist_to("pulling out", 28.75 - let_go)
+  crew.change_bit(pipes, picked_up)
+  crew.hoist_to("running in", 1)
+  crew.connect(1)
+  crew.spend("idle", 30)
+  crew
+}
+
+type PickUp = Int where -500 <= it <= 100
+type UnderHalfAPipe = Int where -470 <= it <= 470
+type FewPipes = Int where 1 <= it <= 3
+
+test "the depth is right after a bit trip, wherever near the floor the bit is picked up" (
+  picked_up_cm: PickUp,
+  moved_cm: UnderHalfAPipe,
+  pipes: FewPipes,
+  pace: Pace,
+) {
+  let_go = min(Metres.units(picked_up_cm - moved_cm), 1)
+  crew = bit_trip(let_go, Metres.units(picked_up_cm), pipes, pace)
+
+  // A single pipe is too light for the test rig's usual empty load.
+  track = track_of(crew, Rig { ..test_rig, empty_load: 27.0 })
+  for i, position in track.positions { expect position.bit == crew.truths[i].bit }
+  expect track.end().pipes == crew.count
+  expect track.changes.all(change => change.recount.fits_list)
+}
+
+test "a bit that's picked up farther from the floor is taken to be where it was left" {
+  (let_go, picked_up) = each((-300, -501), (-100, 101))
+  crew = bit_trip(Metres.units(let_go), Metres.units(picked_up))
+  track = track_of(crew)
+  expect track.changes[0].recount is Recount { count_after: 3, fits_list: false, .. }
+  expect track.end().bit == crew.bit + Metres.units(let_go - picked_up)
+}

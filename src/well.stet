@@ -51,6 +51,12 @@ pub fn Well.set_down(edit self, at: Moment, height: Metres) {
 pub fn Well.pick_up(edit self, at: Moment, height: Metres) -> Recount {
   claim @is_carried and @bit == old @bit
 
+  // A bit that the list puts near the floor, as it's picked up from out of the hole, is there.
+  claim if (old @tally).is_empty()
+      and -500 <= @tally.totals[@tally.count].units - height.units <= @tolerance.units {
+    @tally.is_all_listed() and result.fits_list
+  }
+
   // Wherever the empty hoist went, the string that now hangs from it reaches to where the bit was.
   claim (@tally.exact_length() - height.units - @bit.units).abs() <= @tolerance.units
 
