@@ -15,9 +15,6 @@
 - A change in length within `--pipe-tolerance` is taken for the hoist's error, so the bit moves by
   it, against rule 2. A listed piece that short, added by itself, is missed until the next
   connection, and two in a row leave the bit's depth out. Should the default of 1 m be smaller?
-- Out of the hole, the bit is taken to be picked up at the height where it was left. If it isn't,
-  that's listed to be checked, but the bit's depth is out by the difference until it's next out.
-  Should the list be believed there, and the bit be allowed to move?
 - Readings up to `--max-gap` apart are taken to miss nothing. A whole connection on a trip can fit in
   the default minute, and is then logged as the string's travel, and the recorder is blamed. Should
   the default be shorter, and slower records be unknown?
@@ -68,6 +65,9 @@ Pipe and depth
 - No pipe is counted out when the string grows, or in when it shrinks, even if that would fit the list.
 - If the hoist lets go with the bit within `--pipe-tolerance` of the floor, or above it, all the pipe
   has left the hole. A bit above the floor has a negative depth, which is compared as 0.
+- The pipes that are picked up from out of the hole are those that come nearest to reaching where
+  the bit was left, which may be none. If the list then places the bit, that's only from the first
+  loaded reading, and isn't a move. A gap before it is still listed to be checked.
 - Pipe that moved during a gap is counted from the change in the recorded depth, and listed to be
   checked. A change of more than 0.5 m for each missing second, and 30 m for each end of the gap
   that's in the slips, isn't believed. If no depth is recorded before the next spell in the slips or

@@ -89,6 +89,13 @@ These options matter most, and `--help` lists the rest.
 | `--pipe-tolerance` | Less than the shortest piece that's added or removed by itself, if that's 1 m or less. |
 | `--hole-depth` | The hole's depth, if the day starts with the bit off the bottom. Without it, washing down through old hole looks like drilling. |
 
+## Limits
+
+- When the hoist picks up from out of the hole, the nearest pipes are counted. The list is believed
+  if it puts the bit from 5 m above the floor to `--pipe-tolerance` below it, so an unlisted piece or
+  a wrong length within that isn't noticed there. Otherwise the bit is taken to be where it was
+  left, and a length that doesn't fit is listed to check.
+
 ## What's proved, and what's tested
 
 These are proved of the rebuilt day, for any records, list and options. The claims are on `rebuild`
@@ -108,10 +115,14 @@ list.
 - A hook load that stays on one side of `--empty-load` for longer than `--max-spike` decides whether
   the hoist is empty. What's made of a briefer one is only tested.
 - The bit stays where it is from one reading to the next if the hoist is empty at both.
-- Wherever the empty hoist goes, the bit is found where it was left, unless the records had a gap.
-  Matching the string to the list may correct it by up to `--pipe-tolerance`. A hoist that was
-  moving as the weight changed hands may also move it, at each end, as far as it went between the
-  two nearest loaded readings. Where it falls within those limits is only tested.
+- Wherever the empty hoist goes, the bit is found where it was left, unless the records had a gap,
+  or it's picked up near the floor from out of the hole. Matching the string to the list may correct
+  it by up to `--pipe-tolerance`. A hoist that was moving as the weight changed hands may also move
+  it, at each end, as far as it went between the two nearest loaded readings. Where it falls within
+  those limits is only tested.
+- If the pipes that are counted from out of the hole put the bit from 5 m above the floor to
+  `--pipe-tolerance` below it, the string is as listed and is taken to fit (`Well.pick_up`). How many
+  are counted, and at what height, is only tested.
 - The hole never gets shallower, and the bit is never below its bottom. It's no deeper than
   `--hole-depth` or the deepest that the bit has been.
 - A hoist height is only overruled within `--max-spike` of an impossible leap, and no leap is left

@@ -277,7 +277,10 @@ fn Signals.movement(self, i: Size) -> Activity {
   if not @is_seen_loaded(i) { return :unknown }
   from = @readings[i + 1].at - movement_window
   to = @readings[i].at + movement_window
-  earlier = min(i, @readings.partition_point(reading => reading.at < from))
+  var earlier = min(i, @readings.partition_point(reading => reading.at < from))
+
+  // A bit that was out of the hole may be picked up at another height, which isn't a move.
+  while earlier < i and @positions[earlier].string_length == 0 { earlier += 1 }
   later = max(i + 1, @readings.partition_point(reading => reading.at <= to) - 1)
   past = @positions[i + 1].bit - @positions[earlier].bit
   next = @positions[later].bit - @positions[i].bit

@@ -271,3 +271,12 @@ test "a lift isn't idling if every other row lacks the pump's flow" {
   for i in 0..crew.readings.size by 2 { crew.readings[i].pump_flow = none }
   expect not activities_of(crew).has(:idle)
 }
+
+test "picking up the bit at another height doesn't hide the move that follows" {
+  var crew = Crew { ..Crew(), count: 3, bit: 27.75, height: 1 }
+  crew.hoist_to("pulling out", 28.75)
+  crew.change_bit(3, -3)
+  crew.hoist_to("running in", 28.75)
+  crew.spend("idle", 100)
+  expect story(crew) == "pulling out, out of hole, running in, idle"
+}

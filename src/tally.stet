@@ -31,6 +31,7 @@ pub type Tally {
   pub readonly unlisted: Metres = 0,
 }
   claim @count < @totals.size and @totals[0] == 0
+  claim are_increasing(@totals)
   // No move takes a pipe from under another, and what's in the hole is the start of the list.
   claim replay(range_list(0, @starting_count), @moves) == some(range_list(0, @count))
 
@@ -74,8 +75,14 @@ pub fn pipes_between(before: Size, after: Size) -> List<Size> {
 
 pub spec fn made_at(moves: [Move], at: Moment) -> [Move] { moves.filter(move => move.at == at) }
 
+pub spec fn are_increasing(totals: [Metres]) -> Bool {
+  every more in 0..totals.size {
+    every fewer in 0..more { totals[fewer] < totals[more] }
+  }
+}
+
 fn running_totals(pipes: [Pipe]) -> List<Metres> {
-  claim result.size == pipes.size + 1
+  claim result.size == pipes.size + 1 and are_increasing(result)
   claim every n in 0..result.size { result[n].units == pipes[..n].sum(pipe => pipe.length.units) }
 
   var totals: List<Metres> = [0]
@@ -227,6 +234,11 @@ pub fn Tally.clear(edit self, at: Moment) {
   claim @count == 0 and @follows(old self, at)
 
   @move_to(at, 0)
+  @believe_list()
+}
+
+// Forgets whatever the hoist measured beyond the pipes that are counted.
+pub fn Tally.believe_list(edit self) {
   @misfit = 0
   @unlisted = 0
 }

@@ -77,6 +77,7 @@ pub spec fn hands_over_in_place(
       is_up_to(moved, loaded_descent(readings, rig, is_carried, i - 1), 0)
     } else if is_carried[i] and not is_carried[i - 1] and is_followed {
       is_up_to(moved, loaded_descent(readings, rig, is_carried, i + 1), rig.pipe_tolerance.units)
+        or is_picked_up_at_floor(readings, rig, is_carried, positions, i)
     } else {
       true
     }
@@ -96,7 +97,8 @@ pub spec fn finds_bit_where_left(
       if is_carried[left]
           and is_carried[found]
           and (every i in left + 1..found { not is_carried[i] })
-          and is_unbroken(readings, rig, left, found) {
+          and is_unbroken(readings, rig, left, found)
+          and not is_picked_up_at_floor(readings, rig, is_carried, positions, found) {
         (positions[found].bit.units - positions[left].bit.units).abs()
           <= rig.pipe_tolerance.units
             + loaded_descent(readings, rig, is_carried, left).abs()
@@ -104,6 +106,30 @@ pub spec fn finds_bit_where_left(
       }
     }
   }
+}
+
+// The exception to those two rules: nothing was in the hole before this reading, and the hoist took
+// hold with the bit near the floor.
+pub spec fn is_picked_up_at_floor(
+  readings: [Reading],
+  rig: Rig,
+  is_carried: [Bool],
+  positions: [Position],
+  index: Int,
+) -> Bool {
+  0 < index < positions.size
+    and positions[index - 1].pipes == 0
+    and positions[index - 1].string_length == 0
+    and was_near_floor(
+      positions[index].bit.units,
+      loaded_descent(readings, rig, is_carried, index + 1),
+      rig.pipe_tolerance.units,
+    )
+}
+
+// Before some part of this descent, the bit was from 5 m above the floor to the tolerance below it.
+pub spec fn was_near_floor(bit: Int, descent: Int, tolerance: Int) -> Bool {
+  min(descent, 0) - 500 <= bit <= max(descent, 0) + tolerance
 }
 
 // How far the hoist came down to this reading from the one before, if it was seen loaded at both.

@@ -261,7 +261,9 @@ fn bit_trip(let_go: Metres, picked_up: Metres, pipes: Int = 3, pace: Pace = 1) -
   var crew = Crew { ..Crew(pace), count: 3, bit: 27.75, height: 1 }
   crew.hoist_to("pulling out", 28.75 - let_go)
   crew.change_bit(pipes, picked_up)
-  crew.hoist_to("running in", 1)
+
+  // Any faster, and a single pipe may be on the hoist for a lone reading, which is a spike.
+  crew.hoist_to("running in", 1, 0.3)
   crew.connect(1)
   crew.spend("idle", 30)
   crew

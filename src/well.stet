@@ -46,8 +46,12 @@ pub fn Well.set_down(edit self, at: Moment, height: Metres) {
   if is_at_surface(@bit, @tolerance) { @tally.clear(at) }
 }
 
+// How far above the floor the bit may hang, when it's picked up from out of the hole.
+const highest_pick_up: Metres = 5
+
 // The hoist takes the string's weight at this height. The bit hasn't moved since the hoist let go,
-// so any difference in height is pipe that was added or removed.
+// so any difference in height is pipe that was added or removed. Out of the hole the crew may have
+// moved it, so the list says where it is, if that's near the floor.
 pub fn Well.pick_up(edit self, at: Moment, height: Metres) -> Recount {
   claim @is_carried and @bit == old @bit
 
@@ -55,13 +59,20 @@ pub fn Well.pick_up(edit self, at: Moment, height: Metres) -> Recount {
   claim if (old @tally).is_empty()
       and -500 <= @tally.totals[@tally.count].units - height.units <= @tolerance.units {
     @tally.is_all_listed() and result.fits_list
+  } else {
+    // Wherever the empty hoist went, the string that hangs from it reaches to where the bit was.
+    (@tally.exact_length() - height.units - @bit.units).abs() <= @tolerance.units
   }
 
-  // Wherever the empty hoist went, the string that now hangs from it reaches to where the bit was.
-  claim (@tally.exact_length() - height.units - @bit.units).abs() <= @tolerance.units
-
+  was_out_of_hole = @tally.is_empty()
   @is_carried = true
-  @tally.recount(at, @bit + height - @tally.length(), @tolerance)
+  var recount = @tally.recount(at, @bit + height - @tally.length(), @tolerance)
+  if was_out_of_hole and -highest_pick_up <= @tally.listed_length() - height <= @tolerance {
+    @tally.believe_list()
+    recount.fits_list = true
+  }
+
+  recount
 }
 
 // After a gap in the records, the hoist is found carrying a string that's about this much longer.

@@ -46,6 +46,13 @@ spec fn is_bit_step(sensors: Sensors, index: Int, earlier: Tracker, later: Track
       (true, true) => not is_followed or keeps_string
       (false, true) => not is_followed
         or track_rules.is_up_to(moved, descent(sensors, index + 1), after.tolerance.units)
+        or (before.tally.count == 0
+          and before.tally.exact_length() == 0
+          and track_rules.was_near_floor(
+            after.bit.units,
+            descent(sensors, index + 1),
+            after.tolerance.units,
+          ))
       (true, false) => (not hangs_at(before, sensors, index - 1)
           or track_rules.is_up_to(moved, descent(sensors, index - 1), 0))
         and if after.bit <= after.tolerance {
