@@ -152,3 +152,26 @@ test "a bit that's picked up 3 m above where it was let go has its true depth" w
       """,
   )
 }
+
+test "drilling at less than the empty load is still drilling" with scenarios {
+  rows = """
+    00:00,40,12,100,2000,18
+    00:10,25,11,100,2000,19
+    00:20,25,10,100,2000,20
+    00:30,25,9,100,2000,21
+    00:40,25,8,100,2000,22
+    00:50,25,7,100,2000,23
+    01:00,25,6,100,2000,24
+    01:10,25,5,100,2000,25
+    01:20,25,4,100,2000,26
+    01:30,25,3,100,2000,27
+    01:40,40,2,100,2000,28
+    """
+  log = """
+    from,to,duration,activity,bit_from,bit_to,hole
+    2027-01-08 00:00:00,2027-01-08 00:01:40,100,drilling,18.00,28.00,28.00
+    2027-01-08 00:01:40,2027-01-09 00:00:00,86300,unknown,28.00,,
+
+    """
+  expect_output(rows, "--in-hole 3 --csv activities", log)
+}
