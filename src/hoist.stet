@@ -1,6 +1,6 @@
 // Works out when the hoist carries the string, and where it takes hold and lets go.
 import ./records { Reading }
-import ./rig { Rig }
+import ./rig { Rig, holds }
 import ./units { Metres, apart }
 
 // Says for each reading whether the hoist carries the string. A jolt that's over too soon for the
@@ -13,10 +13,33 @@ pub fn carrying(readings: [Reading], rig: Rig) -> List<Bool> {
   rig.without_spikes(readings, readings.map(reading => reading.hook_load > rig.empty_load))
 }
 
-// A hook load that stays on one side of the empty load for longer than a spike is believed.
+// A string that's being driven is never let go. Apart from that, a hook load that stays on one side
+// of the empty load for longer than a spike is believed.
 pub spec fn goes_by_load(readings: [Reading], rig: Rig, is_carried: [Bool]) -> Bool {
   is_heavy = readings.map(reading => reading.hook_load > rig.empty_load)
-  rig.keeps_what_lasts(readings, is_heavy, is_carried)
+  is_carried.size == readings.size
+    and (every i in 0..readings.size {
+      is_carried[i] or not is_driven(readings, rig, is_carried, i)
+    })
+    and every last in 0..readings.size {
+      every first in 0..last {
+        if readings[last].at - readings[first].at > rig.max_spike and holds(is_heavy, first, last) {
+          every i in first..=last {
+            is_carried[i] == (is_heavy[first] or is_driven(readings, rig, is_carried, i))
+          }
+        }
+      }
+    }
+}
+
+// The hoist had the string at the reading before, and this one records both rotation and flow.
+pub spec fn is_driven(readings: [Reading], rig: Rig, is_carried: [Bool], index: Int) -> Bool {
+  0 < index < min(readings.size, is_carried.size)
+    and is_carried[index - 1]
+    and readings[index].rotation is some(rate)
+    and rate.abs() >= rig.min_rotation
+    and readings[index].pump_flow is some(flow)
+    and flow >= rig.min_flow
 }
 
 // No hoist goes farther than this in a second.

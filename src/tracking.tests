@@ -5,19 +5,18 @@ fn track_of(crew: Crew, rig: Rig = test_rig) -> Track { follow(crew.readings, cr
 fn Track.end(self) -> Position { @positions[@positions.size - 1] }
 
 test "the bit and the count are where the crew really had them" (shift: Shift) {
-  check_track(shift)
+  check_track(shift.work())
 }
 
 test "the bit is followed on a rough rig too" (pace: Pace, seed: u8) {
-  check_track(rough_shift(pace, seed))
+  check_track(rough_shift(pace, seed).work())
 }
 
-fn check_track(shift: Shift) {
-  crew = shift.work()
+fn check_track(crew: Crew) {
   track = track_of(crew)
   for i, position in track.positions {
     if not crew.truths[i].is_passing { expect position.pipes == crew.truths[i].pipes }
-    expect units.apart(position.bit, crew.truths[i].bit).units <= shift.noise_cm + 20
+    expect units.apart(position.bit, crew.truths[i].bit).units <= crew.noise_cm + 20
   }
 
   expect track.changes.all(change => change.recount.fits_list)
@@ -295,4 +294,23 @@ test "a bit that's picked up farther from the floor is taken to be where it was 
   track = track_of(crew)
   expect track.changes[0].recount is Recount { count_after: 3, fits_list: false, .. }
   expect track.end().bit == crew.bit + Metres.units(let_go - picked_up)
+}
+
+type LightLoad = Int where 0 <= it <= 35
+
+test "the bit and the count are followed however light the hook load is while drilling" (
+  shift: Shift,
+  load: LightLoad,
+) {
+  var crew = shift.work()
+
+  // The weight comes onto the bit once the hoist has had the string for longer than a spike.
+  lead = 20 / shift.seconds_per_reading
+  for i in lead..crew.readings.size {
+    if crew.truths[i - lead..=i].all(truth => truth.doing == "drilling") {
+      crew.readings[i].hook_load = F64(load + crew.rng.between(-5, 5))
+    }
+  }
+
+  check_track(crew)
 }
