@@ -8,10 +8,6 @@
   with a kelly would need the kelly's length accounted for.
 - A run has one pipe list, and pipe that's pulled goes back in the same order. A day on which the
   string is rebuilt differently, or casing is run, has to be split into two runs.
-- One `--empty-load` serves the whole run. If weight on the bit takes the hook load down to it, as
-  it may in a shallow hole, the hoist looks empty. That drilling is missed, and may be listed as a
-  connection that removes a pipe. It shows as a disagreement, if a depth is recorded. Should turning
-  with the pumps on count as a loaded hoist, whatever the load?
 - A change in length within `--pipe-tolerance` is taken for the hoist's error, so the bit moves by
   it, against rule 2. A listed piece that short, added by itself, is missed until the next
   connection, and two in a row leave the bit's depth out. Should the default of 1 m be smaller?
@@ -81,6 +77,8 @@ Pipe and depth
 - A hook load or a rotation that crosses its threshold and is back within `--max-spike` is ignored.
   So is a lone reading across it, if the readings on each side are within `--max-spike` of it.
   Where such spikes adjoin, the briefest are ignored first.
+- Whether turning and pumping keep the string on the hoist goes by each reading's own rotation and
+  flow, spike or not, and a missing value is neither. They keep it across a gap too.
 - A hoist height that leaps by more than 2 m for each second or part of one, and leaps back within
   `--max-spike`, is ignored.
 - A disagreement shows its first and last readings, the two depths and the count at the first, and

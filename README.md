@@ -83,7 +83,7 @@ These options matter most, and `--help` lists the rest.
 
 | Option | What to give |
 |-|-|
-| `--empty-load` | Required. A hook load above the empty hoist's and below the lightest string's, even with weight on the bit. |
+| `--empty-load` | Required. A hook load above the empty hoist's and below the lightest string's, even while sliding. |
 | `--floor-height` | The hoist's height when the top of the pipe is level with the rig floor, if that isn't 0. |
 | `--in-hole` | How many listed pipes hang from the hoist when it's first loaded. Without it, the first recorded depth is believed, so a miscount from the day before goes unnoticed. |
 | `--pipe-tolerance` | Less than the shortest piece that's added or removed by itself, if that's 1 m or less. |
@@ -95,6 +95,10 @@ These options matter most, and `--help` lists the rest.
   if it puts the bit from 5 m above the floor to `--pipe-tolerance` below it, so an unlisted piece or
   a wrong length within that isn't noticed there. Otherwise the bit is taken to be where it was
   left, and a length that doesn't fit is listed to check.
+- A run has one `--empty-load`. Weight on the bit may take the hook load down to it, since the hoist
+  doesn't let go at a reading that shows it turning with the pumps on. Turning and pumping never
+  load an empty hoist. So sliding at so light a load is missed, as is drilling from a light reading
+  that lacks rotation or flow until the load is back up. Either may be logged as removing pipe.
 
 ## What's proved, and what's tested
 
@@ -112,7 +116,8 @@ list.
   line for the slips, a connection or time out of the hole ends with the bit exactly where it began.
 
 **The bit and the hole**
-- A hook load that stays on one side of `--empty-load` for longer than `--max-spike` decides whether
+- The hoist never lets go at a reading that's recorded as turning with the pumps on. Apart from that,
+  a hook load that stays on one side of `--empty-load` for longer than `--max-spike` decides whether
   the hoist is empty. What's made of a briefer one is only tested.
 - The bit stays where it is from one reading to the next if the hoist is empty at both.
 - Wherever the empty hoist goes, the bit is found where it was left, unless the records had a gap,

@@ -49,7 +49,8 @@ pub fn recognize(readings: [Reading], positions: [Position], rig: Rig) -> List<A
 
   claim marks_connections(result, readings, positions, rig)
 
-  is_rotating = readings.map(reading => may_be_rotating(reading, rig))
+  // Drilling is only called slide drilling if the string is known to be still.
+  is_rotating = readings.map(reading => rig.may_be_rotating(reading))
   day = Signals { readings, positions, is_rotating: rig.without_spikes(readings, is_rotating), rig }
   empty = day.empty_work()
   var loaded = day.loaded_work()
@@ -158,14 +159,9 @@ spec fn is_loaded_work(activity: Activity) -> Bool {
   activity != :unknown and not activity.is_hoist_empty
 }
 
-// Drilling is only called slide drilling if the string is known to be still.
-fn may_be_rotating(reading: Reading, rig: Rig) -> Bool {
-  if reading.rotation is some(rate) { rate.abs() >= rig.min_rotation } else { true }
-}
-
 type Signals { readings: [Reading], positions: [Position], is_rotating: List<Bool>, rig: Rig }
 
-fn Signals.is_pumping(self, i: Size) -> Bool? { (try @readings[i].pump_flow) >= @rig.min_flow }
+fn Signals.is_pumping(self, i: Size) -> Bool? { @rig.is_pumping(@readings[i]) }
 
 // What the empty hoist was doing after each reading, and :unknown where it was loaded.
 fn Signals.empty_work(self) -> List<Activity> {

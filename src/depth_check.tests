@@ -39,10 +39,14 @@ test "a recorder that follows the empty hoist is caught" {
   expect found_in(crew) == ["17-24 by -4.00"]
 }
 
-test "weight on the bit that makes the hoist look empty doesn't go unreported" {
+test "sliding so light that the hoist looks empty doesn't go unreported" {
   var crew = Crew()
   crew.spend("idle", 20)
   crew.drill_down()
-  for edit reading in crew.readings[20..] { reading.hook_load = 25.0 }
+  for edit reading in crew.readings[20..] {
+    reading.hook_load = 25.0
+    reading.rotation = 0.0
+  }
+
   expect found_in(crew) == ["71-469 by 8.98"]
 }

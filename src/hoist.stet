@@ -4,13 +4,31 @@ import ./rig { Rig, holds }
 import ./units { Metres, apart }
 
 // Says for each reading whether the hoist carries the string. A jolt that's over too soon for the
-// crew to have worked the slips is ignored.
+// crew to have worked the slips is ignored. Weight on the bit can make the hoist look empty, so it
+// doesn't let go of a string that's turning with the pumps on.
 pub fn carrying(readings: [Reading], rig: Rig) -> List<Bool> {
   proved require records.are_in_order(readings)
   claim result.size == readings.size
   claim goes_by_load(readings, rig, result)
 
-  rig.without_spikes(readings, readings.map(reading => reading.hook_load > rig.empty_load))
+  is_heavy = readings.map(reading => reading.hook_load > rig.empty_load)
+
+  // The jolts go first, or one would load an empty hoist for as long as it turned and pumped.
+  var is_carried = rig.without_spikes(readings, is_heavy)
+  spec by_load = is_carried
+  for i in 1..readings.size {
+    invariant is_carried.size == readings.size and every k in 0..readings.size {
+      is_kept =
+        0 < k < i and is_carried[k - 1] and (is_heavy[k] or is_driven(readings, rig, is_carried, k))
+      is_carried[k] == (by_load[k] or is_kept)
+    }
+
+    if is_carried[i - 1] and (is_heavy[i] or rig.is_turning_and_pumping(readings[i])) {
+      is_carried[i] = true
+    }
+  }
+
+  is_carried
 }
 
 // A string that's being driven is never let go. Apart from that, a hook load that stays on one side

@@ -11,8 +11,9 @@ fn every_five_seconds(loads: [Int], heights: [Metres] = []) -> List<Reading> {
   })
 }
 
-fn pattern(loads: [Int]) -> Text {
-  carrying(every_five_seconds(loads), test_rig).map(on => if on { "#" } else { "." }).join("")
+fn pattern(loads: [Int], rotation: F64? = none, pump_flow: F64? = none) -> Text {
+  readings = every_five_seconds(loads).map(reading => Reading { ..reading, rotation, pump_flow })
+  carrying(readings, test_rig).map(on => if on { "#" } else { "." }).join("")
 }
 
 test "the hoist is empty up to the given load" { expect pattern([31, 30, 30, 31]) == "#..#" }
@@ -26,6 +27,27 @@ test "a lone reading is a jolt, unless the records are farther apart than a jolt
   readings = every_five_seconds([90, 20, 90])
   expect carrying(readings, Rig { ..test_rig, max_spike: 5s }) == [true, true, true]
   expect carrying(readings, Rig { ..test_rig, max_spike: 4s }) == [true, false, true]
+}
+
+test "the hoist only keeps a light string that's recorded as turning with the pumps on" {
+  loads = [90, 20, 20]
+  expect pattern(loads, each(5.0, -5.0), 50.0) == "###"
+  expect pattern(loads, each(4.9, -4.9, none), 50.0) == "#.."
+  expect pattern(loads, 5.0, each(49.9, none)) == "#.."
+}
+
+test "turning and pumping don't load an empty hoist, even after a jolt" {
+  expect pattern([20, 20, 90, 20, 20, 20], 100.0, 2000.0) == "......"
+}
+
+test "a string that's lifted off the bottom for one reading is let go after that" {
+  var readings = every_five_seconds([90, 20, 20, 20, 90, 20, 20, 20])
+  for edit reading in readings[..4] {
+    reading.rotation = 100.0
+    reading.pump_flow = 2000.0
+  }
+
+  expect carrying(readings, test_rig).find(false) == 5
 }
 
 fn set_down_at(heights: [Metres]) -> Metres {

@@ -25,6 +25,17 @@ pub fn Rig.has_gap_before(self, readings: [Reading], index: Size) -> Bool {
   0 < index < readings.size and readings[index].at - readings[index - 1].at > @max_gap
 }
 
+pub fn Rig.may_be_rotating(self, reading: Reading) -> Bool {
+  if reading.rotation is some(rate) { rate.abs() >= @min_rotation } else { true }
+}
+
+pub fn Rig.is_pumping(self, reading: Reading) -> Bool? { (try reading.pump_flow) >= @min_flow }
+
+// Both have to be recorded.
+pub fn Rig.is_turning_and_pumping(self, reading: Reading) -> Bool {
+  reading.rotation is not none and @may_be_rotating(reading) and @is_pumping(reading) == true
+}
+
 // Takes a signal that's on or off at each reading, and undoes any change that's too brief to trust.
 // The briefest go first, so that the seconds between a real change and a spike aren't taken for
 // one.
