@@ -175,3 +175,21 @@ test "drilling at less than the empty load is still drilling" with scenarios {
     """
   expect_output(rows, "--in-hole 3 --csv activities", log)
 }
+
+test "a minute between readings, which can hide a connection, is unknown" with scenarios {
+  rows = """
+    00:00,40,1,0,0,29
+    00:30,40,1,0,0,29
+    01:30,40,11,0,0,29
+    02:00,40,11,0,0,29
+    """
+  log = """
+    from,to,duration,activity,bit_from,bit_to,hole
+    2027-01-08 00:00:00,2027-01-08 00:00:30,30,idle,29.00,29.00,29.00
+    2027-01-08 00:00:30,2027-01-08 00:01:30,60,unknown,29.00,29.00,29.00
+    2027-01-08 00:01:30,2027-01-08 00:02:00,30,idle,29.00,29.00,29.00
+    2027-01-08 00:02:00,2027-01-09 00:00:00,86280,unknown,29.00,,
+
+    """
+  expect_output(rows, "--in-hole 3 --csv activities", log)
+}
