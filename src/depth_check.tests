@@ -50,3 +50,18 @@ test "sliding so light that the hoist looks empty doesn't go unreported" {
 
   expect found_in(crew) == ["71-469 by 8.98"]
 }
+
+type Margin = Int where 1 <= it <= 20
+
+test "an honest recorder isn't accused if over 30 s of lost records hide a connection" (
+  before: Margin,
+  after: Margin,
+) {
+  var crew = Crew { ..Crew(), seconds_to_unlatch: 5, seconds_to_latch: 5 }
+  crew.spend("idle", 60)
+  crew.connect(each(1, -1))
+  crew.spend("idle", 60)
+  from = crew.connections[0].from - 1s * before
+  crew.lose_records(from, max(crew.connections[0].to, from + 30s) + 1s * after)
+  expect found_in(crew) == []
+}

@@ -193,3 +193,24 @@ test "a minute between readings, which can hide a connection, is unknown" with s
     """
   expect_output(rows, "--in-hole 3 --csv activities", log)
 }
+
+test "records that are mostly gaps get a warning, and a report" (is_gap: List<Bool>)
+    with scenarios {
+  intervals = is_gap.first_items(100)
+  var rows = "00:00,40,1,0,0,29\n", seconds = 0
+  for is_long in intervals {
+    seconds += if is_long { 31 } else { 30 }
+    rows.add("{(seconds / 60).zero_pad(2)}:{(seconds % 60).zero_pad(2)},40,1,0,0,29\n")
+  }
+
+  gaps = intervals.count(is_long => is_long)
+  warning = "rigday: {gaps} of {intervals.size} intervals between readings are longer than "
+    + "--max-gap (30s), and are logged as unknown\n"
+  options = each("", "--csv totals")
+  with_tool(() => {
+    result = rigday_on(rows, options)
+    expect result.exit_code == 0 and result.stdout.contains("unknown")
+    expect result.stderr == if gaps > intervals.size - gaps { warning } else { "" }
+    expect rigday_on(rows, "--max-gap 31s").stderr == ""
+  })
+}
