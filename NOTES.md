@@ -11,9 +11,6 @@
 - A change in length within `--pipe-tolerance` is taken for the hoist's error, so the bit moves by
   it, against rule 2. A listed piece that short, added by itself, is missed until the next
   connection, and two in a row leave the bit's depth out. Should the default of 1 m be smaller?
-- Readings up to `--max-gap` apart are taken to miss nothing. A whole connection on a trip can fit in
-  the default minute, and is then logged as the string's travel, and the recorder is blamed. Should
-  the default be shorter, and slower records be unknown?
 - A wrong height that lasts beyond `--max-spike`, that's too small to be a leap, or that's at either
   end of the records or of a gap, is believed. It can deepen the hole for good, and shows as a
   disagreement. Should the recorded depth be allowed to overrule it?

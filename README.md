@@ -99,6 +99,9 @@ These options matter most, and `--help` lists the rest.
   doesn't let go at a reading that shows it turning with the pumps on. Turning and pumping never
   load an empty hoist. So sliding at so light a load is missed, as is drilling from a light reading
   that lacks rotation or flow until the load is back up. Either may be logged as removing pipe.
+- Trips can't be counted from readings more than 30 seconds apart, since a whole connection can fit
+  between two. So that's the default `--max-gap`, and a longer interval is a gap, which is logged as
+  unknown. If more than half of the intervals are gaps, a line on standard error says so.
 
 ## What's proved, and what's tested
 

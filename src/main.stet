@@ -5,7 +5,7 @@ import system
 import time
 import ./day { LogOptions }
 import ./pipe_list
-import ./records
+import ./records { Reading }
 import ./report { Section }
 import ./rig { Rig, usual }
 import ./sheet { BadInput }
@@ -72,6 +72,22 @@ fn load<T: Owned>(path: Path?, name: Str, parse: fn(Str) -> T fails BadInput) ->
   parse(text) catch e { fail Failure.bad_input("{name}: line {e.line}: {e.problem}") }
 }
 
+// Records that are slower than --max-gap leave little to report, and nothing else would say why.
+fn warn_if_mostly_gaps(readings: [Reading], rig: Rig) {
+  var gaps = 0
+  for index in 1..readings.size {
+    if rig.has_gap_before(readings, index) { gaps += 1 }
+  }
+
+  intervals = readings.size - 1
+  if gaps * 2 > intervals {
+    io.print_error(
+      "rigday: {gaps} of {intervals} intervals between readings are longer than "
+        + "--max-gap ({rig.max_gap}), and are logged as unknown"
+    )
+  }
+}
+
 fn run(options: Options) {
   pipes = load(options.pipes.path(), options.pipes.text(), pipe_list.parse)
   recorded = load(options.records.path(), options.records.text(), records.parse)
@@ -83,6 +99,7 @@ fn run(options: Options) {
     })
   }
 
+  warn_if_mostly_gaps(rebuilt.records.readings, rebuilt.rig)
   output = if options.csv is some(section) {
     report.as_csv(rebuilt, section)
   } else {

@@ -13,7 +13,7 @@ pub data Rig {
   min_rotation: F64 = 5.0,
   pipe_tolerance: Distance = 1,
   depth_tolerance: Distance = 1,
-  max_gap: Duration = 1m,
+  max_gap: Duration = 30s,
   max_spike: Duration = 10s,
 }
 
