@@ -214,3 +214,23 @@ test "records that are mostly gaps get a warning, and a report" (is_gap: List<Bo
     expect rigday_on(rows, "--max-gap 31s").stderr == ""
   })
 }
+
+test "a listed sub that's shorter than the tolerance is counted" with scenarios {
+  rows = """
+    00:00,40,2,0,0,28
+    00:10,40,2,0,0,28
+    00:20,20,2,0,0,28
+    00:30,20,2,0,0,28
+    00:40,20,2.8,0,0,28
+    00:50,20,2.8,0,0,28
+    01:00,40,2.8,0,0,28
+    01:10,40,2.8,0,0,28
+    """
+  connections = """
+    from,to,duration,activity,bit,in_hole,pipe
+    2027-01-08 00:00:20,2027-01-08 00:01:00,40,adding pipe,28.00,4,SUB
+
+    """
+  pipes = "P1,10\nP2,10\nP3,10\nSUB,0.8\nP4,10\n"
+  expect_output(rows, "--in-hole 3 --csv connections", connections, pipes)
+}
