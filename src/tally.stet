@@ -142,6 +142,13 @@ pub spec fn Tally.counts_with_length(self, earlier: Tally) -> Bool {
 
 pub spec fn Tally.is_all_listed(self) -> Bool { @unlisted == 0 and @misfit == 0 }
 
+// How many centimetres of a measured change in length are unexplained, if it led to this count.
+pub spec fn Tally.miss(self, count: Int, measured: Metres) -> Int {
+  require 0 <= count < @totals.size
+
+  (@totals[count].units - @totals[@count].units - measured.units).abs()
+}
+
 // Rounds a rough change in the string's length to one that listed pipes would make.
 pub fn Tally.in_whole_pipes(self, change: Metres) -> Metres {
   @totals[nearest(@totals, @listed_length() + change)] - @listed_length()
@@ -187,6 +194,14 @@ pub fn Tally.recount(edit self, at: Moment, measured: Metres, tolerance: Distanc
         and (change - measured.units).abs() <= tolerance.units {
       result.fits_list
     }
+  }
+
+  // No other count would match a change within the tolerance better, and a tie is no change.
+  claim if measured.units.abs() <= tolerance.units {
+    miss = (old self).miss(@count, measured)
+    result.fits_list
+      and (@count == old @count or miss < measured.units.abs())
+      and every n in 0..@totals.size { miss <= (old self).miss(n, measured) }
   }
 
   // No pipe is said to leave as the string grows, or to enter as it shrinks.

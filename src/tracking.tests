@@ -314,3 +314,26 @@ test "the bit and the count are followed however light the hook load is while dr
 
   check_track(crew)
 }
+
+type SubLength = Int where 1 <= it <= 100
+type Subs = List<SubLength> where 1 <= it.size <= 4
+
+test "short subs are counted in and out, and don't move the bit" (subs_cm: Subs, pace: Pace) {
+  var crew = Crew(pace)
+  for i, cm in subs_cm { crew.pipes[crew.count + i].length = Metres.units(cm) }
+  crew.spend("idle", 30)
+  for change in List.filled(subs_cm.size, 1) + [-subs_cm.size] {
+    crew.connect(change)
+    crew.spend("idle", 30)
+  }
+
+  if each(false, true) {
+    crew.lose_records(crew.connections[0].from - 5s, crew.connections[0].to)
+  }
+
+  track = track_of(crew)
+  expect track.changes.all(change => change.recount.fits_list)
+  for i, position in track.positions {
+    expect position.pipes == crew.truths[i].pipes and position.bit == 105
+  }
+}
