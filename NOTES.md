@@ -8,9 +8,6 @@
   with a kelly would need the kelly's length accounted for.
 - A run has one pipe list, and pipe that's pulled goes back in the same order. A day on which the
   string is rebuilt differently, or casing is run, has to be split into two runs.
-- A change in length within `--pipe-tolerance` is taken for the hoist's error, so the bit moves by
-  it, against rule 2. A listed piece that short, added by itself, is missed until the next
-  connection, and two in a row leave the bit's depth out. Should the default of 1 m be smaller?
 - A wrong height that lasts beyond `--max-spike`, that's too small to be a leap, or that's at either
   end of the records or of a gap, is believed. It can deepen the hole for good, and shows as a
   disagreement. Should the recorded depth be allowed to overrule it?

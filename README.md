@@ -86,7 +86,7 @@ These options matter most, and `--help` lists the rest.
 | `--empty-load` | Required. A hook load above the empty hoist's and below the lightest string's, even while sliding. |
 | `--floor-height` | The hoist's height when the top of the pipe is level with the rig floor, if that isn't 0. |
 | `--in-hole` | How many listed pipes hang from the hoist when it's first loaded. Without it, the first recorded depth is believed, so a miscount from the day before goes unnoticed. |
-| `--pipe-tolerance` | Less than the shortest piece that's added or removed by itself, if that's 1 m or less. |
+| `--pipe-tolerance` | How far the hoist may mismeasure a pipe, if that isn't 1 m. |
 | `--hole-depth` | The hole's depth, if the day starts with the bit off the bottom. Without it, washing down through old hole looks like drilling. |
 
 ## Limits
@@ -99,6 +99,9 @@ These options matter most, and `--help` lists the rest.
   doesn't let go at a reading that shows it turning with the pumps on. Turning and pumping never
   load an empty hoist. So sliding at so light a load is missed, as is drilling from a light reading
   that lacks rotation or flow until the load is back up. Either may be logged as removing pipe.
+- A change in length within `--pipe-tolerance` counts listed pipes in or out if they match it better
+  than no change does. A tie is no change. One that counts no pipe is taken for the hoist's error,
+  so a piece that short that isn't listed is missed, and the bit's depth moves by it.
 - Trips can't be counted from readings more than 30 seconds apart, since a whole connection can fit
   between two. So that's the default `--max-gap`, and a longer interval is a gap, which is logged as
   unknown. If more than half of the intervals are gaps, a line on standard error says so.
@@ -149,6 +152,8 @@ list.
 - The string is as long as the list makes it, until a change is noted that doesn't fit. Until then,
   a measured change that listed pipes would make is taken to fit (`Tally.recount`). What the hoist
   is taken to have measured, and how a change that doesn't fit is counted, are only tested.
+- A measured change within `--pipe-tolerance` gets a count that no other matches better, and keeps
+  the same count in a tie (`Tally.recount`).
 - When the hoist next carries the string after a gap, the count is the same and the bit is within
   `--pipe-tolerance` of where it was, or else the gap is noted as a change to check. Taking a count
   from the recorded depth, at the start or across a gap, is only tested.

@@ -37,7 +37,7 @@ table Effect      | option: Str             | shows: Str {
   each_stand      | "--each-stand"          | "removing pipe   0:02:"
   csv             | "--csv pipes"           | ",P13,9.60,entered"
   depth_tolerance | "--depth-tolerance 2.5" | "disagree\nnone"
-  pipe_tolerance  | "--pipe-tolerance 10"   | "in slips"
+  pipe_tolerance  | "--pipe-tolerance 70"   | "out of hole"
   min_flow        | "--min-flow 3000"       | "0:16:20  running in"
   min_rotation    | "--min-rotation 200"    | "slide drilling"
   max_gap         | "--max-gap 9s"          | "24:00:00  unknown"

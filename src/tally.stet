@@ -149,9 +149,17 @@ pub spec fn Tally.miss(self, count: Int, measured: Metres) -> Int {
   (@totals[count].units - @totals[@count].units - measured.units).abs()
 }
 
+// The count that best matches this change in length. Within the tolerance, a tie is no change.
+fn Tally.nearest_count(self, change: Metres, tolerance: Distance) -> Size {
+  length = @listed_length() + change
+  count = nearest(@totals, length)
+  is_tie = apart(@totals[count], length) == change.abs()
+  if is_tie and change.abs() <= tolerance { @count } else { count }
+}
+
 // Rounds a rough change in the string's length to one that listed pipes would make.
-pub fn Tally.in_whole_pipes(self, change: Metres) -> Metres {
-  @totals[nearest(@totals, @listed_length() + change)] - @listed_length()
+pub fn Tally.in_whole_pipes(self, change: Metres, tolerance: Distance) -> Metres {
+  @totals[@nearest_count(change, tolerance)] - @listed_length()
 }
 
 // Settles a change in the string's length that's only known to be from `least` to `most`. It's the
@@ -169,6 +177,7 @@ pub fn Tally.best_fit(
     return likeliest
   }
 
+  if likeliest.abs() <= tolerance { return @in_whole_pipes(likeliest, tolerance) }
   @totals
       .map(total => total - @listed_length())
       .filter(change => least - tolerance <= change <= most + tolerance)
@@ -210,7 +219,9 @@ pub fn Tally.recount(edit self, at: Moment, measured: Metres, tolerance: Distanc
 
   count_before = @count
   if measured.abs() <= tolerance {
-    return Recount { count_before, count_after: @count, measured, listed: 0, fits_list: true }
+    @move_to(at, @nearest_count(measured, tolerance))
+    listed = @listed_length() - @totals[count_before]
+    return Recount { count_before, count_after: @count, measured, listed, fits_list: true }
   }
 
   length = @length() + measured

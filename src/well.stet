@@ -80,5 +80,5 @@ pub fn Well.resume(edit self, at: Moment, growth: Metres) -> Recount {
   claim @is_carried
 
   @is_carried = true
-  @tally.recount(at, @tally.in_whole_pipes(growth), @tolerance)
+  @tally.recount(at, @tally.in_whole_pipes(growth, @tolerance), @tolerance)
 }

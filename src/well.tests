@@ -46,3 +46,18 @@ test "growth during a gap is rounded to whole pipes" {
   expect well.resume(noon, 7).fits_list
   expect well.tally.length() == 34.5
 }
+
+test "half of a short sub is no change, however it's measured" {
+  pipes = pipe_list.parse("id,length\na,25\nb,0.8\nc,0.8")
+  (cm, subs) = each((-41, -1), (-40, 0), (40, 0), (41, 1))
+  change = Metres.units(cm)
+  var well = Well(Tally(pipes, 2), 1, false, 23.8, 30)
+  expect well.tally.best_fit(change, -2, 2, 1).units == 80 * subs
+  recount = if each(false, true) {
+    well.resume(noon, change)
+  } else {
+    well.pick_up(noon, change + 2)
+  }
+
+  expect recount.count_after == 2 + subs and recount.listed.units == 80 * subs
+}
