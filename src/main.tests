@@ -234,3 +234,47 @@ test "a listed sub that's shorter than the tolerance is counted" with scenarios 
   pipes = "P1,10\nP2,10\nP3,10\nSUB,0.8\nP4,10\n"
   expect_output(rows, "--in-hole 3 --csv connections", connections, pipes)
 }
+
+test "heights of -9999 don't deepen the hole" with scenarios {
+  rows = """
+    00:00,40,100.01,100,2000,18
+    00:10,40,11,100,2000,19
+    00:20,40,10,100,2000,20
+    00:30,40,9,100,2000,21
+    00:40,40,-9999,100,2000,22
+    00:50,40,-9999,100,2000,23
+    01:00,40,6,100,2000,24
+    01:10,40,5,100,2000,25
+    01:20,40,4,100,2000,26
+    """
+  output = """
+    Day            2027-01-08 00:00:00 to 2027-01-09 00:00:00
+    Readings       6 used, 3 skipped
+    Depth checked  at 6 of 6 readings
+    Hole depth     19.00 m to 26.00 m
+    Bit depth      19.00 m to 26.00 m
+    Pipes in hole  3 to 3
+
+    Activity log
+    from      to        duration  activity  bit from  bit to   hole
+    00:00:00  00:00:10   0:00:10  unknown              19.00  19.00
+    00:00:10  00:01:20   0:01:10  drilling     19.00   26.00  26.00
+    00:01:20  00:00:00  23:58:40  unknown      26.00
+
+    Time by activity
+    activity  duration
+    drilling   0:01:10
+    unknown   23:58:50
+
+    Connections
+    none
+
+    Recorded depth and pipe count disagree
+    none
+
+    Pipe changes to check
+    none
+
+    """
+  expect_output(rows, "--in-hole 3", output)
+}
