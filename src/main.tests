@@ -1,6 +1,7 @@
 // These tests run the real main on a simulated machine.
 import server/scenarios { CommandResult, run_command, start_command, write_file }
 import ./crew { Crew }
+import ./units { Metres }
 
 fn records_file() -> Text {
   var crew = Crew(10)
@@ -277,4 +278,34 @@ test "heights of -9999 don't deepen the hole" with scenarios {
 
     """
   expect_output(rows, "--in-hole 3", output)
+}
+
+table Reach   | metres: Metres | is_believed: Bool {
+  near        | 2              | true
+  at_limit    | 100            | true
+  just_beyond | 100.01         | false
+  far         | 9999           | false
+  absurd      | 1_000_000_000  | false
+}
+
+test "a height more than 100 m from the floor is the same as a blank, in any row" (
+  floor_cm: i16,
+  heights: List<(Reach, Bool)>,
+) with scenarios {
+  floor = Metres.units(floor_cm)
+  var rows = "", with_blanks = "", skipped = 0
+  for second, (reach, is_above) in heights.first_items(60) {
+    height = if is_above { floor + reach.metres } else { floor - reach.metres }
+    cell = if reach.is_believed { "{height}" } else { "" }
+    rows.add("00:{second.zero_pad(2)},40,{height},100,2000,20\n")
+    with_blanks.add("00:{second.zero_pad(2)},40,{cell},100,2000,20\n")
+    if not reach.is_believed { skipped += 1 }
+  }
+
+  options = "--in-hole 3 --floor-height {floor}"
+  with_tool(() => {
+    result = rigday_on(rows, options)
+    expect result == rigday_on(with_blanks, options)
+    if skipped < rows.lines().size { expect result.stdout.contains(" used, {skipped} skipped") }
+  })
 }
