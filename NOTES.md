@@ -8,9 +8,6 @@
   with a kelly would need the kelly's length accounted for.
 - A run has one pipe list, and pipe that's pulled goes back in the same order. A day on which the
   string is rebuilt differently, or casing is run, has to be split into two runs.
-- A wrong height that lasts beyond `--max-spike`, that's too small to be a leap, or that's at either
-  end of the records or of a gap, is believed. It can deepen the hole for good, and shows as a
-  disagreement. Should the recorded depth be allowed to overrule it?
 
 ## Rules that must always hold
 1. Every moment of the day is in exactly one activity, and time that the records don't explain is

@@ -75,7 +75,8 @@ Both files are CSV with a header, and other columns are ignored. Lengths are in 
 
 - **The records** have `time`, `hook_load`, `hoist_height`, `rotation`, `pump_flow` and `bit_depth`,
   in order of time, and best no more than 10 seconds apart. Times are ISO 8601, such as
-  `2027-01-08 06:00:00`. A blank, `NaN` or `-999.25` is a missing value. `-` reads standard input.
+  `2027-01-08 06:00:00`. A blank, `NaN` or `-999.25` is a missing value, and so is a hoist height
+  that's more than 100 m from `--floor-height`, to the centimetre. `-` reads standard input.
 - **The pipe list** has `id` and `length`, from the bit up. List every piece, including those that
   are already in the hole and those still to be run.
 
@@ -102,6 +103,9 @@ These options matter most, and `--help` lists the rest.
 - A change in length within `--pipe-tolerance` counts listed pipes in or out if they match it better
   than no change does. A tie is no change. One that counts no pipe is taken for the hoist's error,
   so a piece that short that isn't listed is missed, and the bit's depth moves by it.
+- A wrong height within 100 m of the floor is believed, unless it leaps away and back within
+  `--max-spike`. It can deepen the hole for good. The recorded depth is what's being checked, so it
+  never overrules the hoist.
 - Trips can't be counted from readings more than 30 seconds apart, since a whole connection can fit
   between two. So that's the default `--max-gap`, and a longer interval is a gap, which is logged as
   unknown. If more than half of the intervals are gaps, a line on standard error says so.

@@ -90,7 +90,11 @@ fn warn_if_mostly_gaps(readings: [Reading], rig: Rig) {
 
 fn run(options: Options) {
   pipes = load(options.pipes.path(), options.pipes.text(), pipe_list.parse)
-  recorded = load(options.records.path(), options.records.text(), records.parse)
+  recorded = load(
+    options.records.path(),
+    options.records.text(),
+    text => records.parse(text, options.floor_height),
+  )
   log_options = LogOptions { day_starts: options.day_starts, shows_each_stand: options.each_stand }
   rebuilt = day.rebuild(recorded, pipes, options.rig(), log_options) catch e {
     fail Failure.bad_input(match e {

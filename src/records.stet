@@ -1,7 +1,7 @@
 // Reads the rig's sensor records.
 import zone
 import ./sheet { BadInput, Row }
-import ./units { Metres }
+import ./units { Metres, apart }
 
 pub data Reading {
   // The time on the rig's clock, held as if that clock showed UTC.
@@ -31,10 +31,16 @@ const columns: [Str; 6] = [
   "time", "hook_load", "hoist_height", "rotation", "pump_flow", "bit_depth",
 ]
 
-pub fn parse(text: Str) -> Records {
+pub fn parse(text: Str, floor_height: Metres = 0) -> Records {
+  claim if succeeds {
+    every reading in result.readings {
+      (reading.hoist_height.units - floor_height.units).abs() <= 100_00
+    }
+  }
+
   var readings = List<Reading>(), skipped_rows = 0, clock = RigClock.unset
   sheet.each_row(text, columns, row => {
-    reading = read_row(row, clock.time_of(row)) else {
+    reading = read_row(row, clock.time_of(row), floor_height) else {
       skipped_rows += 1
       return
     }
@@ -53,9 +59,9 @@ pub fn parse(text: Str) -> Records {
   Records { readings, skipped_rows }
 }
 
-fn read_row(row: Row, at: Moment) -> Reading? {
+fn read_row(row: Row, at: Moment, floor_height: Metres) -> Reading? {
   hook_load = row.number("hook_load")
-  hoist_height = row.metres("hoist_height")
+  hoist_height = read_height(row, floor_height)
   rotation = row.number("rotation")
   pump_flow = row.number("pump_flow")
   recorded_depth = row.metres("bit_depth")
@@ -67,6 +73,15 @@ fn read_row(row: Row, at: Moment) -> Reading? {
     pump_flow,
     recorded_depth,
   }
+}
+
+// No hoist gets farther than this from the rig floor.
+const hoist_reach: Metres = 100
+
+// A height beyond the hoist's reach, such as -9999, is a missing value.
+fn read_height(row: Row, floor_height: Metres) -> Metres? {
+  height = try units.to_metres(try row.number("hoist_height"))
+  if apart(height, floor_height) <= hoist_reach { height } else { none }
 }
 
 // The first row sets the rig's clock. Later rows are converted to its offset from UTC, so a change

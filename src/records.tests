@@ -23,6 +23,12 @@ test "a missing value isn't taken for a zero" {
   expect records.readings is [Reading { rotation: none, pump_flow: none, recorded_depth: none, .. }]
 }
 
+test "a height that no hoist could reach is missing too" {
+  height = each("100.01", "-9999", "1e12", "-1e300")
+  records = parse("{header}2027-01-08 06:00,95,{height},0,0,1500\n2027-01-08 06:01,95,12,0,0,1500")
+  expect records.skipped_rows == 1 and records.readings is [Reading { hoist_height: 12, .. }]
+}
+
 test "the clock keeps the first row's offset when summer time ends" {
   records = parse("""
     {header}2027-10-31T02:59:55+02:00,95,12,0,0,1500
@@ -46,6 +52,6 @@ test "a mistake is reported with its line" {
   expect problem_with("2027-01-08 06:01Z,95,12,0,0,1500")
     == "3: either every time must have an offset from UTC, or none"
   expect problem_with("2027-01-08 06:01,,12,0,off,1500") == "3: pump_flow isn't a number"
-  expect problem_with("2027-01-08 06:01,95,1e12,0,0,1500") == "3: hoist_height is beyond 100 km"
+  expect problem_with("2027-01-08 06:01,95,12,0,0,1e12") == "3: bit_depth is beyond 100 km"
   expect parse(header) fails BadInput { line: 1, .. }
 }
