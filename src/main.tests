@@ -309,3 +309,36 @@ test "a height more than 100 m from the floor is the same as a blank, in any row
     if skipped < rows.lines().size { expect result.stdout.contains(" used, {skipped} skipped") }
   })
 }
+
+test "an earlier gap doesn't make a recorder's restart believable" with scenarios {
+  rows = """
+    00:00,40,10,0,0,50
+    00:10,40,10,0,0,50
+    10:10,40,10,0,0,50
+    10:20,40,10,0,0,50
+    11:30,40,10,0,0,0
+    11:40,40,10,0,0,0
+    """
+  expect_output(rows, "--in-hole 6 --csv pipes", "time,pipe,listed,move\n")
+}
+
+test "two stands that are added around a short gap are both counted" with scenarios {
+  rows = """
+    00:00,40,1,0,0,29
+    00:10,40,1,0,0,29
+    00:20,20,1,0,0,29
+    00:30,20,16,0,0,29
+    00:40,20,31,0,0,29
+    01:20,20,1,0,0,59
+    01:30,20,16,0,0,59
+    01:40,20,31,0,0,59
+    01:50,40,31,0,0,59
+    02:00,40,31,0,0,59
+    """
+  doubts = """
+    time,measured,listed,reason,pipe
+    2027-01-08 00:01:50,,60.00,"counted from the recorded depth, across a gap","P4, P5, P6, P7, P8, P9"
+
+    """
+  expect_output(rows, "--in-hole 3 --max-gap 30s --csv doubts", doubts)
+}

@@ -337,3 +337,36 @@ test "short subs are counted in and out, and don't move the bit" (subs_cm: Subs,
     expect position.pipes == crew.truths[i].pipes and position.bit == 105
   }
 }
+
+type GapSeconds = Int where 31 <= it <= 600
+type Gaps = List<GapSeconds> where 1 <= it.size <= 3
+
+test "gaps since the string was carried allow 0.5 m a second, and 30 m an end in the slips" (
+  earlier_gap: GapSeconds,
+  gaps: Gaps,
+) {
+  (begins_carried, ends_carried) = (each(false, true), each(false, true))
+  var crew = Crew()
+  crew.spend("idle", 20)
+  crew.now += 1s * earlier_gap
+  crew.spend("idle", 20)
+  var allowed_cm = 0
+  for i, seconds in gaps {
+    crew.is_carried = i == 0 and begins_carried
+    crew.spend("idle", 20)
+    if not crew.is_carried { allowed_cm += 3000 }
+    crew.now += 1s * (seconds - 1)
+    allowed_cm += 50 * seconds
+    crew.is_carried = i == gaps.size - 1 and ends_carried
+    if not crew.is_carried {
+      crew.spend("in slips", 20)
+      allowed_cm += 3000
+    }
+  }
+
+  excess_cm = each(0, 1)
+  crew.recorder_error = Metres.units(each(1, -1) * (allowed_cm + excess_cm))
+  crew.is_carried = true
+  crew.spend("idle", 20)
+  expect (track_of(crew).end().pipes == crew.count) == (excess_cm > 0)
+}
