@@ -31,6 +31,7 @@ Activities
 - Drilling is making at least 0.1 m of new hole with the pumps on, and may pause on the bottom for 2
   minutes. It's slide drilling if the string is known not to turn. The 0.1 m is of the whole spell,
   across changes of rotation and dropouts of the flow.
+- Rotation of either sign is turning.
 - Other time with the pumps on is circulating, which includes reaming. The exceptions are a
   connection, time out of the hole, and lifting pipe that's removed within 30 seconds, which is
   pulling out.
@@ -57,8 +58,9 @@ Pipe and depth
   loaded reading, and isn't a move. A gap before it is still listed to be checked.
 - Pipe that moved during a gap is counted from the change in the recorded depth, and listed to be
   checked. A change of more than 0.5 m for each missing second, and 30 m for each end of the gap
-  that's in the slips, isn't believed. If no depth is recorded before the next spell in the slips or
-  gap, the hoist's travel is all there is to go by.
+  that's in the slips, isn't believed. Only the gaps since the hoist last carried the string count.
+  If no depth is recorded before the next spell in the slips or gap, the hoist's travel is all there
+  is to go by.
 - A gap is listed to be checked even if no pipe is counted, unless a recorded depth confirms the
   count, and the bit is within `--pipe-tolerance` of where it was.
 - After a gap, depths aren't logged or checked until the hoist carries the string again. Until then,

@@ -280,3 +280,10 @@ test "picking up the bit at another height doesn't hide the move that follows" {
   crew.spend("idle", 100)
   expect story(crew) == "pulling out, out of hole, running in, idle"
 }
+
+test "the sign of the rotation makes no difference" (shift: Shift) {
+  var crew = shift.work()
+  forward = activities_of(crew)
+  for edit reading in crew.readings { reading.rotation = reading.rotation.map(rate => -rate) }
+  expect activities_of(crew) == forward
+}

@@ -342,3 +342,16 @@ test "two stands that are added around a short gap are both counted" with scenar
     """
   expect_output(rows, "--in-hole 3 --max-gap 30s --csv doubts", doubts)
 }
+
+test "drilling at a negative rotation isn't slide drilling" with scenarios {
+  rows = """
+    00:00,40,12,-100,2000,18
+    00:10,40,11,-100,2000,19
+    00:20,40,10,-100,2000,20
+    00:30,40,9,-100,2000,21
+    00:40,40,8,-100,2000,22
+    00:50,40,7,-100,2000,23
+    01:00,40,6,-100,2000,24
+    """
+  expect_output(rows, "--in-hole 3 --csv totals", "activity,duration\ndrilling,60\nunknown,86340\n")
+}
