@@ -1,18 +1,14 @@
 # Notes
 
 ## Open questions
-- SPEC.md names no file formats or units. Both inputs are CSV, and lengths are in metres.
-- "Recorded depth" is taken to be the bit's depth, and not the hole's, since that's what a count of
-  pipe can check.
-- The hoist is taken to hold the top of the pipe directly, as a top drive does. A rig that drills
-  with a kelly would need the kelly's length accounted for.
-- A run has one pipe list, and pipe that's pulled goes back in the same order. A day on which the
-  string is rebuilt differently, or casing is run, has to be split into two runs.
+- While drilling at less than `--empty-load`, a single reading that loses its rotation or flow lets
+  the string go, until the load is back up. Should a dropout within `--max-spike` be ignored there?
 
 ## Rules that must always hold
 1. Every moment of the day is in exactly one activity, and time that the records don't explain is
    labeled unknown.
-2. Moving the empty hoist never moves the bit.
+2. Moving the empty hoist never moves the bit. A line for time out of the hole ends with the bit
+   where it began, and the list only places the bit once the hoist is loaded.
 3. Pipe enters the hole in the order of the crew's list, and leaves in the reverse of the order in
    which it entered.
 4. The hole never gets shallower, and the bit is never below its bottom.
@@ -54,8 +50,8 @@ Pipe and depth
 - If the hoist lets go with the bit within `--pipe-tolerance` of the floor, or above it, all the pipe
   has left the hole. A bit above the floor has a negative depth, which is compared as 0.
 - The pipes that are picked up from out of the hole are those that come nearest to reaching where
-  the bit was left, which may be none. If the list then places the bit, that's only from the first
-  loaded reading, and isn't a move. A gap before it is still listed to be checked.
+  the bit was left, which may be none. If the list then puts the bit elsewhere, that isn't logged as
+  a move. A gap before the pick-up is still listed to be checked.
 - Pipe that moved during a gap is counted from the change in the recorded depth, and listed to be
   checked. A change of more than 0.5 m for each missing second, and 30 m for each end of the gap
   that's in the slips, isn't believed. Only the gaps since the hoist last carried the string count.

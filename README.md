@@ -92,6 +92,9 @@ These options matter most, and `--help` lists the rest.
 
 ## Limits
 
+- The recorded depth is the bit's, not the hole's, and the rig has a top drive, not a kelly.
+- A run has one pipe list, and pipe that's pulled goes back in the same order. A day on which the
+  string is rebuilt differently, or casing is run, has to be split into two runs.
 - When the hoist picks up from out of the hole, the nearest pipes are counted. The list is believed
   if it puts the bit from 5 m above the floor to `--pipe-tolerance` below it, so an unlisted piece or
   a wrong length within that isn't noticed there. Otherwise the bit is taken to be where it was
@@ -140,8 +143,10 @@ list.
   are counted, and at what height, is only tested.
 - The hole never gets shallower, and the bit is never below its bottom. It's no deeper than
   `--hole-depth` or the deepest that the bit has been.
-- A hoist height is only overruled within `--max-spike` of an impossible leap, and no leap is left
-  that has one the other way that soon after it. What takes a glitch's place is only tested.
+- No height that's more than 100 m from the floor is used (`records.parse`). That the others are
+  kept, and that the skipped rows are counted, is only tested.
+- A height that's kept is only overruled within `--max-spike` of an impossible leap, and no leap is
+  left that has one the other way that soon after it. What takes a glitch's place is only tested.
 
 **The pipe**
 - Pipe enters in the order of the list, and a pipe only leaves if it's the latest in the hole to
@@ -173,11 +178,12 @@ list.
   tested.
 
 Also only tested: which of the other activities is recognized, the period's start and end, reading
-the files and the options, and printing the report, which includes the pipes' names and the totals.
-Indexes and sums that the compiler couldn't prove safe are checked at run time, and the proofs are
-about the runs that finish.
+the files and the options, the warning about gaps, and printing the report, which includes the pipes'
+names and the totals. Indexes and sums that the compiler couldn't prove safe are checked at run time,
+and the proofs are about the runs that finish.
 
 The tests compare the rebuilt day with what a simulated crew really did. Its hook load is noisy,
 grows with the string, drops with weight on the bit, and takes up to 12 seconds to pass to the
-slips. Other tests have it work between two readings, lose values and lose minutes of its records.
-They also run a whole day of ten readings a second. It hasn't been tried on a real rig's records.
+slips. Other tests have it work between two readings, change the bit, add short subs, drill at a
+light load, lose values and lose minutes of its records. They also run a whole day of ten readings a
+second. It hasn't been tried on a real rig's records.
