@@ -56,7 +56,8 @@ pub fn Well.pick_up(edit self, at: Moment, height: Metres) -> Recount {
   claim @is_carried and @bit == old @bit
 
   // A bit that the list puts near the floor, as it's picked up from out of the hole, is there.
-  claim if (old @tally).is_empty()
+  claim if (old @tally).count == 0
+      and (old @tally).exact_length() == 0
       and -500 <= @tally.totals[@tally.count].units - height.units <= @tolerance.units {
     @tally.is_all_listed() and result.fits_list
   } else {
