@@ -1,19 +1,19 @@
 # Notes
 
 ## Open questions
-- While drilling at less than `--empty-load`, a single reading that loses its rotation or flow lets
-  the string go, until the load is back up. Should a dropout within `--max-spike` be ignored there?
+None.
 
 ## Rules that must always hold
 1. Every moment of the day is in exactly one activity, and time that the records don't explain is
    labeled unknown.
 2. Moving the empty hoist never moves the bit. A line for time out of the hole ends with the bit
    where it began, and the list only places the bit once the hoist is loaded.
-3. Pipe enters the hole in the order of the crew's list, and leaves in the reverse of the order in
-   which it entered.
+3. All the pipe that's in the hole at any moment comes from one list. It enters in that list's order,
+   and leaves in the reverse, under the names that it entered by.
 4. The hole never gets shallower, and the bit is never below its bottom.
 5. Every moment when the recorded depth and the pipe count disagree is reported, and every
    disagreement that's reported is real.
+6. Bit runs never overlap, and outside them the bit is never deeper than `--pipe-tolerance`.
 
 ## Other rules
 Time
@@ -72,3 +72,20 @@ Pipe and depth
   `--max-spike`, is ignored.
 - A disagreement shows its first and last readings, the two depths and the count at the first, and
   the largest difference. A sudden further jump in the difference starts a new one.
+
+Bit runs and lists
+- A bit run lasts from the first loaded reading after the hole was empty to the reading where the
+  hoist lets go at the surface, or to either end of the records. The bit has to get deeper than
+  `--pipe-tolerance`.
+- The day starts on the first list, the next takes over when a bit run ends, and the last serves for
+  the rest of the day. Each list after the first that no bit run used gets a warning.
+- A pipe whose length differs from the list just before is listed to be checked when it first enters
+  from the new list, even if that's outside a bit run. Each has its own row, in list order, after any
+  other row for that time.
+- A file that's given twice is two lists. Each is compared with the list just before it, and gets its
+  own warning if it's unused.
+- If the bit hangs at the surface before a gap, and the hoist is empty after it, the bit run ends at
+  that empty reading, where the last pipes are counted out.
+- A day that begins with the hoist empty has the bit where the hoist first finds it, even after a gap.
+  If that's in the hole, a bit run is under way from the first reading. If the hoist is never loaded,
+  the bit is at the first recorded depth, or failing that at the length of the `--in-hole` pipes.
