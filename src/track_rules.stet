@@ -3,6 +3,7 @@
 // that `hoist.without_glitches` returns.
 part proofs/track_rules
 
+import ./bit_run
 import ./pipe_list { Pipe }
 import ./records { Reading }
 import ./rig { Rig }
@@ -27,6 +28,7 @@ pub spec fn hold(readings: [Reading], pipes: [Pipe], rig: Rig, track: Track) -> 
     and changes_match_moves(track.changes, track.tally.moves)
     and notes_misfits(readings, pipes, positions, track.changes)
     and notes_gaps(readings, rig, positions, track.changes)
+    and bit_run.are_all(track.bit_runs, positions, rig.pipe_tolerance)
 }
 
 // The bit is within the hole, the hole never gets shallower, and the empty hoist moves no bit.

@@ -1,6 +1,7 @@
 // Follows the bit, the hole and the pipe through a day's readings.
 part proofs/tracking
 
+import ./bit_run { BitRun }
 import ./hoist { Handover }
 import ./pipe_list { Pipe }
 import ./records { Reading }
@@ -26,7 +27,12 @@ pub type Evidence = hoist_travel | depth_across_gap | gap_without_depth
 
 pub data PipeChange { at: Moment, evidence: Evidence, recount: Recount }
 
-pub data Track { positions: List<Position>, changes: List<PipeChange>, tally: Tally }
+pub data Track {
+  positions: List<Position>,
+  changes: List<PipeChange>,
+  bit_runs: List<BitRun>,
+  tally: Tally,
+}
 
 pub type StartError = count_unknown | count_beyond_list
 
@@ -67,7 +73,7 @@ pub fn follow(readings: [Reading], pipes: [Pipe], rig: Rig) -> Track {
 
   var tracker = Tracker { well: starting_well(sensors, pipes), is_lost: sensors.starts_lost() }
   spec start = tracker
-  var positions = List<Position>()
+  var positions = List<Position>(), bit_runs = bit_run.Finder {}
   for index in 0..readings.size {
     invariant positions.size == index and has_followed_bit(sensors, pipes, tracker, positions)
     invariant if index == 0 {
@@ -90,10 +96,11 @@ pub fn follow(readings: [Reading], pipes: [Pipe], rig: Rig) -> Track {
     }
 
     positions.push(position)
+    _ = bit_runs.advance(index, position, rig.pipe_tolerance)
   }
 
   proof track_rules.bit_is_found(sensors.readings, rig, sensors.is_loaded, positions)
-  Track { positions, changes: tracker.changes, tally: tracker.well.tally }
+  Track { positions, changes: tracker.changes, bit_runs: bit_runs.found, tally: tracker.well.tally }
 }
 
 // The readings, with heights taken from the rig floor.
