@@ -1,7 +1,11 @@
 import ./crew { Crew, Hook, Pace, Shift, Stands, rough_shift, test_rig }
 
 fn activities_of(crew: Crew) -> List<Activity> {
-  recognize(crew.readings, tracking.follow(crew.readings, crew.pipes, test_rig).positions, test_rig)
+  recognize(
+    crew.readings,
+    tracking.follow(crew.readings, crew.lists(), test_rig).positions,
+    test_rig,
+  )
 }
 
 fn story(crew: Crew) -> Text {

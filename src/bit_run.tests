@@ -1,7 +1,7 @@
 import ./crew { Crew, test_rig }
 
 fn runs_of(crew: Crew) -> List<BitRun> {
-  tracking.follow(crew.readings, crew.pipes, test_rig).bit_runs
+  tracking.follow(crew.readings, crew.lists(), test_rig).bit_runs
 }
 
 // One stand hangs from the hoist, with the bit at the floor.

@@ -102,7 +102,7 @@ pub spec fn Connection.is_from(
 // The pipes between its two counts are the only ones that move during it, and they move at its end,
 // the way that it says.
 pub spec fn Connection.matches(self, moves: [Move]) -> Bool {
-  tally.go_between(tally.made_at(moves, @span.to), @before.pipes, @after.pipes)
+  tally.go_between(tally.made_at(moves, @span.to), @after.list, @before.pipes, @after.pipes)
     and (every move in moves { not @span.from < move.at < @span.to })
     and if @span.activity == :adding_pipe {
       @after.pipes >= @before.pipes

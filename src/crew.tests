@@ -1,7 +1,7 @@
 // A crew that works a make-believe rig, and keeps both its sensor records and what really happened.
 // It calls none of the code that rebuilds the day.
 import random
-import ./pipe_list { Pipe }
+import ./pipe_list { Pipe, PipeList }
 import ./records { Reading }
 import ./rig { Rig }
 import ./units { Metres }
@@ -57,6 +57,7 @@ pub data Crew {
   readings: List<Reading> = [],
   truths: List<Truth> = [],
   connections: List<RealConnection> = [],
+  earlier_strings: List<List<Pipe>> = [],
 }
 
 // Starts with 12 of 60 pipes in the hole, the hoist at 10 m and the bit at 105.00 m.
@@ -71,6 +72,22 @@ pub fn Crew.new(seconds_per_reading: Int = 1, noise_cm: Int = 0, seed: Int = 0) 
     seconds_per_reading,
     noise_cm,
     rng: random.new(seed),
+  }
+}
+
+// A list for each string so far.
+pub fn Crew.lists(self) -> List<PipeList> {
+  strings = @earlier_strings + [@pipes]
+  List.filled_by(strings.size, i => PipeList { name: "list{i + 1}", pipes: strings[i] })
+}
+
+// Makes the next string of another bottom assembly, and the same pipes in another order.
+pub fn Crew.restack(edit self) {
+  @earlier_strings.push(@pipes)
+  @rng.shuffle(edit @pipes[1..])
+  @pipes[0] = Pipe {
+    id: "BHA{@earlier_strings.size}",
+    length: Metres.units(@rng.between(1500, 2500)),
   }
 }
 
@@ -149,6 +166,7 @@ pub fn Crew.connect(edit self, pipes: Int) {
 pub fn Crew.change_bit(edit self, pipes: Int, bit: Metres) {
   @spend("idle", 20)
   @pass_weight("out of hole")
+  @count = 0
   @spend("out of hole", 30)
   @hoist_to("out of hole", @pipes[..pipes].sum(pipe => pipe.length) - bit)
   @spend("out of hole", 30)
@@ -183,6 +201,28 @@ pub fn Crew.round_trip(edit self, stands: Int) {
     @connect(3)
     @hoist_to("running in", 1)
   }
+}
+
+// Pulls the whole string, and runs the next one to the bottom.
+pub fn Crew.change_string(edit self) {
+  bottom = @bit
+  while @count > 5 {
+    @hoist_to("pulling out", @pipes[@count - 3..@count].sum(pipe => pipe.length) + 1)
+    @connect(-3)
+  }
+
+  @hoist_to("pulling out", @height + @bit)
+  @restack()
+  @change_bit(3, 0)
+  while @bit + @height - 2 < bottom {
+    @hoist_to("running in", 2)
+    @connect(3)
+  }
+
+  // The last move may be over before the next reading, which would hide where the hoist took hold.
+  @spend("idle", 20)
+  @hoist_to("running in", @bit + @height - bottom)
+  @spend("idle", 60)
 }
 
 pub type Stands = Int where 1 <= it <= 3

@@ -1,4 +1,4 @@
-// Puts the whole day together from the records and the pipe list.
+// Puts the whole day together from the records and the pipe lists.
 part proofs/day
 
 import time
@@ -6,7 +6,7 @@ import ./activity
 import ./connection { Connection }
 import ./depth_check { Disagreement }
 import ./hoist
-import ./pipe_list { Pipe }
+import ./pipe_list { PipeList }
 import ./records { Records }
 import ./rig { Rig }
 import ./timeline { Period, Span }
@@ -16,7 +16,7 @@ import ./units { Metres }
 
 pub data Day {
   records: Records,
-  pipes: List<Pipe>,
+  lists: List<PipeList>,
   rig: Rig,
   period: Period,
   track: Track,
@@ -31,16 +31,17 @@ pub const midnight = time.TimeOfDay { hour: 0, minute: 0, second: 0, ms: 0 }
 
 pub fn rebuild(
   take records: Records,
-  take pipes: List<Pipe>,
+  take lists: List<PipeList>,
   rig: Rig,
   options: LogOptions,
 ) -> Day {
-  claim if rig.pipes_in_hole is some(count) and count <= (old pipes).size { succeeds }
+  require lists.size > 0
+  claim if rig.pipes_in_hole is some(count) and count <= (old lists)[0].pipes.size { succeeds }
 
   // The rules below are about what was given.
   claim if succeeds {
     identical(result.records, old records)
-      and result.pipes == old pipes
+      and result.lists == old lists
       and identical(result.rig, rig)
   }
 
@@ -57,7 +58,7 @@ pub fn rebuild(
     steady = hoist.without_glitches(result.records.readings, rig)
     result.goes_by_hook_load()
       and hoist.has_no_glitch(steady, rig)
-      and track_rules.hold(steady, result.pipes, rig, result.track)
+      and track_rules.hold(steady, result.lists, rig, result.track)
       and track_rules.keeps_count(result.records.readings, rig, result.track.positions)
   }
 
@@ -75,7 +76,7 @@ pub fn rebuild(
   }
 
   readings = records.readings[..]
-  track = tracking.follow(readings, pipes, rig)
+  track = tracking.follow(readings, lists, rig)
   var activities = activity.recognize(readings, track.positions, rig)
   connections = connection.find(readings, track.positions, activities, rig)
   proof connection.match_moves(connections, readings, track.positions, rig, track.tally.moves)
@@ -83,7 +84,7 @@ pub fn rebuild(
   period = timeline.day_of(records, options.day_starts)
   log = timeline.lay_out(period, records, activities)
   disagreements = depth_check.find(readings, track.positions, rig.depth_tolerance)
-  Day { records, pipes, rig, period, track, log, connections, disagreements }
+  Day { records, lists, rig, period, track, log, connections, disagreements }
 }
 
 pub spec fn Day.leaves_gaps_unknown(self) -> Bool {
@@ -120,11 +121,11 @@ pub spec fn Day.reports_each_disagreement(self) -> Bool {
   }
 }
 
-// The same, from the records and the list themselves, for whenever the hoist is loaded.
+// The same, from the records and the lists themselves, for whenever the hoist is loaded.
 pub spec fn Day.reports_each_miscount(self) -> Bool {
   @track.positions.size == @records.readings.size and every i, reading in @records.readings {
     position = @track.positions[i]
-    counted = track_rules.listed_length(@pipes, position.pipes) - track_rules.height(reading, @rig)
+    counted = track_rules.listed_length(@lists, position) - track_rules.height(reading, @rig)
     if position.is_carried
         and reading.recorded_depth is some(recorded)
         and (max(recorded.units, 0) - max(counted, 0)).abs() > @rig.depth_tolerance.units {
@@ -183,13 +184,14 @@ pub spec fn Day.shows(self, depths: Depths, index: Int) -> Bool {
 // and a line of the empty hoist's work ends with the bit exactly where it began.
 pub proof fn logged_depths_keep_rules(
   records: Records,
-  pipes: List<Pipe>,
+  lists: List<PipeList>,
   rig: Rig,
   options: LogOptions,
   from: Moment,
   to: Moment,
 ) {
-  claim if rebuild(records, pipes, rig, options) returns day
+  require lists.size > 0
+  claim if rebuild(records, lists, rig, options) returns day
       and day.depths_at(from) is some(start) {
     start.bit <= start.hole
       and if from < to and day.depths_at(to) is some(end) {
@@ -201,7 +203,7 @@ pub proof fn logged_depths_keep_rules(
       }
   }
 
-  if rebuild(records, pipes, rig, options) returns day
+  if rebuild(records, lists, rig, options) returns day
       and day.depths_at(from) is some(start)
       and from < to
       and day.depths_at(to) is some(end) {

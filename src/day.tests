@@ -1,7 +1,7 @@
 import ./crew { Crew, Pace, Shift, Twitch, nonsense, rough_shift, test_rig }
 
 fn day_of(crew: Crew, options: LogOptions = LogOptions {}) -> Day {
-  rebuild(records.parse(crew.records_file()), crew.pipes, test_rig, options)
+  rebuild(records.parse(crew.records_file()), crew.lists(), test_rig, options)
 }
 
 test "each connection is timed from slips to slips" (shift: Shift) { check_connections(shift) }

@@ -1,7 +1,7 @@
 import ./crew { Crew, Shift, test_rig }
 
 fn found_in(crew: Crew) -> List<Text> {
-  positions = tracking.follow(crew.readings, crew.pipes, test_rig).positions
+  positions = tracking.follow(crew.readings, crew.lists(), test_rig).positions
   find(crew.readings, positions, 1).map(found => "{found.first}-{found.last} by {found.largest}")
 }
 

@@ -1,22 +1,23 @@
-// rigday RECORDS PIPES --empty-load LOAD
+// rigday RECORDS PIPES [PIPES...] --empty-load LOAD
 import cli
 import io
 import system
 import time
 import ./day { LogOptions }
-import ./pipe_list
+import ./pipe_list { PipeList }
 import ./records { Reading }
 import ./report { Section }
 import ./rig { Rig, usual }
 import ./sheet { BadInput }
 import ./units { Distance, Height }
 
-// Rebuilds a drilling rig's day from its sensor records and the crew's list of pipe.
+// Rebuilds a drilling rig's day from its sensor records and the crew's lists of pipe.
 // RECORDS is CSV with the columns time, hook_load, hoist_height, rotation, pump_flow and bit_depth.
 // PIPES is CSV with the columns id and length, from the bit up. Lengths are in metres.
+// Give a list for each string, in order. The next takes over when a bit run ends.
 data Options {
   records: cli.FileOrDash,
-  pipes: cli.File,
+  pipes: Files,
   empty_load: Threshold,  // the hoist is empty at this hook load or less
   in_hole: Size?,  // pipes on the hoist when it's first loaded (default: from the recorded depth)
   hole_depth: Distance = usual.hole_depth,  // the hole's depth at the start, if the bit is above it
@@ -32,6 +33,7 @@ data Options {
   max_spike: Wait = usual.max_spike,  // ignore a sensor's jump if it's over this soon
 }
 
+type Files = List<cli.File> where it.size > 0
 type Threshold = F64 where it.is_finite(), "must be a number"
 type Wait = Duration where it >= 0s, "can't be negative"
 
@@ -89,14 +91,17 @@ fn warn_if_mostly_gaps(readings: [Reading], rig: Rig) {
 }
 
 fn run(options: Options) {
-  pipes = load(options.pipes.path(), options.pipes.text(), pipe_list.parse)
+  lists = options.pipes.map(file => {
+    PipeList { name: file.text(), pipes: load(file.path(), file.text(), pipe_list.parse) }
+  })
+
   recorded = load(
     options.records.path(),
     options.records.text(),
     text => records.parse(text, options.floor_height),
   )
   log_options = LogOptions { day_starts: options.day_starts, shows_each_stand: options.each_stand }
-  rebuilt = day.rebuild(recorded, pipes, options.rig(), log_options) catch e {
+  rebuilt = day.rebuild(recorded, lists, options.rig(), log_options) catch e {
     fail Failure.bad_input(match e {
       :count_unknown => "no bit_depth says how many pipes the day starts with, so give --in-hole"
       :count_beyond_list => "--in-hole is more than the number of pipes in the list"

@@ -109,9 +109,13 @@ test "the example prints what the README shows" with scenarios {
 const ten_pipes: Text = List.filled_by(10, i => "P{i + 1},10\n").join("")
 
 // Each row's time is in minutes and seconds after midnight.
-fn rigday_on(rows: Str, options: Str, pipes: Str = ten_pipes) -> CommandResult {
+fn write_day(rows: Str) {
   header = "time,hook_load,hoist_height,rotation,pump_flow,bit_depth\n"
   write_file("day", header + rows.lines().map(row => "2027-01-08 00:{row}\n").join(""))
+}
+
+fn rigday_on(rows: Str, options: Str, pipes: Str = ten_pipes) -> CommandResult {
+  write_day(rows)
   write_file("pipes", "id,length\n{pipes}")
   run_command("day pipes --empty-load 27 {options}")
 }
@@ -354,4 +358,79 @@ test "drilling at a negative rotation isn't slide drilling" with scenarios {
     01:00,40,6,-100,2000,24
     """
   expect_output(rows, "--in-hole 3 --csv totals", "activity,duration\ndrilling,60\nunknown,86340\n")
+}
+
+// The arguments may name a.csv, b.csv and c.csv.
+fn with_lists(rows: Str, arguments: Str, b: Str = "B1,14\nP2,10\nP1,10\nP3,10\n") -> CommandResult {
+  write_day(rows)
+  write_file("a.csv", "id,length\nA1,10\nP1,10\nP2,10\nP3,10\n")
+  write_file("b.csv", "id,length\n{b}")
+  write_file("c.csv", "id,length\nC1,12\nP1,10\n")
+  run_command("day {arguments} --empty-load 27")
+}
+
+fn printed(stdout: Str) -> CommandResult { CommandResult { exit_code: 0, stdout } }
+
+const two_strings = """
+  00:00,40,4,100,2000,16
+  00:10,40,3,100,2000,17
+  00:20,40,2,100,2000,18
+  00:30,40,2,0,0,18
+  00:40,40,2,0,0,18
+  00:50,40,11,0,0,9
+  01:00,40,11,0,0,9
+  01:10,20,11,0,0,9
+  01:20,20,11,0,0,9
+  01:30,20,1,0,0,9
+  01:40,20,1,0,0,9
+  01:50,40,1,0,0,9
+  02:00,40,1,0,0,9
+  02:10,40,10,0,0,0
+  02:20,40,10,0,0,0
+  02:30,20,10,0,0,0
+  02:40,20,10,0,0,0
+  02:50,20,14,0,0,0
+  03:00,20,14,0,0,0
+  03:10,40,14,0,0,0
+  03:20,40,14,0,0,0
+  03:30,40,1,0,0,13
+  03:40,40,1,0,0,13
+  03:50,20,1,0,0,13
+  04:00,20,1,0,0,13
+  04:10,20,11,0,0,13
+  04:20,20,11,0,0,13
+  04:30,40,11,0,0,13
+  04:40,40,11,0,0,13
+  04:50,40,6,0,0,18
+  05:00,40,6,0,0,18
+  05:10,40,6,100,2000,18
+  05:20,40,5,100,2000,19
+  05:30,40,4,100,2000,20
+  05:40,40,3,100,2000,21
+  """
+
+test "the next list takes over after a bit trip" with scenarios {
+  moves = """
+    time,pipe,listed,move
+    2027-01-08 00:01:50,P1,10.00,left
+    2027-01-08 00:02:30,A1,10.00,left
+    2027-01-08 00:03:10,B1,14.00,entered
+    2027-01-08 00:04:30,P2,10.00,entered
+
+    """
+  with_tool(() => {
+    expect with_lists(two_strings, "a.csv b.csv --csv pipes") == printed(moves)
+  })
+}
+
+const standing_still = "00:00,40,2,0,0,18\n00:10,40,2,0,0,18"
+
+test "every list is read and checked, even if it's never reached" with scenarios {
+  with_tool(() => {
+    expect with_lists(standing_still, "a.csv b.csv", b: "B1,14\nP1,10\nP1,10\n")
+      == refusal(1, "b.csv: line 4: P1 is listed twice")
+    expect with_lists(standing_still, "a.csv b.csv x")
+      == refusal(2, "\"x\": no such file or folder")
+    expect with_lists(standing_still, "").exit_code == 2
+  })
 }

@@ -4,6 +4,9 @@ import ./units { PipeLength }
 
 pub data Pipe { id: Text, length: PipeLength }
 
+// The pipes of one string, and the name of the file that lists them.
+pub data PipeList { name: Text, pipes: List<Pipe> }
+
 pub fn parse(text: Str) -> List<Pipe> {
   var pipes = List<Pipe>(), ids = Set<Text>()
   sheet.each_row(text, ["id", "length"], row => {

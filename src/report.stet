@@ -5,6 +5,7 @@ import zone
 import ./activity { Activity }
 import ./day { Day }
 import ./depth_check
+import ./pipe_list { PipeList }
 import ./tally
 import ./timeline { Span }
 import ./tracking { Evidence, Position }
@@ -160,7 +161,7 @@ fn connections(day: Day, style: Style) -> Table {
   var table = Table { columns: [:from, :to, :duration, :activity, :bit, :in_hole, :pipe] }
   for connection in day.connections {
     (before, after) = (connection.before, connection.after)
-    names = pipe_names(day, before.pipes, after.pipes) else unlisted
+    names = pipe_names(day.lists[after.list], before.pipes, after.pipes) else unlisted
     table.rows.push(style.span(connection.span) + ["{before.bit}", "{after.pipes}", names])
   }
 
@@ -169,9 +170,9 @@ fn connections(day: Day, style: Style) -> Table {
 
 const unlisted = "(not on the list)"
 
-fn pipe_names(day: Day, before: Size, after: Size) -> Text? {
+fn pipe_names(list: PipeList, before: Size, after: Size) -> Text? {
   if before == after { return none }
-  tally.pipes_between(before, after).map(pipe => day.pipes[pipe].id).join(", ")
+  tally.pipes_between(before, after).map(pipe => list.pipes[pipe].id).join(", ")
 }
 
 fn disagreements(day: Day, style: Style) -> Table {
@@ -211,7 +212,7 @@ fn doubts(day: Day, style: Style) -> Table {
       if is_measured { "{recount.measured}" } else { "" },
       "{recount.listed}",
       reason,
-      pipe_names(day, recount.count_before, recount.count_after) else if_same,
+      pipe_names(day.lists[change.list], recount.count_before, recount.count_after) else if_same,
     ])
   }
 
@@ -221,7 +222,7 @@ fn doubts(day: Day, style: Style) -> Table {
 fn pipe_moves(day: Day, style: Style) -> Table {
   var table = Table { columns: [:time, :pipe, :listed, :move] }
   for move in day.track.tally.moves {
-    pipe = day.pipes[move.pipe]
+    pipe = day.lists[move.list].pipes[move.pipe]
     table.rows.push([style.time(move.at), pipe.id, "{pipe.length}", move.way.name])
   }
 

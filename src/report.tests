@@ -3,7 +3,7 @@ import ./depth_check
 import ./records
 
 fn day_of(crew: Crew) -> Day {
-  day.rebuild(records.parse(crew.records_file()), crew.pipes, test_rig, day.LogOptions {})
+  day.rebuild(records.parse(crew.records_file()), crew.lists(), test_rig, day.LogOptions {})
 }
 
 // The recorder misses the pipe that's added.

@@ -4,8 +4,8 @@ import ./units { Distance, Metres, apart }
 
 pub type Way = entered | left
 
-// `pipe` is a position in the crew's list.
-pub data Move { at: Moment, pipe: Size, way: Way }
+// `list` is a position among the day's lists, and `pipe` is a position in that list.
+pub data Move { at: Moment, list: Size, pipe: Size, way: Way }
 
 // What a measured change in the string's length was taken to be.
 pub data Recount {
@@ -19,7 +19,9 @@ pub data Recount {
 pub fn Recount.is_news(self) -> Bool { @count_after != @count_before or not @fits_list }
 
 pub type Tally {
-  // `totals[n]` is the listed length of the first n pipes.
+  // Which of the day's lists is in use.
+  pub readonly list: Size = 0,
+  // `totals[n]` is the listed length of its first n pipes.
   pub readonly totals: List<Metres>,
   pub readonly starting_count: Size,
   pub readonly count: Size,
@@ -33,27 +35,34 @@ pub type Tally {
   claim @count < @totals.size and @totals[0] == 0
   claim are_increasing(@totals)
   // No move takes a pipe from under another, and what's in the hole is the start of the list.
-  claim replay(range_list(0, @starting_count), @moves) == some(range_list(0, @count))
+  claim replay(first_pipes(0, @starting_count), @moves) == some(first_pipes(@list, @count))
+
+// Each pipe is known by its list and its position there.
+pub spec fn first_pipes(list: Int, count: Int) -> List<(Int, Int)> {
+  range_list(0, count).map(pipe => (list, pipe))
+}
 
 // The pipes in the hole after these moves, from the bit up. It's none if a pipe leaves that isn't
-// the latest of them to have entered, or one enters that isn't the next on the list.
-pub spec fn replay(start: [Int], moves: [Move]) -> List<Int>? {
+// the latest of them to have entered, or one enters that isn't the next on their list.
+pub spec fn replay(start: [(Int, Int)], moves: [Move]) -> List<(Int, Int)>? {
   move = moves.last() else return start
   stack = try replay(start, moves[..moves.size - 1])
+  pipe: (Int, Int) = (move.list, move.pipe)
   match move.way {
-    :entered => if move.pipe == stack.size { stack + [move.pipe] } else { none }
-    :left => if stack.last() == move.pipe { stack[..stack.size - 1] } else { none }
+    :entered => if stack == first_pipes(move.list, move.pipe) { stack + [pipe] } else { none }
+    :left => if stack.last() == pipe { stack[..stack.size - 1] } else { none }
   }
 }
 
-// They're exactly the moves that take the count from one number to the other.
-pub spec fn go_between(moves: [Move], before: Int, after: Int) -> Bool {
+// They're exactly the moves that take this list's count from one number to the other.
+pub spec fn go_between(moves: [Move], list: Int, before: Int, after: Int) -> Bool {
   moves.size == (after - before).abs() and every i, move in moves {
-    if after > before {
-      move.way == :entered and move.pipe == before + i
-    } else {
-      move.way == :left and move.pipe == before - 1 - i
-    }
+    move.list == list
+      and if after > before {
+        move.way == :entered and move.pipe == before + i
+      } else {
+        move.way == :left and move.pipe == before - 1 - i
+      }
   }
 }
 
@@ -61,7 +70,7 @@ pub spec fn go_between(moves: [Move], before: Int, after: Int) -> Bool {
 pub fn pipes_between(before: Size, after: Size) -> List<Size> {
   claim result.size == (after - before).abs()
   claim every moves: List<Move> {
-    if go_between(moves, before, after) {
+    if moves.size > 0 and go_between(moves, moves[0].list, before, after) {
       every i, move in moves { result[i] == move.pipe }
     }
   }
@@ -107,6 +116,16 @@ pub fn Tally.new(pipes: [Pipe], count: Size) -> Tally {
   Tally { totals: running_totals(pipes), starting_count: count, count }
 }
 
+// Goes on to the next of the day's lists, which has these pipes.
+pub fn Tally.next_list(edit self, pipes: [Pipe]) {
+  proved require @count == 0
+  claim @is_of(pipes) and @list == old @list + 1
+  claim identical(self, Tally { ..old self, list: @list, totals: @totals })
+
+  @list += 1
+  @totals = running_totals(pipes)
+}
+
 // Its totals are those of this list.
 pub spec fn Tally.is_of(self, pipes: [Pipe]) -> Bool {
   @totals.size == pipes.size + 1
@@ -116,9 +135,10 @@ pub spec fn Tally.is_of(self, pipes: [Pipe]) -> Bool {
 // Since it was `earlier`, its only moves have been those that change the count, all at one time.
 pub spec fn Tally.follows(self, earlier: Tally, at: Moment) -> Bool {
   @starting_count == earlier.starting_count
+    and @list == earlier.list
     and @totals == earlier.totals
     and earlier.moves.is_prefix_of(@moves)
-    and go_between(@moves[earlier.moves.size..], earlier.count, @count)
+    and go_between(@moves[earlier.moves.size..], @list, earlier.count, @count)
     and every i in earlier.moves.size..@moves.size { @moves[i].at == at }
 }
 
@@ -275,12 +295,12 @@ fn Tally.move_to(edit self, at: Moment, count: Size) {
   claim @follows(old self, at)
 
   while @count < count {
-    @moves.push(Move { at, pipe: @count, way: :entered })
+    @moves.push(Move { at, list: @list, pipe: @count, way: :entered })
     @count += 1
   }
 
   while @count > count {
     @count -= 1
-    @moves.push(Move { at, pipe: @count, way: :left })
+    @moves.push(Move { at, list: @list, pipe: @count, way: :left })
   }
 }

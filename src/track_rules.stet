@@ -3,15 +3,15 @@
 // that `hoist.without_glitches` returns.
 part proofs/track_rules
 
-import ./bit_run
-import ./pipe_list { Pipe }
+import ./bit_run { BitRun }
+import ./pipe_list { PipeList }
 import ./records { Reading }
 import ./rig { Rig }
 import ./tally { Move, go_between, made_at }
 import ./tracking { PipeChange, Position, Track }
 
 // All the rules below.
-pub spec fn hold(readings: [Reading], pipes: [Pipe], rig: Rig, track: Track) -> Bool {
+pub spec fn hold(readings: [Reading], lists: [PipeList], rig: Rig, track: Track) -> Bool {
   positions = track.positions
   is_carried = positions.map(position => position.is_carried)
   positions.size == readings.size
@@ -21,14 +21,16 @@ pub spec fn hold(readings: [Reading], pipes: [Pipe], rig: Rig, track: Track) -> 
     and hands_over_in_place(readings, rig, is_carried, positions)
     and finds_bit_where_left(readings, rig, is_carried, positions)
     and counts_when_it_can(readings, rig, positions)
-    and counts_by_the_list(readings, pipes, rig, positions)
+    and counts_by_the_list(readings, lists, rig, positions)
     and starts_with_given_count(rig, track)
     and counts_with_the_string(positions)
     and moves_match_counts(readings, positions, track.tally.moves)
     and changes_match_moves(track.changes, track.tally.moves)
-    and notes_misfits(readings, pipes, positions, track.changes)
+    and notes_misfits(readings, lists, positions, track.changes)
     and notes_gaps(readings, rig, positions, track.changes)
     and bit_run.are_all(track.bit_runs, positions, rig.pipe_tolerance)
+    and keeps_list(rig, positions)
+    and takes_lists_in_turn(lists, positions, track.bit_runs)
 }
 
 // The bit is within the hole, the hole never gets shallower, and the empty hoist moves no bit.
@@ -171,17 +173,41 @@ pub spec fn keeps_count(readings: [Reading], rig: Rig, positions: [Position]) ->
 // the loaded hoist, that's the hoist's height, so the recorded depth has no part in it.
 pub spec fn counts_by_the_list(
   readings: [Reading],
-  pipes: [Pipe],
+  lists: [PipeList],
   rig: Rig,
   positions: [Position],
 ) -> Bool {
   positions.size <= readings.size and every i, position in positions {
     above_floor = position.string_length.units - position.bit.units
-    position.pipes <= pipes.size
+    position.list < lists.size
+      and position.pipes <= lists[position.list].pipes.size
       and (not position.is_carried or above_floor == height(readings[i], rig))
       and if position.counted_depth is some(depth) {
-        depth.units == listed_length(pipes, position.pipes) - above_floor
+        depth.units == listed_length(lists, position) - above_floor
       }
+  }
+}
+
+// The list only changes after a reading at which the hoist and the hole are both empty.
+pub spec fn keeps_list(rig: Rig, positions: [Position]) -> Bool {
+  every i in 1..positions.size {
+    before = positions[i - 1]
+    positions[i].list == before.list
+      or (bit_run.is_out(before, rig.pipe_tolerance)
+        and before.pipes == 0
+        and before.string_length == 0)
+  }
+}
+
+// Each list is in use from the end of one bit run to the end of the next, and the last from then
+// on.
+pub spec fn takes_lists_in_turn(lists: [PipeList], positions: [Position], runs: [BitRun]) -> Bool {
+  every i, position in positions {
+    every turn in 0..=runs.size {
+      if (turn == 0 or runs[turn - 1].last < i) and (turn == runs.size or i <= runs[turn].last) {
+        position.list == min(turn, lists.size - 1)
+      }
+    }
   }
 }
 
@@ -215,26 +241,36 @@ pub spec fn moves_match_counts(readings: [Reading], positions: [Position], moves
       any i in 1..positions.size { move.at == readings[i].at }
     })
     and every i in 1..positions.size {
-      go_between(made_at(moves, readings[i].at), positions[i - 1].pipes, positions[i].pipes)
+      go_between(
+        made_at(moves, readings[i].at),
+        positions[i].list,
+        positions[i - 1].pipes,
+        positions[i].pipes,
+      )
     }
 }
 
 // The counts in each noted change are those of the moves that were made then.
 pub spec fn changes_match_moves(changes: [PipeChange], moves: [Move]) -> Bool {
   every change in changes {
-    go_between(made_at(moves, change.at), change.recount.count_before, change.recount.count_after)
+    go_between(
+      made_at(moves, change.at),
+      change.list,
+      change.recount.count_before,
+      change.recount.count_after,
+    )
   }
 }
 
 // The string is as long as the list says, until a change is noted that doesn't fit it.
 pub spec fn notes_misfits(
   readings: [Reading],
-  pipes: [Pipe],
+  lists: [PipeList],
   positions: [Position],
   changes: [PipeChange],
 ) -> Bool {
   positions.size <= readings.size and every i, position in positions {
-    position.string_length.units == listed_length(pipes, position.pipes)
+    position.string_length.units == listed_length(lists, position)
       or any change in changes { change.at <= readings[i].at and not change.recount.fits_list }
   }
 }
@@ -259,8 +295,11 @@ pub spec fn notes_gaps(
   }
 }
 
-pub spec fn listed_length(pipes: [Pipe], count: Int) -> Int {
-  pipes[..count.clamp(0, pipes.size)].sum(pipe => pipe.length.units)
+// The length of the pipe that's in the hole, by the list in use.
+pub spec fn listed_length(lists: [PipeList], position: Position) -> Int {
+  if position.list >= lists.size { return 0 }
+  pipes = lists[position.list].pipes
+  pipes[..min(position.pipes, pipes.size)].sum(pipe => pipe.length.units)
 }
 
 pub spec fn height(reading: Reading, rig: Rig) -> Int {

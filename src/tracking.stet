@@ -3,7 +3,7 @@ part proofs/tracking
 
 import ./bit_run { BitRun }
 import ./hoist { Handover }
-import ./pipe_list { Pipe }
+import ./pipe_list { Pipe, PipeList }
 import ./records { Reading }
 import ./rig { Rig }
 import ./tally { Recount, Tally }
@@ -16,6 +16,8 @@ pub data Position {
   is_carried: Bool,
   bit: Metres,
   hole: Metres,
+  // Which list is in use. At the reading that ends a bit run, it's still that run's.
+  list: Size,
   pipes: Size,
   string_length: Metres,
   // The bit's depth by the listed lengths alone. It's none while the string rests in the slips at a
@@ -25,7 +27,7 @@ pub data Position {
 
 pub type Evidence = hoist_travel | depth_across_gap | gap_without_depth
 
-pub data PipeChange { at: Moment, evidence: Evidence, recount: Recount }
+pub data PipeChange { at: Moment, list: Size, evidence: Evidence, recount: Recount }
 
 pub data Track {
   positions: List<Position>,
@@ -36,8 +38,8 @@ pub data Track {
 
 pub type StartError = count_unknown | count_beyond_list
 
-pub fn follow(readings: [Reading], pipes: [Pipe], rig: Rig) -> Track {
-  proved require records.are_in_order(readings)
+pub fn follow(readings: [Reading], lists: [PipeList], rig: Rig) -> Track {
+  proved require records.are_in_order(readings), lists.size > 0
   claim if succeeds {
     result.positions.size == readings.size and track_rules.keeps_rules(result.positions)
   }
@@ -53,7 +55,7 @@ pub fn follow(readings: [Reading], pipes: [Pipe], rig: Rig) -> Track {
   }
 
   claim if succeeds {
-    track_rules.hold(hoist.without_glitches(readings, rig), pipes, rig, result)
+    track_rules.hold(hoist.without_glitches(readings, rig), lists, rig, result)
   }
 
   // These don't look at heights, so they hold of the readings as they were given too.
@@ -63,7 +65,7 @@ pub fn follow(readings: [Reading], pipes: [Pipe], rig: Rig) -> Track {
       and track_rules.moves_match_counts(readings, result.positions, result.tally.moves)
   }
 
-  claim if rig.pipes_in_hole is some(count) and count <= pipes.size { succeeds }
+  claim if rig.pipes_in_hole is some(count) and count <= lists[0].pipes.size { succeeds }
 
   sensors = Sensors {
     readings: hoist.without_glitches(readings, rig),
@@ -71,15 +73,19 @@ pub fn follow(readings: [Reading], pipes: [Pipe], rig: Rig) -> Track {
     rig,
   }
 
-  var tracker = Tracker { well: starting_well(sensors, pipes), is_lost: sensors.starts_lost() }
+  var tracker = Tracker {
+    well: starting_well(sensors, lists[0].pipes),
+    is_lost: sensors.starts_lost(),
+  }
+
   spec start = tracker
   var positions = List<Position>(), bit_runs = bit_run.Finder {}
   for index in 0..readings.size {
-    invariant positions.size == index and has_followed_bit(sensors, pipes, tracker, positions)
+    invariant positions.size == index and has_followed_bit(sensors, lists, tracker, positions)
     invariant if index == 0 {
       identical(tracker, start)
     } else {
-      has_followed_pipe(sensors.readings, pipes, tracker, positions)
+      has_followed_pipe(sensors.readings, lists, tracker, positions)
         and track_rules.notes_gaps(sensors.readings, rig, positions, tracker.changes)
         and (positions[0].counted_depth is none) == start.is_lost
         and (start.well.is_carried or positions[0].bit == start.well.bit)
@@ -89,14 +95,17 @@ pub fn follow(readings: [Reading], pipes: [Pipe], rig: Rig) -> Track {
     spec earlier = tracker
     tracker.advance(sensors, index)
     position = tracker.position()
-    proof follows_bit(sensors, pipes, earlier, tracker, positions, position)
+    proof follows_bit(sensors, lists, earlier, tracker, positions, position)
     proof if index > 0 {
-      follows_pipe(sensors.readings, pipes, earlier, tracker, positions, position)
+      follows_pipe(sensors.readings, lists, earlier, tracker, positions, position)
       follows_gaps(sensors, earlier, tracker, positions, position)
     }
 
     positions.push(position)
-    _ = bit_runs.advance(index, position, rig.pipe_tolerance)
+    ends_run = bit_runs.advance(index, position, rig.pipe_tolerance)
+    if ends_run and lists.get(position.list + 1) is some(next) {
+      tracker.well.next_list(next.pipes)
+    }
   }
 
   proof track_rules.bit_is_found(sensors.readings, rig, sensors.is_loaded, positions)
@@ -298,7 +307,7 @@ fn Tracker.unseen_growth(self, sensors: Sensors, index: Size) -> Metres? {
 }
 
 fn Tracker.note(edit self, at: Moment, evidence: Evidence, recount: Recount) {
-  @changes.push(PipeChange { at, evidence, recount })
+  @changes.push(PipeChange { at, list: @well.tally.list, evidence, recount })
 }
 
 fn Tracker.position(self) -> Position {
@@ -310,6 +319,7 @@ fn Tracker.position(self) -> Position {
     is_carried: @well.is_carried,
     bit: @well.bit,
     hole: @well.hole,
+    list: @well.tally.list,
     pipes: @well.tally.count,
     string_length,
     counted_depth: if @is_lost { none } else { counted_depth },

@@ -1,6 +1,6 @@
 import ./crew { Crew, Pace, Shift, rough_shift, test_rig }
 
-fn track_of(crew: Crew, rig: Rig = test_rig) -> Track { follow(crew.readings, crew.pipes, rig) }
+fn track_of(crew: Crew, rig: Rig = test_rig) -> Track { follow(crew.readings, crew.lists(), rig) }
 
 fn Track.end(self) -> Position { @positions[@positions.size - 1] }
 
@@ -369,4 +369,39 @@ test "gaps since the string was carried allow 0.5 m a second, and 30 m an end in
   crew.is_carried = true
   crew.spend("idle", 20)
   expect (track_of(crew).end().pipes == crew.count) == (excess_cm > 0)
+}
+
+test "each string is followed by its own list" (pace: Pace, seed: u8) {
+  var crew = Crew(pace, seed: seed)
+  for _ in 0..2 {
+    crew.change_string()
+    crew.drill_down(0.1)
+  }
+
+  check_track(crew)
+}
+
+test "pipe that's run in a gap is counted by the new list" (pace: Pace, seed: u8) {
+  var crew = Crew(pace, seed: seed)
+  crew.change_string()
+  out = crew.truths.find_last_where(truth => truth.doing == "out of hole") else panic("it came out")
+  crew.lose_records(crew.readings[out].at, crew.now - 30s)
+  check_track(crew)
+}
+
+test "--in-hole counts in the first list" {
+  var crew = Crew()
+  crew.spend("idle", 5)
+  crew.earlier_strings.push(copy crew.pipes[..12])
+  expect track_of(crew, Rig { ..test_rig, pipes_in_hole: 13 }) fails :count_beyond_list
+}
+
+test "a day that begins out of the hole makes its first bit run with the first list" {
+  var crew = Crew { ..Crew(), count: 3, bit: 0, height: 28.75, is_carried: false }
+  crew.spend("out of hole", 60)
+  crew.is_carried = true
+  crew.hoist_to("running in", 1)
+  crew.restack()
+  expect track_of(crew, Rig { ..test_rig, pipes_in_hole: each(none, some(3)) }).end()
+    is Position { list: 0, pipes: 3, .. }
 }

@@ -1,5 +1,6 @@
 // Where the bit and the bottom of the hole are, and the few things that can change that. Depths are
 // below the rig floor, and heights are of the top of the pipe above it.
+import ./pipe_list { Pipe }
 import ./tally { Recount, Tally }
 import ./units { Distance, Metres }
 
@@ -44,6 +45,13 @@ pub fn Well.set_down(edit self, at: Moment, height: Metres) {
   @move_hoist(height)
   @is_carried = false
   if is_at_surface(@bit, @tolerance) { @tally.clear(at) }
+}
+
+// The hole is empty, and the next string will be made of these pipes.
+pub fn Well.next_list(edit self, pipes: [Pipe]) {
+  proved require @tally.count == 0
+
+  @tally.next_list(pipes)
 }
 
 // How far above the floor the bit may hang, when it's picked up from out of the hole.

@@ -7,6 +7,7 @@ spec fn describes(position: Position, tracker: Tracker) -> Bool {
   position.is_carried == well.is_carried
     and position.bit == well.bit
     and position.hole == well.hole
+    and position.list == well.tally.list
     and position.pipes == well.tally.count
     and position.string_length.units == well.tally.exact_length()
     and match position.counted_depth {
@@ -15,6 +16,10 @@ spec fn describes(position: Position, tracker: Tracker) -> Bool {
         and depth.units - well.bit.units
           == well.tally.totals[well.tally.count].units - well.tally.exact_length()
     }
+}
+
+spec fn goes_by_its_list(counted: Tally, lists: [PipeList]) -> Bool {
+  counted.list < lists.size and counted.is_of(lists[counted.list].pipes)
 }
 
 spec fn hangs_at(well: Well, sensors: Sensors, index: Int) -> Bool {
@@ -37,6 +42,7 @@ spec fn is_bit_step(sensors: Sensors, index: Int, earlier: Tracker, later: Track
   sensors.is_loaded.get(index) == after.is_carried
     and after.hole == max(before.hole, after.bit)
     and after.tolerance == before.tolerance
+    and after.tally.list == before.tally.list
     and after.tally.totals == before.tally.totals
     and later.is_lost == not (after.is_carried or is_followed)
     and (not after.is_carried or hangs_at(after, sensors, index))
@@ -65,13 +71,13 @@ spec fn is_bit_step(sensors: Sensors, index: Int, earlier: Tracker, later: Track
 
 spec fn has_followed_bit(
   sensors: Sensors,
-  pipes: [Pipe],
+  lists: [PipeList],
   tracker: Tracker,
   positions: [Position],
 ) -> Bool {
   (readings, rig) = (sensors.readings, sensors.rig)
   positions.size <= readings.size == sensors.is_loaded.size
-    and tracker.well.tally.is_of(pipes)
+    and goes_by_its_list(tracker.well.tally, lists)
     and tracker.well.tolerance == rig.pipe_tolerance
     and not (tracker.well.is_carried and tracker.is_lost)
     and (positions.size == 0 or describes(positions[positions.size - 1], tracker))
@@ -82,21 +88,21 @@ spec fn has_followed_bit(
     and track_rules.hands_over_in_place(readings, rig, sensors.is_loaded, positions)
     and track_rules.counts_with_the_string(positions)
     and track_rules.keeps_count(readings, rig, positions)
-    and track_rules.counts_by_the_list(readings, pipes, rig, positions)
+    and track_rules.counts_by_the_list(readings, lists, rig, positions)
 }
 
 proof fn follows_bit(
   sensors: Sensors,
-  pipes: [Pipe],
+  lists: [PipeList],
   earlier: Tracker,
   later: Tracker,
   positions: [Position],
   next: Position,
 ) {
-  require has_followed_bit(sensors, pipes, earlier, positions)
+  require has_followed_bit(sensors, lists, earlier, positions)
   require is_bit_step(sensors, positions.size, earlier, later), describes(next, later)
   require positions.size > 0 or next.hole == max(next.bit, sensors.rig.hole_depth)
-  claim has_followed_bit(sensors, pipes, later, positions + [next])
+  claim has_followed_bit(sensors, lists, later, positions + [next])
 }
 
 spec fn is_pipe_step(at: Moment, earlier: Tracker, later: Tracker) -> Bool {
@@ -117,7 +123,7 @@ spec fn is_pipe_step(at: Moment, earlier: Tracker, later: Tracker) -> Bool {
 
 spec fn has_followed_pipe(
   readings: [Reading],
-  pipes: [Pipe],
+  lists: [PipeList],
   tracker: Tracker,
   positions: [Position],
 ) -> Bool {
@@ -129,22 +135,22 @@ spec fn has_followed_pipe(
     and (counted.is_all_listed() or any change in tracker.changes { not change.recount.fits_list })
     and track_rules.moves_match_counts(readings, positions, counted.moves)
     and track_rules.changes_match_moves(tracker.changes, counted.moves)
-    and track_rules.notes_misfits(readings, pipes, positions, tracker.changes)
+    and track_rules.notes_misfits(readings, lists, positions, tracker.changes)
 }
 
 proof fn follows_pipe(
   readings: [Reading],
-  pipes: [Pipe],
+  lists: [PipeList],
   earlier: Tracker,
   later: Tracker,
   positions: [Position],
   next: Position,
 ) {
   require records.are_in_order(readings), positions.size < readings.size
-  require has_followed_pipe(readings, pipes, earlier, positions)
+  require has_followed_pipe(readings, lists, earlier, positions)
   require is_pipe_step(readings[positions.size].at, earlier, later), describes(next, later)
-  require later.well.tally.is_of(pipes)
-  claim has_followed_pipe(readings, pipes, later, positions + [next])
+  require goes_by_its_list(later.well.tally, lists)
+  claim has_followed_pipe(readings, lists, later, positions + [next])
 
   at = readings[positions.size].at
   keeps_other_times(earlier.well.tally, later.well.tally, at)
@@ -153,7 +159,7 @@ proof fn follows_pipe(
 proof fn keeps_other_times(earlier: Tally, later: Tally, at: Moment) {
   require later.follows(earlier, at)
   require every move in earlier.moves { move.at < at }
-  claim tally.go_between(tally.made_at(later.moves, at), earlier.count, later.count)
+  claim tally.go_between(tally.made_at(later.moves, at), later.list, earlier.count, later.count)
   claim every other: Moment {
     other == at or tally.made_at(later.moves, other) == tally.made_at(earlier.moves, other)
   }
