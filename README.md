@@ -45,6 +45,10 @@ pulling out      0:07:50
 adding pipe      0:06:00
 unknown         23:17:40
 
+Bit runs
+from      to        duration  hole from  hole to  deepest  drilled  slid  drilling   rate  list
+06:00:00  06:47:30   0:47:30     420.03   443.98   443.98    23.95  9.58   0:20:00  71.85  example/pipes.csv
+
 Connections
 from      to        duration  activity          bit  in hole  pipe
 06:05:20  06:07:50   0:02:30  adding pipe    423.49       46  DP40
@@ -61,7 +65,7 @@ Pipe changes to check
 none
 ```
 
-`--csv TABLE` prints one table for a spreadsheet: `activities`, `totals`, `connections`,
+`--csv TABLE` prints one table for a spreadsheet: `activities`, `totals`, `runs`, `connections`,
 `disagreements`, `doubts` (the pipe changes to check) or `pipes` (when each pipe entered and left).
 
     tmp/main example/day.csv example/pipes.csv --empty-load 27 --csv pipes

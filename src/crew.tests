@@ -310,3 +310,21 @@ pub fn nonsense(twitches: [Twitch]) -> Crew {
 
   crew
 }
+
+// The same with four strings, and with the bit kept so near the surface that it often comes out.
+pub fn nonsense_near_surface(seed: Int) -> Crew {
+  var crew = Crew { ..Crew(seed: seed), count: 3 }
+  crew.pipes.truncate(6)
+  for _ in 0..3 { crew.restack() }
+  for _ in 0..100 {
+    crew.now += 1s * crew.rng.between(11, 32)
+    crew.is_carried = crew.rng.below(3) > 0
+    crew.is_pumping = crew.rng.below(3) > 0
+    crew.is_rotating = crew.rng.below(3) == 0
+    crew.height = Metres(crew.rng.below(40))
+    crew.bit = Metres(crew.rng.below(30))
+    crew.record("unknown")
+  }
+
+  crew
+}

@@ -100,8 +100,8 @@ const readme: [u8] = embed "../README.md"
 test "the example prints what the README shows" with scenarios {
   with_tool(() => {
     write_file("day", example_day)
-    write_file("pipes", example_pipes)
-    result = run_command("day pipes --empty-load 27 --day-starts 06:00")
+    write_file("example/pipes.csv", example_pipes)
+    result = run_command("day example/pipes.csv --empty-load 27 --day-starts 06:00")
     expect readme.contains("```\n{result.stdout}```")
   })
 }
@@ -116,8 +116,8 @@ fn write_day(rows: Str) {
 
 fn rigday_on(rows: Str, options: Str, pipes: Str = ten_pipes) -> CommandResult {
   write_day(rows)
-  write_file("pipes", "id,length\n{pipes}")
-  run_command("day pipes --empty-load 27 {options}")
+  write_file("pipes.csv", "id,length\n{pipes}")
+  run_command("day pipes.csv --empty-load 27 {options}")
 }
 
 fn expect_output(rows: Str, options: Str, output: Str, pipes: Str = ten_pipes) {
@@ -270,6 +270,10 @@ test "heights of -9999 don't deepen the hole" with scenarios {
     activity  duration
     drilling   0:01:10
     unknown   23:58:50
+
+    Bit runs
+    from      to        duration  hole from  hole to  deepest  drilled  slid  drilling    rate  list
+    00:00:10  00:01:20   0:01:10      19.00    26.00    26.00     7.00  0.00   0:01:10  360.00  pipes.csv
 
     Connections
     none
@@ -432,5 +436,157 @@ test "every list is read and checked, even if it's never reached" with scenarios
     expect with_lists(standing_still, "a.csv b.csv x")
       == refusal(2, "\"x\": no such file or folder")
     expect with_lists(standing_still, "").exit_code == 2
+  })
+}
+
+test "the report has a row for each bit run" with scenarios {
+  output = """
+    Day            2027-01-08 00:00:00 to 2027-01-09 00:00:00
+    Readings       35 used, 0 skipped
+    Depth checked  at 35 of 35 readings
+    Hole depth     16.00 m to 21.00 m
+    Bit depth      16.00 m to 21.00 m
+    Pipes in hole  2 to 2
+
+    Activity log
+    from      to        duration  activity     bit from  bit to   hole
+    00:00:00  00:00:40   0:00:40  drilling        16.00   18.00  18.00
+    00:00:40  00:02:30   0:01:50  pulling out     18.00    0.00  18.00
+    00:02:30  00:03:10   0:00:40  out of hole      0.00    0.00  18.00
+    00:03:10  00:05:10   0:02:00  running in       0.00   18.00  18.00
+    00:05:10  00:05:40   0:00:30  drilling        18.00   21.00  21.00
+    00:05:40  00:00:00  23:54:20  unknown         21.00
+
+    Time by activity
+    activity     duration
+    drilling      0:01:10
+    pulling out   0:01:50
+    running in    0:02:00
+    out of hole   0:00:40
+    unknown      23:54:20
+
+    Bit runs
+    from      to        duration  hole from  hole to  deepest  drilled  slid  drilling    rate  list
+    00:00:00  00:02:30   0:02:30      16.00    18.00    18.00     2.00  0.00   0:00:40  180.00  a.csv
+    00:03:10  00:05:40   0:02:30      18.00    21.00    21.00     3.00  0.00   0:00:30  360.00  b.csv
+
+    Connections
+    from      to        duration  activity         bit  in hole  pipe
+    00:01:10  00:01:50   0:00:40  removing pipe   9.00        1  P1
+    00:03:50  00:04:30   0:00:40  adding pipe    13.00        2  P2
+
+    Recorded depth and pipe count disagree
+    none
+
+    Pipe changes to check
+    none
+
+    """
+  with_tool(() => {
+    expect with_lists(two_strings, "a.csv b.csv --in-hole 2") == printed(output)
+  })
+}
+
+test "hole that's found while running in wasn't drilled, and half a rate rounds up" with scenarios {
+  rows = """
+    00:00,40,10,0,0,20
+    00:10,40,7.5,0,0,22.5
+    00:20,40,5,100,2000,25
+    00:30,40,4.75,100,2000,25.25
+    00:40,40,4.5,100,2000,25.5
+    00:50,40,4.25,100,2000,25.75
+    01:00,40,4,100,2000,26
+    01:10,40,3.75,100,2000,26.25
+    01:20,40,3.5,100,2000,26.5
+    01:30,40,3.25,100,2000,26.75
+    01:40,40,3,100,2000,27
+    01:50,40,2.75,100,2000,27.25
+    02:00,40,2.5,0,2000,27.5
+    02:10,40,2.25,0,2000,27.75
+    02:20,40,2,0,2000,28
+    02:30,40,1.75,0,2000,28.25
+    02:40,40,1.5,0,2000,28.5
+    02:50,40,1.25,0,2000,28.75
+    03:00,40,0.99,0,2000,29.01
+    """
+  runs = """
+    from,to,duration,hole_from,hole_to,deepest,drilled,slid,drilling,rate,list
+    2027-01-08 00:00:00,2027-01-08 00:03:00,180,20.00,29.01,29.01,4.01,1.51,160,90.23,a.csv
+
+    """
+  with_tool(() => { expect with_lists(rows, "a.csv --csv runs") == printed(runs) })
+}
+
+test "a dip within the tolerance uses up no list, and the last list goes on" with scenarios {
+  rows = """
+    00:00,40,2,0,0,8
+    00:10,40,2,0,0,8
+    00:20,40,10,0,0,0
+    00:30,40,10,0,0,0
+    00:40,20,10,0,0,0
+    00:50,20,10,0,0,0
+    01:00,20,14,0,0,0
+    01:10,20,14,0,0,0
+    01:20,40,14,0,0,0
+    01:30,40,14,0,0,0
+    01:40,40,13,0,0,1
+    01:50,40,13,0,0,1
+    02:00,40,14,0,0,0
+    02:10,40,14,0,0,0
+    02:20,20,14,0,0,0
+    02:30,20,14,0,0,0
+    02:40,20,14,0,0,0
+    02:50,20,14,0,0,0
+    03:00,40,14,0,0,0
+    03:10,40,14,0,0,0
+    03:20,40,3,0,0,11
+    03:30,40,3,0,0,11
+    03:40,40,14,0,0,0
+    03:50,40,14,0,0,0
+    04:00,20,14,0,0,0
+    04:10,20,14,0,0,0
+    04:20,20,12,0,0,0
+    04:30,20,12,0,0,0
+    04:40,40,12,0,0,0
+    04:50,40,12,0,0,0
+    05:00,40,5,0,0,7
+    05:10,40,5,0,0,7
+    05:20,40,12,0,0,0
+    05:30,40,12,0,0,0
+    05:40,20,12,0,0,0
+    05:50,20,12,0,0,0
+    06:00,20,12,0,0,0
+    06:10,20,12,0,0,0
+    06:20,40,12,0,0,0
+    06:30,40,12,0,0,0
+    06:40,40,2,0,0,10
+    06:50,40,2,0,0,10
+    """
+  runs = """
+    from,to,duration,hole_from,hole_to,deepest,drilled,slid,drilling,rate,list
+    2027-01-08 00:00:00,2027-01-08 00:00:40,40,50.00,50.00,8.00,0.00,0.00,0,,a.csv
+    2027-01-08 00:03:00,2027-01-08 00:04:00,60,50.00,50.00,11.00,0.00,0.00,0,,b.csv
+    2027-01-08 00:04:40,2027-01-08 00:05:40,60,50.00,50.00,7.00,0.00,0.00,0,,c.csv
+    2027-01-08 00:06:20,2027-01-08 00:06:50,30,50.00,50.00,10.00,0.00,0.00,0,,c.csv
+
+    """
+  with_tool(() => {
+    expect with_lists(rows, "a.csv b.csv c.csv --hole-depth 50 --csv runs") == printed(runs)
+  })
+}
+
+test "hole that's found after a gap wasn't drilled, and an unknown depth is blank" with scenarios {
+  rows = """
+    00:00,20,8,0,0,2
+    01:00,40,8,100,2000,2
+    01:10,40,7,100,2000,3
+    05:00,40,3,100,2000,7
+    05:10,40,2,0,0,8
+    05:20,40,10,0,0,0
+    09:00,20,10,0,0,0
+    """
+  with_tool(() => {
+    expect with_lists(rows, "a.csv --csv runs").stdout.lines()[1..]
+      == ["2027-01-08 00:00:00,2027-01-08 00:09:00,540,,,8.00,2.00,0.00,20,360.00,a.csv"]
   })
 }

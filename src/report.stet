@@ -5,6 +5,7 @@ import zone
 import ./activity { Activity }
 import ./day { Day }
 import ./depth_check
+import ./drilling
 import ./pipe_list { PipeList }
 import ./tally
 import ./timeline { Span }
@@ -14,6 +15,7 @@ import ./units { Metres }
 pub table Section | title: Str {
   activities      | "Activity log"
   totals          | "Time by activity"
+  runs            | "Bit runs"
   connections     | "Connections"
   disagreements   | "Recorded depth and pipe count disagree"
   doubts          | "Pipe changes to check"
@@ -21,7 +23,7 @@ pub table Section | title: Str {
 }
 
 // The pipes' moves are left out, since the connections already name them.
-const reported: [Section; 5] = [:activities, :totals, :connections, :disagreements, :doubts]
+const reported: [Section; 6] = [:activities, :totals, :runs, :connections, :disagreements, :doubts]
 
 pub fn text(day: Day) -> Text {
   style: Style = if day.period.duration() > 24h { :several_days } else { :one_day }
@@ -108,6 +110,14 @@ table Column | align: unicode.Align {
   pipe       | :left
   move       | :left
   reason     | :left
+  hole_from  | :right
+  hole_to    | :right
+  deepest    | :right
+  drilled    | :right
+  slid       | :right
+  drilling   | :right
+  rate       | :right
+  list       | :left
 }
 
 type Table { columns: List<Column>, rows: List<List<Text>> = [] }
@@ -121,6 +131,7 @@ fn table_for(section: Section, day: Day, style: Style) -> Table {
   match section {
     :activities => activities(day, style)
     :totals => totals(day, style)
+    :runs => bit_runs(day, style)
     :connections => connections(day, style)
     :disagreements => disagreements(day, style)
     :doubts => doubts(day, style)
@@ -152,6 +163,44 @@ fn totals(day: Day, style: Style) -> Table {
     }
 
     if total > 0s { table.rows.push([activity.label, style.duration(total)]) }
+  }
+
+  table
+}
+
+fn bit_runs(day: Day, style: Style) -> Table {
+  var table = Table {
+    columns: [
+      :from,
+      :to,
+      :duration,
+      :hole_from,
+      :hole_to,
+      :deepest,
+      :drilled,
+      :slid,
+      :drilling,
+      :rate,
+      :list,
+    ],
+  }
+
+  for run in day.track.bit_runs {
+    (from, to) = (day.records.readings[run.first].at, day.records.readings[run.last].at)
+    total = drilling.during(run, day)
+    table.rows.push([
+      style.time(from),
+      style.time(to),
+      style.duration(to - from),
+      depth(day.depths_at(from)?.hole),
+      depth(day.depths_at(to)?.hole),
+      "{run.deepest}",
+      "{total.drilled}",
+      "{total.slid}",
+      style.duration(total.time),
+      if total.rate() is some(rate) { "{rate}" } else { "" },
+      day.lists[day.track.positions[run.first].list].name,
+    ])
   }
 
   table

@@ -1,4 +1,4 @@
-import ./crew { Crew, Twitch, nonsense, test_rig }
+import ./crew { Crew, Twitch, nonsense, nonsense_near_surface, test_rig }
 import ./depth_check
 import ./records
 
@@ -47,6 +47,10 @@ test "the whole report" {
     pulling out   0:02:58
     adding pipe   0:00:52
     unknown      23:35:40
+
+    Bit runs
+    from      to        duration  hole from  hole to  deepest  drilled  slid  drilling   rate  list
+    06:00:00  06:24:20   0:24:20     105.00   123.60   123.60    18.60  0.00   0:15:30  72.00  list1
 
     Connections
     from      to        duration  activity          bit  in hole  pipe
@@ -133,6 +137,33 @@ test "the printed log has no gap, and the totals add it up" (twitches: List<Twit
   expect reached == "1970-01-02 00:00:00" and seconds.values().sum() == 86_400
   totals = csv.rows(as_csv(rebuilt, :totals), ',')[1..].map(row => "{row[0]} {row[1]}")
   expect totals.sorted() == seconds.map((label, total) => "{label} {total}").sorted()
+}
+
+fn hundredths(cell: Str) -> Int { (Metres.read(cell) else panic("that's a number")).units }
+
+test "each bit run adds up its lines of the printed log, whatever the sensors say" (seed: u16) {
+  rebuilt = day_of(nonsense_near_surface(seed))
+  log = csv.rows(as_csv(rebuilt, :activities), ',')
+  for run in csv.rows(as_csv(rebuilt, :runs), ',')[1..] {
+    var drilled = 0, slid = 0, time = 0
+    for i in 2..log.size {
+      (line, hole_before) = (log[i], log[i - 1][6])
+      if line[0] == run[0] { expect run[3] == hole_before }
+      if line[0] == run[1] { expect run[4] == hole_before }
+      if line[1] <= run[0] or run[1] <= line[0] or not line[3].ends_with("drilling") { continue }
+      new_hole = hundredths(line[6]) - hundredths(hole_before)
+      drilled += new_hole
+      if line[3] == "slide drilling" { slid += new_hole }
+      time += hundredths(line[2])
+    }
+
+    expect run[6..9].map(cell => hundredths(cell)) == [drilled, slid, time]
+    if time == 0 {
+      expect run[9] == ""
+    } else {
+      expect hundredths(run[9]) == (drilled * 360_000 + time / 2) / time
+    }
+  }
 }
 
 test "records that outlast the day have dates in the log" {
