@@ -3,7 +3,7 @@ import cli
 import io
 import system
 import time
-import ./day { LogOptions }
+import ./day { Day, LogOptions }
 import ./pipe_list { PipeList }
 import ./records { Reading }
 import ./report { Section }
@@ -90,6 +90,14 @@ fn warn_if_mostly_gaps(readings: [Reading], rig: Rig) {
   }
 }
 
+// A list that's left over may mean that a string came out unseen. Each bit run uses up one list.
+fn warn_of_unused_lists(rebuilt: Day) {
+  for index in max(rebuilt.track.bit_runs.size, 1)..rebuilt.lists.size {
+    name = system.unquoted_line(rebuilt.lists[index].name)
+    io.print_error("rigday: {name}: no bit run used list {index + 1}")
+  }
+}
+
 fn run(options: Options) {
   lists = options.pipes.map(file => {
     PipeList { name: file.text(), pipes: load(file.path(), file.text(), pipe_list.parse) }
@@ -109,6 +117,7 @@ fn run(options: Options) {
   }
 
   warn_if_mostly_gaps(rebuilt.records.readings, rebuilt.rig)
+  warn_of_unused_lists(rebuilt)
   output = if options.csv is some(section) {
     report.as_csv(rebuilt, section)
   } else {

@@ -590,3 +590,51 @@ test "hole that's found after a gap wasn't drilled, and an unknown depth is blan
       == ["2027-01-08 00:00:00,2027-01-08 00:09:00,540,,,8.00,2.00,0.00,20,360.00,a.csv"]
   })
 }
+
+test "a short trip keeps its list, and the one that's left over gets a warning" with scenarios {
+  rows = """
+    00:00,40,2,0,0,18
+    00:10,40,2,0,0,18
+    00:20,40,11,0,0,9
+    00:30,40,11,0,0,9
+    00:40,20,11,0,0,9
+    00:50,20,11,0,0,9
+    01:00,20,1,0,0,9
+    01:10,20,1,0,0,9
+    01:20,40,1,0,0,9
+    01:30,40,1,0,0,9
+    01:40,40,5,0,0,5
+    01:50,40,5,0,0,5
+    02:00,40,1,0,0,9
+    02:10,40,1,0,0,9
+    02:20,20,1,0,0,9
+    02:30,20,1,0,0,9
+    02:40,20,11,0,0,9
+    02:50,20,11,0,0,9
+    03:00,40,11,0,0,9
+    03:10,40,11,0,0,9
+    03:20,40,2,0,0,18
+    03:30,40,2,0,0,18
+    """
+  stdout = """
+    from,to,duration,activity,bit,in_hole,pipe
+    2027-01-08 00:00:40,2027-01-08 00:01:20,40,removing pipe,9.00,1,P1
+    2027-01-08 00:02:20,2027-01-08 00:03:00,40,adding pipe,9.00,2,P1
+
+    """
+  with_tool(() => {
+    expect with_lists(rows, "a.csv b.csv --csv connections")
+      == CommandResult { exit_code: 0, stdout, stderr: "rigday: b.csv: no bit run used list 2\n" }
+  })
+}
+
+test "a list that has taken over is unused until the bit goes in" with scenarios {
+  // The day ends with the second string at the floor. From 02:10 on, it has no bit run at all.
+  rows = two_strings.lines()[each(0, 13)..21].join("\n")
+  with_tool(() => {
+    result = with_lists(rows, "a.csv b.csv a.csv")
+    expect result.exit_code == 0 and result.stdout.contains("Bit runs")
+    expect result.stderr.lines()
+      == ["rigday: b.csv: no bit run used list 2", "rigday: a.csv: no bit run used list 3"]
+  })
+}
