@@ -638,3 +638,74 @@ test "a list that has taken over is unused until the bit goes in" with scenarios
       == ["rigday: b.csv: no bit run used list 2", "rigday: a.csv: no bit run used list 3"]
   })
 }
+
+test "a new length that enters in a gap is listed after the gap" with scenarios {
+  rows = """
+    00:00,40,2,0,0,8
+    00:10,40,2,0,0,8
+    00:20,40,10,0,0,0
+    00:30,40,10,0,0,0
+    00:40,20,10,0,0,0
+    00:50,20,10,0,0,0
+    01:00,20,10,0,0,0
+    01:10,20,10,0,0,0
+    11:20,40,4,0,0,30.09
+    11:30,40,4,0,0,30.09
+    11:40,40,2,0,0,32.09
+    11:50,40,2,0,0,32.09
+    """
+  doubts = """
+    time,measured,listed,reason,pipe
+    2027-01-08 00:11:20,,34.09,"counted from the recorded depth, across a gap","B1, P2, P1"
+    2027-01-08 00:11:20,,10.09,listed before as 10.00,P1
+
+    """
+  b = "B1,14\nP2,10\nP1,10.09\nP3,10\n"
+  with_tool(() => {
+    expect with_lists(rows, "a.csv b.csv --csv doubts", b) == printed(doubts)
+  })
+}
+
+test "a new length is listed once, and only if the pipe enters" with scenarios {
+  rows = """
+    00:00,40,2,0,0,8
+    00:10,40,2,0,0,8
+    00:20,40,10,0,0,0
+    00:30,40,10,0,0,0
+    00:40,20,10,0,0,0
+    00:50,20,10,0,0,0
+    01:00,20,14,0,0,0
+    01:10,20,14,0,0,0
+    01:20,40,14,0,0,0
+    01:30,40,14,0,0,0
+    01:40,40,1,0,0,13
+    01:50,40,1,0,0,13
+    02:00,20,1,0,0,13
+    02:10,20,1,0,0,13
+    02:20,20,10.91,0,0,13
+    02:30,20,10.91,0,0,13
+    02:40,40,10.91,0,0,13
+    02:50,40,10.91,0,0,13
+    03:00,20,10.91,0,0,13
+    03:10,20,10.91,0,0,13
+    03:20,20,1,0,0,13
+    03:30,20,1,0,0,13
+    03:40,40,1,0,0,13
+    03:50,40,1,0,0,13
+    04:00,20,1,0,0,13
+    04:10,20,1,0,0,13
+    04:20,20,20.91,0,0,13
+    04:30,20,20.91,0,0,13
+    04:40,40,20.91,0,0,13
+    04:50,40,20.91,0,0,13
+    """
+  doubts = """
+    time,measured,listed,reason,pipe
+    2027-01-08 00:02:40,,9.91,listed before as 10.00,P2
+
+    """
+  b = "B1,14\nP2,9.91\nP1,10\nP3,9.5\n"
+  with_tool(() => {
+    expect with_lists(rows, "a.csv b.csv --csv doubts", b) == printed(doubts)
+  })
+}

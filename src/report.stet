@@ -6,6 +6,7 @@ import ./activity { Activity }
 import ./day { Day }
 import ./depth_check
 import ./drilling
+import ./length_check
 import ./pipe_list { PipeList }
 import ./tally
 import ./timeline { Span }
@@ -250,22 +251,28 @@ table doubt(evidence: Evidence, fits_list: Bool) -> Str? {
 }
 
 fn doubts(day: Day, style: Style) -> Table {
-  var table = Table { columns: [:time, :measured, :listed, :reason, :pipe] }
+  var rows = List<(Moment, List<Text>)>()
   for change in day.track.changes {
     recount = change.recount
     reason = doubt(change.evidence, recount.fits_list) else continue
     is_measured = change.evidence == :hoist_travel
     if_same = if is_measured { unlisted } else { "(none counted)" }
-    table.rows.push([
-      style.time(change.at),
-      if is_measured { "{recount.measured}" } else { "" },
-      "{recount.listed}",
-      reason,
-      pipe_names(day.lists[change.list], recount.count_before, recount.count_after) else if_same,
-    ])
+    measured = if is_measured { "{recount.measured}" } else { "" }
+    names = pipe_names(day.lists[change.list], recount.count_before, recount.count_after)
+    rows.push((change.at, [measured, "{recount.listed}", reason, names else if_same]))
   }
 
-  table
+  for found in length_check.find(day.lists, day.track.tally.moves) {
+    reason = "listed before as {found.listed_before}"
+    rows.push((found.at, ["", "{found.pipe.length}", reason, found.pipe.id]))
+  }
+
+  // Rows for the same time stay in the order that they were added.
+  rows.sort_by(((at, _)) => at)
+  Table {
+    columns: [:time, :measured, :listed, :reason, :pipe],
+    rows: rows.map(((at, cells)) => [style.time(at)] + cells),
+  }
 }
 
 fn pipe_moves(day: Day, style: Style) -> Table {

@@ -112,7 +112,10 @@ fn moved_at(rebuilt: Day, time: Str, way: Str) -> Text? {
 test "the other tables name the pipes that moved, whatever the sensors say" (
   twitches: List<Twitch>,
 ) {
-  rebuilt = day_of(nonsense(twitches))
+  check_names(day_of(nonsense(twitches)))
+}
+
+fn check_names(rebuilt: Day) {
   for row in csv.rows(as_csv(rebuilt, :connections), ',')[1..] {
     way = if row[3] == "adding pipe" { "entered" } else { "left" }
     expect row[6] == (moved_at(rebuilt, row[1], way) else "(not on the list)")
@@ -164,6 +167,56 @@ test "each bit run adds up its lines of the printed log, whatever the sensors sa
       expect hundredths(run[9]) == (drilled * 360_000 + time / 2) / time
     }
   }
+}
+
+// Some of the pipes' lengths change from one list to the next.
+fn miscopied(seed: Int) -> Crew {
+  var crew = nonsense_near_surface(seed)
+  for edit pipes in crew.earlier_strings {
+    for edit pipe in pipes { pipe.length += Metres.units(crew.rng.below(2)) }
+  }
+
+  crew
+}
+
+// The list that's in use at this time, by the table of bit runs.
+fn list_at(rebuilt: Day, time: Str) -> Int {
+  ended = csv.rows(as_csv(rebuilt, :runs), ',')[1..].count(run => run[1] < time)
+  min(ended, rebuilt.lists.size - 1)
+}
+
+test "every table names pipes by the list in use, whatever the sensors say" (seed: u16) {
+  rebuilt = day_of(miscopied(seed))
+  var stack = copy rebuilt.lists[0].pipes[..rebuilt.track.tally.starting_count]
+  for row in csv.rows(as_csv(rebuilt, :pipes), ',')[1..] {
+    if row[3] == "entered" {
+      stack.push(rebuilt.lists[list_at(rebuilt, row[0])].pipes[stack.size])
+    }
+
+    expect stack.last() is some(top) and row[1] == top.id and row[2] == "{top.length}"
+    if row[3] == "left" { _ = stack.pop() }
+  }
+
+  check_names(day_of(nonsense_near_surface(seed)))
+}
+
+test "each new length is listed as its pipe first enters, whatever the sensors say" (seed: u16) {
+  rebuilt = day_of(miscopied(seed))
+  var expected = List<Text>(), entered = List<Text>()
+  for row in csv.rows(as_csv(rebuilt, :pipes), ',')[1..] {
+    list = list_at(rebuilt, row[0])
+    if list == 0 or entered.has("{list} {row[1]}") { continue }
+    entered.push("{list} {row[1]}")
+    for before in rebuilt.lists[list - 1].pipes {
+      if before.id == row[1] and "{before.length}" != row[2] {
+        expected.push("{row[0]},,{row[2]},listed before as {before.length},{row[1]}")
+      }
+    }
+  }
+
+  lines = csv.rows(as_csv(rebuilt, :doubts), ',')[1..].map(row => row.join(","))
+  expect lines.filter(line => line.contains("listed before")) == expected
+  expect lines.map(line => (Text(line[..19]), line.contains("listed before"))).is_sorted()
 }
 
 test "records that outlast the day have dates in the log" {
