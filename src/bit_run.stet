@@ -15,8 +15,17 @@ pub data Finder {
   picked_up: Size = 0,
 }
 
-// Returns whether a bit run ends at this reading, with the hoist letting go at the surface.
-pub fn Finder.advance(edit self, index: Size, position: Position, tolerance: Distance) -> Bool {
+// Takes the position that follows `earlier`. Returns whether the hoist lets go of a bit run there.
+pub fn Finder.advance(
+  edit self,
+  earlier: [Position],
+  position: Position,
+  tolerance: Distance,
+) -> Bool {
+  proved require @has_followed(earlier, tolerance)
+  claim @has_followed(earlier + [position], tolerance)
+
+  index = earlier.size
   is_in_hole = not is_at_surface(position.bit, tolerance)
   if @is_under_way {
     edit run = @found[@found.size - 1]
@@ -30,6 +39,19 @@ pub fn Finder.advance(edit self, index: Size, position: Position, tolerance: Dis
   if is_in_hole or position.is_carried { return false }
   @picked_up = index + 1
   replace(edit @is_under_way, false)
+}
+
+// It has been given just these positions.
+pub spec fn Finder.has_followed(self, positions: [Position], tolerance: Distance) -> Bool {
+  are_all(@found, positions, tolerance)
+    and @picked_up <= positions.size
+    and (@picked_up == 0 or is_out(positions[@picked_up - 1], tolerance))
+    and (every i in @picked_up..positions.size { not is_out(positions[i], tolerance) })
+    and if @is_under_way {
+      @found.last() is some(run) and run.first == @picked_up and run.last == positions.size - 1
+    } else {
+      every run in @found { run.last < @picked_up }
+    }
 }
 
 // Each is a bit run, no two share a reading, and outside them the bit is at the surface.

@@ -82,6 +82,8 @@ pub fn follow(readings: [Reading], lists: [PipeList], rig: Rig) -> Track {
   var positions = List<Position>(), bit_runs = bit_run.Finder {}
   for index in 0..readings.size {
     invariant positions.size == index and has_followed_bit(sensors, lists, tracker, positions)
+    invariant bit_runs.has_followed(positions, rig.pipe_tolerance)
+    invariant has_followed_lists(lists, rig, tracker.well, positions, bit_runs)
     invariant if index == 0 {
       identical(tracker, start)
     } else {
@@ -101,8 +103,8 @@ pub fn follow(readings: [Reading], lists: [PipeList], rig: Rig) -> Track {
       follows_gaps(sensors, earlier, tracker, positions, position)
     }
 
+    ends_run = bit_runs.advance(positions, position, rig.pipe_tolerance)
     positions.push(position)
-    ends_run = bit_runs.advance(index, position, rig.pipe_tolerance)
     if ends_run and lists.get(position.list + 1) is some(next) {
       tracker.well.next_list(next.pipes)
     }
@@ -311,7 +313,7 @@ fn Tracker.note(edit self, at: Moment, evidence: Evidence, recount: Recount) {
 }
 
 fn Tracker.position(self) -> Position {
-  claim describes(result, self)
+  claim describes(result, self) and result.list == @well.tally.list
 
   string_length = @well.tally.length()
   counted_depth = @well.bit - (string_length - @well.tally.listed_length())

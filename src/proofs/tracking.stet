@@ -2,12 +2,12 @@
 // one step, an invariant, and a lemma that the step keeps the invariant.
 part of tracking
 
+// This leaves out the list, which may change after the position is taken.
 spec fn describes(position: Position, tracker: Tracker) -> Bool {
   well = tracker.well
   position.is_carried == well.is_carried
     and position.bit == well.bit
     and position.hole == well.hole
-    and position.list == well.tally.list
     and position.pipes == well.tally.count
     and position.string_length.units == well.tally.exact_length()
     and match position.counted_depth {
@@ -101,6 +101,7 @@ proof fn follows_bit(
 ) {
   require has_followed_bit(sensors, lists, earlier, positions)
   require is_bit_step(sensors, positions.size, earlier, later), describes(next, later)
+  require next.list == later.well.tally.list
   require positions.size > 0 or next.hole == max(next.bit, sensors.rig.hole_depth)
   claim has_followed_bit(sensors, lists, later, positions + [next])
 }
@@ -113,6 +114,7 @@ spec fn is_pipe_step(at: Moment, earlier: Tracker, later: Tracker) -> Bool {
     and (every i in noted..later.changes.size {
       change = later.changes[i]
       change.at == at
+        and change.list == after.list
         and change.recount.count_before == before.count
         and change.recount.count_after == after.count
     })
@@ -149,6 +151,7 @@ proof fn follows_pipe(
   require records.are_in_order(readings), positions.size < readings.size
   require has_followed_pipe(readings, lists, earlier, positions)
   require is_pipe_step(readings[positions.size].at, earlier, later), describes(next, later)
+  require next.list == later.well.tally.list
   require goes_by_its_list(later.well.tally, lists)
   claim has_followed_pipe(readings, lists, later, positions + [next])
 
@@ -193,4 +196,19 @@ proof fn follows_gaps(
   require track_rules.notes_gaps(sensors.readings, sensors.rig, positions, earlier.changes)
   require is_gap_step(sensors, positions.size, earlier, later)
   claim track_rules.notes_gaps(sensors.readings, sensors.rig, positions + [next], later.changes)
+}
+
+spec fn has_followed_lists(
+  lists: [PipeList],
+  rig: Rig,
+  well: Well,
+  positions: [Position],
+  runs: bit_run.Finder,
+) -> Bool {
+  is_out = not well.is_carried and well.bit <= rig.pipe_tolerance
+  well.tally.list == min(runs.found.size - Int(runs.is_under_way), lists.size - 1)
+    and (not is_out or (well.tally.count == 0 and well.tally.exact_length() == 0))
+    and (is_out or positions.size == 0 or positions[positions.size - 1].list == well.tally.list)
+    and track_rules.keeps_list(rig, positions)
+    and track_rules.takes_lists_in_turn(lists, positions, runs.found)
 }
