@@ -28,7 +28,16 @@ fn hole_at(at: Moment, day: Day) -> Metres {
 }
 
 // Metres an hour, or none if there was no drilling.
-pub fn Drilling.rate(self) -> Metres? { @drilled.mul_div(1h.ms(), @time.ms(), :half_up) }
+pub fn Drilling.rate(self) -> Metres? {
+  require @drilled >= 0  // The hole never gets shallower.
+
+  // It's at most half a centimetre an hour too high, and less than that too low.
+  claim if @time.ms() > 0 and result is some(rate) {
+    -@time.ms() < 2 * (rate.units * @time.ms() - @drilled.units * 3_600_000) <= @time.ms()
+  }
+
+  @drilled.mul_div(1h.ms(), @time.ms(), :half_up)
+}
 
 expect Drilling { drilled: 4.01, time: 160s }.rate() == 90.23
 expect Drilling { drilled: 1, time: 3h }.rate() == 0.33

@@ -29,6 +29,7 @@ pub spec fn hold(readings: [Reading], lists: [PipeList], rig: Rig, track: Track)
     and notes_misfits(readings, lists, positions, track.changes)
     and notes_gaps(readings, rig, positions, track.changes)
     and bit_run.are_all(track.bit_runs, positions, rig.pipe_tolerance)
+    and begin_at_pick_ups(track.bit_runs, positions)
     and keeps_list(rig, positions)
     and takes_lists_in_turn(lists, positions, track.bit_runs)
 }
@@ -185,6 +186,16 @@ pub spec fn counts_by_the_list(
       and if position.counted_depth is some(depth) {
         depth.units == listed_length(lists, position) - above_floor
       }
+  }
+}
+
+// Unless it's under way from the start, a bit run begins as the hoist is loaded over an empty hole.
+pub spec fn begin_at_pick_ups(runs: [BitRun], positions: [Position]) -> Bool {
+  every run in runs {
+    if 0 < run.first < positions.size {
+      before = positions[run.first - 1]
+      positions[run.first].is_carried and before.pipes == 0 and before.string_length == 0
+    }
   }
 }
 

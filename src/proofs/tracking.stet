@@ -209,6 +209,11 @@ spec fn has_followed_lists(
   well.tally.list == min(runs.found.size - Int(runs.is_under_way), lists.size - 1)
     and (not is_out or (well.tally.count == 0 and well.tally.exact_length() == 0))
     and (is_out or positions.size == 0 or positions[positions.size - 1].list == well.tally.list)
+    and (every position in positions {
+      if bit_run.is_out(position, rig.pipe_tolerance) {
+        position.pipes == 0 and position.string_length == 0
+      }
+    })
     and track_rules.keeps_list(rig, positions)
     and track_rules.takes_lists_in_turn(lists, positions, runs.found)
 }
