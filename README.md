@@ -1,8 +1,8 @@
 # rigday
 
 Rebuilds a drilling rig's day from its hook load, hoist height, rotation and pump flow. It follows
-each length of pipe against the crew's list, and prints an activity log, the time that each
-connection took, and the moments when the recorded depth and the pipe count disagree.
+each length of pipe against the crew's lists, and prints an activity log, each bit run, the time that
+each connection took, and the moments when the recorded depth and the pipe count disagree.
 
 ## Running it
 
@@ -73,15 +73,50 @@ none
 It exits with 0 when it has printed a report, even one with disagreements, 1 for a mistake in the
 input, 2 for a wrong option or a file that can't be read, and 3 if output was lost.
 
+## A day with several strings
+
+Give a list for each string, in order. The day starts on the first, and the next takes over when a
+bit run ends. The last serves for the rest of the day. If a string goes back in unchanged before
+another follows, give its file twice.
+
+    cd example/trip
+    ../../tmp/main day.csv first.csv second.csv --empty-load 27
+
+In this made-up bit trip, the bottom assembly changes, two pipes swap places, and one's length is
+miscopied. These are two of the report's tables.
+
+```
+Bit runs
+from      to        duration  hole from  hole to  deepest  drilled  slid  drilling    rate  list
+00:00:00  00:02:30   0:02:30      16.00    18.00    18.00     2.00  0.00   0:00:40  180.00  first.csv
+00:03:10  00:05:40   0:02:30      18.00    21.00    21.00     3.00  0.00   0:00:30  360.00  second.csv
+
+Pipe changes to check
+time      measured  listed  reason                  pipe
+00:04:30             10.00  listed before as 10.09  DP2
+```
+
+- A bit run lasts from the first loaded reading after the hole was empty until the hoist lets go at
+  the surface. Either end of the records cuts it short. If the bit never gets deeper than
+  `--pipe-tolerance`, it isn't one.
+- `drilled` is the hole made in the log's drilling and slide drilling lines, `slid` is the part made
+  by sliding, and `drilling` is those lines' time. Hole that's found while running in, or after a
+  gap, doesn't count. `rate` is metres per hour of drilling, and is blank if there was none. The
+  hole's depths are blank where the log's would be.
+- A pipe whose length differs from the list just before is listed to check, when it first enters
+  from the new list. The new length is used.
+- Every list is read and checked. A line on standard error names each after the first that no bit
+  run used.
+
 ## What it needs
 
-Both files are CSV with a header, and other columns are ignored. Lengths are in metres.
+The files are CSV with a header, and other columns are ignored. Lengths are in metres.
 
 - **The records** have `time`, `hook_load`, `hoist_height`, `rotation`, `pump_flow` and `bit_depth`,
   in order of time, and best no more than 10 seconds apart. Times are ISO 8601, such as
   `2027-01-08 06:00:00`. A blank, `NaN` or `-999.25` is a missing value, and so is a hoist height
   that's more than 100 m from `--floor-height`, to the centimetre. `-` reads standard input.
-- **The pipe list** has `id` and `length`, from the bit up. List every piece, including those that
+- **Each pipe list** has `id` and `length`, from the bit up. List every piece, including those that
   are already in the hole and those still to be run.
 
 These options matter most, and `--help` lists the rest.
@@ -90,20 +125,21 @@ These options matter most, and `--help` lists the rest.
 |-|-|
 | `--empty-load` | Required. A hook load above the empty hoist's and below the lightest string's, even while sliding. |
 | `--floor-height` | The hoist's height when the top of the pipe is level with the rig floor, if that isn't 0. |
-| `--in-hole` | How many listed pipes hang from the hoist when it's first loaded. Without it, the first recorded depth is believed, so a miscount from the day before goes unnoticed. |
+| `--in-hole` | How many of the first list's pipes hang from the hoist when it's first loaded. Without it, the first recorded depth is believed, so a miscount from the day before goes unnoticed. |
 | `--pipe-tolerance` | How far the hoist may mismeasure a pipe, if that isn't 1 m. |
 | `--hole-depth` | The hole's depth, if the day starts with the bit off the bottom. Without it, washing down through old hole looks like drilling. |
 
 ## Limits
 
 - The recorded depth is the bit's, not the hole's, and the rig has a top drive, not a kelly.
-- A run has one pipe list, and pipe that's pulled goes back in the same order. A day on which the
-  string is rebuilt differently, or casing is run, has to be split into two runs.
+- Within a bit run, pipe that's pulled goes back in the same order.
+- A string that comes out unseen, in a gap or under `--empty-load`, ends no bit run, so the next list
+  doesn't take over. Nor does casing that's left in the hole. The records have to be split there.
 - When the hoist picks up from out of the hole, the nearest pipes are counted. The list is believed
   if it puts the bit from 5 m above the floor to `--pipe-tolerance` below it, so an unlisted piece or
   a wrong length within that isn't noticed there. Otherwise the bit is taken to be where it was
   left, and a length that doesn't fit is listed to check.
-- A run has one `--empty-load`. Weight on the bit may take the hook load down to it, since the hoist
+- A day has one `--empty-load`. Weight on the bit may take the hook load down to it, since the hoist
   doesn't let go at a reading that shows it turning with the pumps on. Turning and pumping never
   load an empty hoist. So sliding at so light a load is missed, as is drilling from a light reading
   that lacks rotation or flow until the load is back up. Either may be logged as removing pipe.
@@ -119,9 +155,9 @@ These options matter most, and `--help` lists the rest.
 
 ## What's proved, and what's tested
 
-These are proved of the rebuilt day, for any records, list and options. The claims are on `rebuild`
+These are proved of the rebuilt day, for any records, lists and options. The claims are on `rebuild`
 in src/day.stet. No day is refused once its files are read, if `--in-hole` is given and within the
-list.
+first list.
 
 **The log**
 - The activities run from the start of the reported period to its end, with no gap or overlap.
@@ -153,8 +189,9 @@ list.
   left that has one the other way that soon after it. What takes a glitch's place is only tested.
 
 **The pipe**
-- Pipe enters in the order of the list, and a pipe only leaves if it's the latest in the hole to
-  have entered. The moves are in order of time, and match the count at every reading.
+- All the pipe in the hole comes from one list, and enters in that list's order. A pipe only leaves
+  if it's the latest in the hole to have entered. The moves are in order of time, and match the count
+  and the list in use at every reading.
 - The count only changes when the hoist takes the string, after a gap, or when the hoist lets go at
   the surface. It begins at `--in-hole`, if that's given and the day doesn't begin out of the hole.
 - Every spell in the slips that's recorded whole, and changes the length of a string that's in the
@@ -171,6 +208,16 @@ list.
   `--pipe-tolerance` of where it was, or else the gap is noted as a change to check. Taking a count
   from the recorded depth, at the start or across a gap, is only tested.
 
+**The bit runs**
+- Each lasts from the first loaded reading after the hole was empty to the next at which the hoist
+  lets go at the surface, unless an end of the records cuts it short. Its `deepest` is the bit's
+  greatest depth in that time, and is more than `--pipe-tolerance`.
+- They never overlap, and outside them the bit is never deeper than `--pipe-tolerance`.
+- The day starts on the first list, the next takes over just after a bit run ends, and the last
+  serves from then on. The other rules here hold across those changes, and go by the list in use.
+- A rate is rounded to the nearest centimetre an hour, with halves up (`Drilling.rate`). The metres
+  and the time that it comes from, when it's blank, and the hole's depths are only tested.
+
 **The disagreements**
 - There's a counted depth whenever the hoist is loaded, and from then until a gap. There's one from
   the start, if no gap comes before the first loaded reading. At any other time, and where no depth
@@ -182,12 +229,12 @@ list.
   tested.
 
 Also only tested: which of the other activities is recognized, the period's start and end, reading
-the files and the options, the warning about gaps, and printing the report, which includes the pipes'
-names and the totals. Indexes and sums that the compiler couldn't prove safe are checked at run time,
-and the proofs are about the runs that finish.
+the files and the options, the warnings, finding lengths that differ between lists, and printing the
+report, which includes the pipes' names and the totals. Indexes and sums that the compiler couldn't
+prove safe are checked at run time, and the proofs are about the runs that finish.
 
 The tests compare the rebuilt day with what a simulated crew really did. Its hook load is noisy,
 grows with the string, drops with weight on the bit, and takes up to 12 seconds to pass to the
-slips. Other tests have it work between two readings, change the bit, add short subs, drill at a
-light load, lose values and lose minutes of its records. They also run a whole day of ten readings a
-second. It hasn't been tried on a real rig's records.
+slips. Other tests have it work between two readings, change the bit or the whole string, add short
+subs, drill at a light load, lose values and lose minutes of its records. They also run a whole day of
+ten readings a second. It hasn't been tried on a real rig's records.

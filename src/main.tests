@@ -106,6 +106,17 @@ test "the example prints what the README shows" with scenarios {
   })
 }
 
+const example_trip = embed "../example/trip/"
+
+test "so does the example with two lists" with scenarios {
+  with_tool(() => {
+    for (name, bytes) in example_trip { write_file(name, bytes) }
+    result = run_command("day.csv first.csv second.csv --empty-load 27")
+    tables = result.stdout.split_text("\n\n").list()
+    expect readme.contains("```\n{tables[3]}\n\n{tables[6]}```")
+  })
+}
+
 const ten_pipes: Text = List.filled_by(10, i => "P{i + 1},10\n").join("")
 
 // Each row's time is in minutes and seconds after midnight.

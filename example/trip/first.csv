@@ -1,0 +1,5 @@
+id,length
+BHA1,10
+DP1,10
+DP2,10.09
+DP3,10
