@@ -74,14 +74,8 @@ Pipe and depth
   the largest difference. A sudden further jump in the difference starts a new one.
 
 Bit runs and lists
-- A bit run lasts from the first loaded reading after the hole was empty to the reading where the
-  hoist lets go at the surface, or to either end of the records. The bit has to get deeper than
-  `--pipe-tolerance`.
-- The day starts on the first list, the next takes over when a bit run ends, and the last serves for
-  the rest of the day. Each list after the first that no bit run used gets a warning.
-- A pipe whose length differs from the list just before is listed to be checked when it first enters
-  from the new list, even if that's outside a bit run. Each has its own row, in list order, after any
-  other row for that time.
+- A pipe with a new length is listed to be checked even if it first enters outside a bit run. Each
+  has its own row, in list order, after any other row for that time.
 - A file that's given twice is two lists. Each is compared with the list just before it, and gets its
   own warning if it's unused.
 - If the bit hangs at the surface before a gap, and the hoist is empty after it, the bit run ends at
