@@ -14,6 +14,10 @@ None.
 5. Every moment when the recorded depth and the pipe count disagree is reported, and every
    disagreement that's reported is real.
 6. Bit runs never overlap, and outside them the bit is never deeper than `--pipe-tolerance`.
+7. An entry from the driller's book (`--hole-at`) never moves the bit, and changes no count of pipe,
+   connection or disagreement.
+8. The hole that an entry adds never makes any time drilling, and is never counted in `drilled`,
+   `slid` or `rate`.
 
 ## Other rules
 Time
@@ -83,3 +87,17 @@ Bit runs and lists
 - A day that begins with the hoist empty has the bit where the hoist first finds it, even after a gap.
   If that's in the hole, a bit run is under way from the first reading. If the hoist is never loaded,
   the bit is at the first recorded depth, or failing that at the length of the `--in-hole` pipes.
+
+The driller's book
+- An entry's time may have a fraction of up to three digits. A `T`, an offset from UTC or a time
+  without seconds is the wrong form.
+- At a reading, the bit moves first, and then the entries that are due are taken in order of time. So
+  hole that the bit made on its way to that reading is still its own.
+- An entry that's shallower than the hole then is can't be used, by rule 4, whether that depth came
+  from the bit, `--hole-depth` or an earlier entry. One that's just as deep gets no warning.
+- An entry at the first loaded reading after the slips shows in the line that ends there, and in the
+  `hole_from` of a bit run that begins there. One at a reading with no counted depth is used, and
+  shows once depths are logged again.
+- The rules for a pause in drilling, and for 10 seconds of circulating beside it, apply to going down
+  to an entry's depth too. So drilling goes on as one line if an entry leaves the bit less than 0.5 m
+  off the bottom, and it makes new hole again within 2 minutes.
