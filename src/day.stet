@@ -3,6 +3,7 @@ part proofs/day
 
 import time
 import ./activity
+import ./book { Entry, LeftOut }
 import ./connection { Connection }
 import ./depth_check { Disagreement }
 import ./hoist
@@ -23,6 +24,7 @@ pub data Day {
   log: List<Span>,
   connections: List<Connection>,
   disagreements: List<Disagreement>,
+  left_out: List<LeftOut>,
 }
 
 pub data LogOptions { day_starts: time.TimeOfDay = midnight, shows_each_stand: Bool = false }
@@ -34,6 +36,7 @@ pub fn rebuild(
   take lists: List<PipeList>,
   rig: Rig,
   options: LogOptions,
+  entries: [Entry] = [],
 ) -> Day {
   require lists.size > 0
   claim if rig.pipes_in_hole is some(count) and count <= (old lists)[0].pipes.size { succeeds }
@@ -76,15 +79,16 @@ pub fn rebuild(
   }
 
   readings = records.readings[..]
-  track = tracking.follow(readings, lists, rig)
+  var track = tracking.follow(readings, lists, rig)
+  disagreements = depth_check.find(readings, track.positions, rig.depth_tolerance)
+  left_out = book.apply(entries, readings, edit track.positions)
   var activities = activity.recognize(readings, track.positions, rig)
   connections = connection.find(readings, track.positions, activities, rig)
   proof connection.match_moves(connections, readings, track.positions, rig, track.tally.moves)
   if not options.shows_each_stand { activities = timeline.fold_trips(readings, activities) }
   period = timeline.day_of(records, options.day_starts)
   log = timeline.lay_out(period, records, activities)
-  disagreements = depth_check.find(readings, track.positions, rig.depth_tolerance)
-  Day { records, lists, rig, period, track, log, connections, disagreements }
+  Day { records, lists, rig, period, track, log, connections, disagreements, left_out }
 }
 
 pub spec fn Day.leaves_gaps_unknown(self) -> Bool {

@@ -23,6 +23,10 @@ pub data Position {
   // The bit's depth by the listed lengths alone. It's none while the string rests in the slips at a
   // height that the records don't show.
   counted_depth: Metres?,
+  // Whether the driller's book set the hole's depth at this reading, and how much of that depth its
+  // entries have added so far. `book.apply` fills these in.
+  is_booked: Bool = false,
+  added: Metres = 0,
 }
 
 pub type Evidence = hoist_travel | depth_across_gap | gap_without_depth
