@@ -355,8 +355,10 @@ fn Signals.drop_slight_drilling(self, edit work: List<Activity>) {
   }
 }
 
+// The hole that the bit made. What the driller's book added isn't drilling.
 fn Signals.new_hole(self, first: Size, last: Size) -> Metres {
-  @positions[last].hole - @positions[first].hole
+  (from, to) = (@positions[first], @positions[last])
+  to.hole - from.hole - (to.added - from.added)
 }
 
 // A move is measured whole, across any readings that lack the pump's flow.

@@ -145,10 +145,12 @@ pub spec fn Day.reports_only_real_disagreements(self) -> Bool {
   }
 }
 
-pub data Depths { bit: Metres, hole: Metres }
+// `added` is the part of the hole that the driller's book has added.
+pub data Depths { bit: Metres, hole: Metres, added: Metres }
 
 // The depths as one activity gave way to the next, or none if the records don't say. The first
 // loaded reading after a spell in the slips shows travel that belongs to the work that follows.
+// But if the driller's book sets the hole's depth there, that's shown at once.
 pub fn Day.depths_at(self, at: Moment) -> Depths? {
   claim if @is_well_formed() {
     (result is not none) == any i, reading in @records.readings {
@@ -168,12 +170,14 @@ pub fn Day.depths_at(self, at: Moment) -> Depths? {
     and before.counted_depth is not none
     and not @rig.has_gap_before(@records.readings, index)
   position = @track.positions[if was_in_slips { index - 1 } else { index }]
-  Depths { bit: position.bit, hole: position.hole }
+  bottom = if @track.positions[index].is_booked { @track.positions[index] } else { position }
+  Depths { bit: position.bit, hole: bottom.hole, added: bottom.added }
 }
 
 pub spec fn Day.is_well_formed(self) -> Bool { @track.positions.size == @records.readings.size }
 
-// They're the depths at this reading, or in the slips just before it if those are known.
+// They're the depths at this reading, or in the slips just before it if those are known. A hole's
+// depth that the book sets is always this reading's.
 pub spec fn Day.shows(self, depths: Depths, index: Int) -> Bool {
   if not 0 <= index < @track.positions.size { return false }
   before = @track.positions[max(index - 1, 0)]
@@ -181,7 +185,8 @@ pub spec fn Day.shows(self, depths: Depths, index: Int) -> Bool {
     and before.counted_depth is not none
     and not track_rules.is_after_gap(@records.readings, @rig, index)
   position = if is_resting { before } else { @track.positions[index] }
-  depths.bit == position.bit and depths.hole == position.hole
+  bottom = if @track.positions[index].is_booked { @track.positions[index] } else { position }
+  depths.bit == position.bit and depths.hole == bottom.hole and depths.added == bottom.added
 }
 
 // The depths in the log keep the rules too. The hole never gets shallower, the bit is within it,

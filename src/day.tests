@@ -1,4 +1,6 @@
 import ./crew { Crew, Pace, Shift, Twitch, nonsense, rough_shift, test_rig }
+import ./drilling { Drilling }
+import ./units { Distance }
 
 fn day_of(crew: Crew, options: LogOptions = LogOptions {}) -> Day {
   rebuild(records.parse(crew.records_file()), crew.lists(), test_rig, options)
@@ -60,4 +62,74 @@ test "after a gap, the log gives no depth until the hoist finds the string again
   slips = day.log[3]
   expect slips.activity == :in_slips
   expect day.depths_at(slips.from) is none and day.depths_at(slips.to)?.bit == 114
+}
+
+// Each entry is the seconds since the crew began, and the hole's depth.
+fn with_book(crew: Crew, entries: [(Int, Distance)]) -> Day {
+  timed = entries.map(((seconds, depth)) => Entry { at: Crew().now + 1s * seconds, depth })
+  rebuild(records.parse(crew.records_file()), crew.lists(), test_rig, LogOptions {}, timed)
+}
+
+fn Day.story(self) -> Text {
+  @log[1..@log.size - 1].map(span => span.activity.label).join(", ")
+}
+
+fn Day.first_run(self) -> Drilling { drilling.during(@track.bit_runs[0], self) }
+
+test "the hole that an entry adds isn't drilling, and doesn't make noise into drilling" {
+  var crew = Crew(noise_cm: each(0, 4))
+  crew.circulate(60)
+  day = with_book(crew, [(each(0..60), each(105.1, 120))])
+  expect day.story() == "circulating" and day.first_run() == Drilling {}
+}
+
+test "nor does it make up the least new hole that counts" {
+  var crew = Crew { ..Crew(), is_pumping: true }
+  crew.hoist_to("circulating", 9.88, 0.01)
+  crew.circulate(60)
+  expect with_book(crew, [(4, 105.06)]).story() == "slide drilling, circulating"
+  expect with_book(crew, [(4, 105.07)]).story() == "circulating"
+}
+
+test "an entry just ahead of the bit splits no line, and isn't counted as drilled or slid" {
+  var crew = Crew { ..Crew(), is_pumping: true, is_rotating: each(false, true) }
+  crew.hoist_to("drilling", 5, 0.02)
+  crew.spend("drilling", 1)
+  day = with_book(crew, [(100, 107.4)])
+  expect day.log == day_of(crew).log
+  expect day.first_run()
+    == Drilling { drilled: 4.6, slid: if crew.is_rotating { 0 } else { 4.6 }, time: 250s }
+}
+
+test "an entry at the end of a line of drilling leaves the bit what it made" {
+  var crew = Crew()
+  crew.drill_down()
+  crew.circulate(60)
+  day = with_book(crew, [(450, 130)])
+  expect day.depths_at(day.log[1].to)?.hole == 130
+  expect day.first_run() == Drilling { drilled: 9, time: 450s }
+}
+
+test "an entry as the hoist takes hold shows at that reading" {
+  var crew = Crew()
+  crew.drill_down()
+  crew.connect(1)
+  picked_up = crew.now
+  crew.drill_down()
+  crew.circulate(60)
+  day = with_book(crew, [((picked_up - Crew().now).seconds(), 114.1)])
+  expect day.story() == "drilling, adding pipe, drilling, circulating"
+  expect day.depths_at(picked_up) == Depths { bit: 114, hole: 114.1, added: 0.1 }
+  expect day.first_run().drilled == 18.5
+}
+
+test "an entry in the slips after a gap shows once the hoist finds the string" {
+  var crew = Crew()
+  crew.circulate(60)
+  crew.now += 10m
+  crew.connect(0)
+  crew.drill_down()
+  day = with_book(crew, [(300, 114)])
+  expect day.story() == "circulating, unknown, in slips, circulating"
+  expect day.depths_at(day.log[3].from) is none and day.depths_at(day.log[3].to)?.hole == 114
 }

@@ -1,6 +1,6 @@
 // Adds up the drilling that the log shows in a bit run.
 import ./bit_run { BitRun }
-import ./day { Day }
+import ./day { Day, Depths }
 import ./units { Metres }
 
 // `drilled` and `time` include sliding.
@@ -14,7 +14,8 @@ pub fn during(run: BitRun, day: Day) -> Drilling {
   var total = Drilling {}
   for span in day.log[first..end] {
     if span.activity is not :drilling | :sliding { continue }
-    new_hole = hole_at(span.to, day) - hole_at(span.from, day)
+    (from, to) = (depths_at(span.from, day), depths_at(span.to, day))
+    new_hole = to.hole - from.hole - (to.added - from.added)
     total.drilled += new_hole
     if span.activity == :sliding { total.slid += new_hole }
     total.time += span.to - span.from
@@ -23,8 +24,8 @@ pub fn during(run: BitRun, day: Day) -> Drilling {
   total
 }
 
-fn hole_at(at: Moment, day: Day) -> Metres {
-  day.depths_at(at)?.hole else panic("a line of drilling has a counted depth at each end")
+fn depths_at(at: Moment, day: Day) -> Depths {
+  day.depths_at(at) else panic("a line of drilling has a counted depth at each end")
 }
 
 // Metres an hour, or none if there was no drilling.
