@@ -1,10 +1,32 @@
 // Takes the hole's depth from the driller's book, once the bit and the pipe have been followed.
+import zone
 import ./records { Reading }
 import ./tracking { Position }
 import ./units { Distance, Metres }
 
 // The hole's depth at a time on the rig's clock.
 pub data Entry { at: Moment, depth: Distance }
+
+pub Entry is Shown {
+  fn text(self) -> Text { "{records.exact_time(@at)}={@depth}" }
+}
+
+pub Entry is FromText {
+  misfit = "must look like \"2027-01-08 02:55:00=1457.73\", with a depth from 0 to 100000"
+
+  fn read(text: Str) -> Entry? {
+    (time, metres) = text.cut('=')
+    Entry { at: try read_time(time), depth: try Distance.of(try Metres.read(try metres)) }
+  }
+}
+
+// The pattern alone would also take a missing zero or space, and less than a millisecond.
+fn read_time(text: Str) -> Moment? {
+  wall = (try zone.parse("%F %T%.f", text)).local_time()
+  at = wall.date.at(wall.time)
+  fraction = try text.strip_prefix(zone.format("%F %T", at))
+  if fraction.size <= ".000".size { at } else { none }
+}
 
 pub type Reason = after_last_reading | shallower_than(Metres)
 pub data LeftOut { entry: Entry, reason: Reason }

@@ -30,3 +30,12 @@ test "entries that share a reading are taken in order of time" {
   expect holes_with([entry(35, 110), entry(31, 120)])
     == ([105, 106, 107, 108, 120], [:shallower_than(120)])
 }
+
+test "an entry's time is read as the CSV tables print it" (ms: u32, depth: Distance) {
+  given = Entry { at: Moment.from_ms(ms), depth }
+  expect Entry.read("{given}") == given
+}
+
+test "a fraction of a second may have fewer digits" {
+  expect Entry.read("1970-01-01 00:00:01.5=24") == Entry { at: Moment.from_ms(1500), depth: 24 }
+}

@@ -3,6 +3,7 @@ import cli
 import io
 import system
 import time
+import ./book { Entry }
 import ./day { Day, LogOptions }
 import ./pipe_list { PipeList }
 import ./records { Reading }
@@ -21,6 +22,7 @@ data Options {
   empty_load: Threshold,  // the hoist is empty at this hook load or less
   in_hole: Size?,  // pipes on the hoist when it's first loaded (default: from the recorded depth)
   hole_depth: Distance = usual.hole_depth,  // the hole's depth at the start, if the bit is above it
+  hole_at: Entries,  // the hole's depth at a time, such as "2027-01-08 02:55:00=1457.73"
   floor_height: Height = usual.floor_height,  // hoist height with the pipe's top at the rig floor
   day_starts: time.TimeOfDay = day.midnight,  // when the rig's day begins
   each_stand: Bool,  // log a trip stand by stand
@@ -37,11 +39,15 @@ type Files = List<cli.File> where it.size > 0
 type Threshold = F64 where it.is_finite(), "must be a number"
 type Wait = Duration where it >= 0s, "can't be negative"
 
+type Entries = List<Entry>
+  where Set.of(it.map(entry => entry.at)).size == it.size, "was given twice for the same time"
+
 Options is cli.Cli {
   records as "RECORDS"
   pipes as "PIPES"
   empty_load as "--empty-load LOAD"
   hole_depth as "--hole-depth METRES"
+  hole_at as "--hole-at TIME=METRES"
   floor_height as "--floor-height METRES"
   day_starts as "--day-starts HH:MM"
   csv as "--csv"
@@ -98,6 +104,17 @@ fn warn_of_unused_lists(rebuilt: Day) {
   }
 }
 
+fn warn_of_unused_entries(rebuilt: Day) {
+  for left_out in rebuilt.left_out {
+    why: Text = match left_out.reason {
+      :after_last_reading => "it's after the last reading"
+      :shallower_than(hole) => "the hole is already {hole} m deep at its reading"
+    }
+
+    io.print_error("rigday: --hole-at {left_out.entry} is left out: {why}")
+  }
+}
+
 fn run(options: Options) {
   lists = options.pipes.map(file => {
     PipeList { name: file.text(), pipes: load(file.path(), file.text(), pipe_list.parse) }
@@ -109,7 +126,7 @@ fn run(options: Options) {
     text => records.parse(text, options.floor_height),
   )
   log_options = LogOptions { day_starts: options.day_starts, shows_each_stand: options.each_stand }
-  rebuilt = day.rebuild(recorded, lists, options.rig(), log_options) catch e {
+  rebuilt = day.rebuild(recorded, lists, options.rig(), log_options, options.hole_at) catch e {
     fail Failure.bad_input(match e {
       :count_unknown => "no bit_depth says how many pipes the day starts with, so give --in-hole"
       :count_beyond_list => "--in-hole is more than the number of pipes in the list"
@@ -118,6 +135,7 @@ fn run(options: Options) {
 
   warn_if_mostly_gaps(rebuilt.records.readings, rebuilt.rig)
   warn_of_unused_lists(rebuilt)
+  warn_of_unused_entries(rebuilt)
   output = if options.csv is some(section) {
     report.as_csv(rebuilt, section)
   } else {

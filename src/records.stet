@@ -84,6 +84,13 @@ fn read_height(row: Row, floor_height: Metres) -> Metres? {
   if apart(height, floor_height) <= hoist_reach { height } else { none }
 }
 
+// A time on the rig's clock, as the CSV tables print it.
+pub fn exact_time(at: Moment) -> Text {
+  whole = zone.format("%F %T", at)
+  ms = at.ms().floor_mod(1000)
+  if ms > 0 { "{whole}.{ms.zero_pad(3)}" } else { whole }
+}
+
 // The first row sets the rig's clock. Later rows are converted to its offset from UTC, so a change
 // to summer time leaves no gap or overlap.
 type RigClock = unset | without_offset | seconds_east(Int)

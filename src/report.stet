@@ -8,6 +8,7 @@ import ./depth_check
 import ./drilling
 import ./length_check
 import ./pipe_list { PipeList }
+import ./records
 import ./tally
 import ./timeline { Span }
 import ./tracking { Evidence, Position }
@@ -76,10 +77,11 @@ fn first_to_last(day: Day, show: fn(Position) -> Text) -> Text {
 type Style = one_day | several_days | exact
 
 fn Style.time(self, at: Moment) -> Text {
-  if self == :one_day { return zone.format("%T", at) }
-  whole = zone.format("%F %T", at)
-  ms = at.ms().floor_mod(1000)
-  if self == :exact and ms > 0 { "{whole}.{ms.zero_pad(3)}" } else { whole }
+  match self {
+    :one_day => zone.format("%T", at)
+    :several_days => zone.format("%F %T", at)
+    :exact => records.exact_time(at)
+  }
 }
 
 fn Style.duration(self, length: Duration) -> Text {

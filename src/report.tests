@@ -1,6 +1,5 @@
 import ./crew { Crew, Twitch, nonsense, nonsense_near_surface, test_rig }
 import ./depth_check
-import ./records
 
 fn day_of(crew: Crew) -> Day {
   day.rebuild(records.parse(crew.records_file()), crew.lists(), test_rig, day.LogOptions {})
