@@ -75,6 +75,24 @@ pub fn recognize(readings: [Reading], positions: [Position], rig: Rig) -> List<A
   })
 }
 
+// Recognizes the day again, now that the driller's book has deepened the hole. That may only take
+// drilling away. Otherwise, deeper hole could make a pause of slight work that was dropped as
+// noise, and so join it to the drilling beside it.
+pub fn revise(
+  earlier: [Activity],
+  readings: [Reading],
+  positions: [Position],
+  rig: Rig,
+) -> List<Activity> {
+  require readings.size == positions.size == earlier.size + 1
+  proved require records.are_in_order(readings)
+
+  work = recognize(readings, positions, rig)
+  List.filled_by(work.size, i => {
+    if is_drilling(work[i]) and not is_drilling(earlier[i]) { earlier[i] } else { work[i] }
+  })
+}
+
 // The time from this reading to the next is unknown just if it's a gap, or the hoist is loaded and
 // there's no pump flow. Only an empty hoist is said to do an empty hoist's work. And where a gap
 // has left no count to go by, a bit that's recorded in the hole isn't said to be out of it.

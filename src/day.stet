@@ -81,8 +81,12 @@ pub fn rebuild(
   readings = records.readings[..]
   var track = tracking.follow(readings, lists, rig)
   disagreements = depth_check.find(readings, track.positions, rig.depth_tolerance)
-  left_out = book.apply(entries, readings, edit track.positions)
   var activities = activity.recognize(readings, track.positions, rig)
+  left_out = book.apply(entries, readings, edit track.positions)
+  if entries.size > 0 {
+    activities = activity.revise(activities, readings, track.positions, rig)
+  }
+
   connections = connection.find(readings, track.positions, activities, rig)
   proof connection.match_moves(connections, readings, track.positions, rig, track.tally.moves)
   if not options.shows_each_stand { activities = timeline.fold_trips(readings, activities) }

@@ -133,3 +133,48 @@ test "an entry in the slips after a gap shows once the hoist finds the string" {
   expect day.story() == "circulating, unknown, in slips, circulating"
   expect day.depths_at(day.log[3].from) is none and day.depths_at(day.log[3].to)?.hole == 114
 }
+
+test "an entry that covers a slight slide doesn't turn the noise around it into drilling" {
+  var crew = Crew { ..Crew(), is_pumping: true }
+  for is_rotating in [true, false] {
+    crew.is_rotating = is_rotating
+    crew.hoist_to("circulating", crew.height - 0.03, 0.01)
+    crew.spend("circulating", 40)
+  }
+
+  crew.drill_down()
+  expect day_of(crew).story() == "circulating, drilling"
+  expect with_book(crew, [(20, 105.06)]).log == day_of(crew).log
+}
+
+// The bit creeps down by fits and starts, so that many of the limits on drilling are only just met.
+fn creeping(seed: Int) -> Crew {
+  var crew = Crew(5, seed: seed)
+  for _ in 0..30 {
+    crew.is_pumping = crew.rng.below(8) > 0
+    crew.is_rotating = crew.rng.below(2) == 0
+    crew.hoist_to("unknown", crew.height - Metres.units(crew.rng.between(-2, 8)), 0.01)
+    crew.spend("unknown", if crew.rng.below(6) == 0 { 120 } else { crew.rng.between(1, 30) })
+  }
+
+  crew
+}
+
+test "entries only ever take drilling away" (seed: u16) {
+  var crew = creeping(seed)
+  entries = List.filled_by(6, _ => {
+    index = crew.rng.below(crew.readings.size)
+    (5 * index, Distance(crew.truths[index].bit + Metres.units(crew.rng.below(10))))
+  })
+
+  (plain, booked) = (day_of(crew), with_book(crew, entries))
+  for span in booked.log.filter(span => span.activity is :drilling | :sliding) {
+    for other in plain.log {
+      if max(span.from, other.from) < min(span.to, other.to) {
+        expect other.activity is :drilling | :sliding
+      }
+    }
+  }
+
+  expect booked.first_run().drilled <= plain.first_run().drilled
+}

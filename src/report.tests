@@ -1,8 +1,16 @@
+import ./book { Entry }
 import ./crew { Crew, Twitch, nonsense, nonsense_near_surface, test_rig }
 import ./depth_check
+import ./rig
 
-fn day_of(crew: Crew) -> Day {
-  day.rebuild(records.parse(crew.records_file()), crew.lists(), test_rig, day.LogOptions {})
+fn day_of(crew: Crew, entries: [Entry] = []) -> Day {
+  day.rebuild(
+    records.parse(crew.records_file()),
+    crew.lists(),
+    test_rig,
+    day.LogOptions {},
+    entries,
+  )
 }
 
 // The recorder misses the pipe that's added.
@@ -329,4 +337,59 @@ test "the summary says at how many readings a wrong depth would be noticed" (
   })
 
   expect summary_line(crew, "Depth checked") == "at {noticed} of {crew.readings.size} readings"
+}
+
+// Some are before the first reading, and some after the last.
+fn random_entries(edit crew: Crew) -> List<Entry> {
+  List.filled_by(20, _ => {
+    index = crew.rng.below(crew.readings.size)
+    at = crew.readings[index].at + 5s * crew.rng.between(-1, 1)
+    Entry { at, depth: Metres(index + crew.rng.below(30)) }
+  })
+}
+
+test "entries change no pipe, connection or disagreement, whatever the sensors say" (seed: u16) {
+  var crew = miscopied(seed)
+  entries = random_entries(edit crew)
+  (plain, booked) = (day_of(crew), day_of(crew, entries))
+  for section in [Section.connections, :disagreements, :doubts, :pipes] {
+    expect as_csv(booked, section) == as_csv(plain, section)
+  }
+
+  expect booked.track.bit_runs == plain.track.bit_runs
+  for run in plain.track.bit_runs {
+    expect 0 <= drilling.during(run, booked).drilled <= drilling.during(run, plain).drilled
+  }
+}
+
+test "an entry at the first reading is the same as --hole-depth" (seed: u16, metres: u8) {
+  crew = nonsense_near_surface(seed)
+  hole_depth = Metres(metres)
+  known = rig.Rig { ..test_rig, hole_depth }
+  expect text(day_of(crew, [Entry { at: crew.readings[0].at, depth: hole_depth }]))
+    == text(day.rebuild(records.parse(crew.records_file()), crew.lists(), known, day.LogOptions {}))
+}
+
+test "an entry puts the rate right after hole was drilled in a gap" {
+  var crew = Crew()
+  crew.drill_down()
+  crew.spend("idle", 1)
+  crew.is_recording = false
+  crew.connect(3)
+  crew.drill_down()
+  entry = Entry { at: crew.now, depth: crew.bit }
+  crew.hoist_to("pulling out", 29.75)
+  crew.is_recording = true
+  crew.drill_down(0.25)
+  crew.connect(1)
+  crew.drill_down()
+  crew.circulate(60)
+  expect as_csv(day_of(crew), :runs).contains(",47.35,0.00,1045,163.12,")
+  expect as_csv(day_of(crew, [entry]), :runs).contains(",18.60,0.00,930,72.00,")
+}
+
+test "the summary goes by the entries" {
+  crew = short_day()
+  entries = [Entry { at: Crew().now, depth: 106 }, Entry { at: crew.now - 1s, depth: 130 }]
+  expect text(day_of(crew, entries)).contains("Hole depth     106.00 m to 130.00 m\n")
 }
