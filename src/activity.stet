@@ -86,6 +86,14 @@ pub fn revise(
 ) -> List<Activity> {
   require readings.size == positions.size == earlier.size + 1
   proved require records.are_in_order(readings)
+  proved require every i, activity in earlier {
+    fits_records(activity, readings, positions, rig, i)
+  }
+
+  claim result.size == earlier.size
+  claim every i, activity in result { fits_records(activity, readings, positions, rig, i) }
+  claim marks_connections(result, readings, positions, rig)
+  claim every i, activity in result { not is_drilling(activity) or is_drilling(earlier[i]) }
 
   work = recognize(readings, positions, rig)
   List.filled_by(work.size, i => {

@@ -2,17 +2,17 @@
 part proofs/day
 
 import time
-import ./activity
+import ./activity { Activity }
 import ./book { Entry, LeftOut }
 import ./connection { Connection }
 import ./depth_check { Disagreement }
 import ./hoist
 import ./pipe_list { PipeList }
-import ./records { Records }
+import ./records { Reading, Records }
 import ./rig { Rig }
 import ./timeline { Period, Span }
 import ./track_rules
-import ./tracking { Track }
+import ./tracking { Position, Track }
 import ./units { Metres }
 
 pub data Day {
@@ -78,11 +78,30 @@ pub fn rebuild(
       and result.reports_only_real_disagreements()
   }
 
+  // The driller's book. `plain` is the track without it.
+  claim if succeeds {
+    tracking.follow(result.records.readings, result.lists, rig) returns plain
+      and track_rules.is_dug_by_the_bit(rig, plain.positions)
+      and book.sets_the_hole(
+        entries, result.records.readings, result.track.positions, plain.positions,
+      )
+      and book.accounts_for_the_hole(result.track.positions)
+      and differs_only_in_hole(result.track, plain)
+      and result.disagreements
+        == depth_check.find(result.records.readings, plain.positions, rig.depth_tolerance)
+      and result.drills_only_during(
+        activity.recognize(result.records.readings, plain.positions, rig)
+      )
+  }
+
   readings = records.readings[..]
   var track = tracking.follow(readings, lists, rig)
   disagreements = depth_check.find(readings, track.positions, rig.depth_tolerance)
   var activities = activity.recognize(readings, track.positions, rig)
+  spec unbooked = track
   left_out = book.apply(entries, readings, edit track.positions)
+  proof book_keeps_rules(hoist.without_glitches(readings, rig), lists, rig, unbooked, track)
+  proof book_keeps_connections(activities, readings, rig, unbooked.positions, track.positions)
   if entries.size > 0 {
     activities = activity.revise(activities, readings, track.positions, rig)
   }
@@ -149,6 +168,23 @@ pub spec fn Day.reports_only_real_disagreements(self) -> Bool {
   }
 }
 
+pub spec fn differs_only_in_hole(track: Track, plain: Track) -> Bool {
+  book.changes_only_the_hole(track.positions, plain.positions)
+    and identical(track, Track { ..plain, positions: track.positions })
+}
+
+// The log only has drilling, of either kind, between readings where `work` has it too.
+pub spec fn Day.drills_only_during(self, work: [Activity]) -> Bool {
+  readings = @records.readings
+  work.size == readings.size - 1 and every i in 0..work.size {
+    every span in @log {
+      if max(span.from, readings[i].at) < min(span.to, readings[i + 1].at) {
+        span.activity is not :drilling | :sliding or work[i] is :drilling | :sliding
+      }
+    }
+  }
+}
+
 // `added` is the part of the hole that the driller's book has added.
 pub data Depths { bit: Metres, hole: Metres, added: Metres }
 
@@ -200,11 +236,12 @@ pub proof fn logged_depths_keep_rules(
   lists: List<PipeList>,
   rig: Rig,
   options: LogOptions,
+  entries: [Entry],
   from: Moment,
   to: Moment,
 ) {
   require lists.size > 0
-  claim if rebuild(records, lists, rig, options) returns day
+  claim if rebuild(records, lists, rig, options, entries) returns day
       and day.depths_at(from) is some(start) {
     start.bit <= start.hole
       and if from < to and day.depths_at(to) is some(end) {
@@ -216,7 +253,7 @@ pub proof fn logged_depths_keep_rules(
       }
   }
 
-  if rebuild(records, lists, rig, options) returns day
+  if rebuild(records, lists, rig, options, entries) returns day
       and day.depths_at(from) is some(start)
       and from < to
       and day.depths_at(to) is some(end) {

@@ -10,13 +10,13 @@ import ./rig { Rig }
 import ./tally { Move, go_between, made_at }
 import ./tracking { PipeChange, Position, Track }
 
-// All the rules below.
+// All the rules below but `is_dug_by_the_bit`, which only holds until the driller's book is
+// applied.
 pub spec fn hold(readings: [Reading], lists: [PipeList], rig: Rig, track: Track) -> Bool {
   positions = track.positions
   is_carried = positions.map(position => position.is_carried)
   positions.size == readings.size
     and keeps_rules(positions)
-    and is_dug_by_the_bit(rig, positions)
     and keeps_string(readings, rig, positions)
     and hands_over_in_place(readings, rig, is_carried, positions)
     and finds_bit_where_left(readings, rig, is_carried, positions)

@@ -60,6 +60,7 @@ pub fn follow(readings: [Reading], lists: [PipeList], rig: Rig) -> Track {
 
   claim if succeeds {
     track_rules.hold(hoist.without_glitches(readings, rig), lists, rig, result)
+      and track_rules.is_dug_by_the_bit(rig, result.positions)
   }
 
   // These don't look at heights, so they hold of the readings as they were given too.

@@ -37,3 +37,41 @@ proof fn depths_keep_rules(day: Day, first: Int, last: Int, start: Depths, end: 
     track_rules.bit_rests(readings, day.rig, positions, first, last - 1)
   }
 }
+
+// The rules for the bit and the pipe don't depend on the hole's depth.
+proof fn book_keeps_rules(
+  readings: [Reading],
+  lists: [PipeList],
+  rig: Rig,
+  plain: Track,
+  track: Track,
+) {
+  require track_rules.hold(readings, lists, rig, plain)
+  require differs_only_in_hole(track, plain), track_rules.keeps_rules(track.positions)
+  claim track_rules.hold(readings, lists, rig, track)
+  claim track.positions.map(position => position.is_carried)
+    == plain.positions.map(position => position.is_carried)
+
+  prove track.positions.map(position => position.is_carried)
+    == plain.positions.map(position => position.is_carried)
+}
+
+// Nor do the connections.
+proof fn book_keeps_connections(
+  work: [Activity],
+  readings: [Reading],
+  rig: Rig,
+  plain: [Position],
+  positions: [Position],
+) {
+  require activity.marks_connections(work, readings, plain, rig)
+  require book.changes_only_the_hole(positions, plain)
+  claim activity.marks_connections(work, readings, positions, rig)
+
+  prove every end in 0..positions.size {
+    every first in 0..end {
+      activity.is_connection(readings, positions, rig, first, end)
+        == activity.is_connection(readings, plain, rig, first, end)
+    }
+  }
+}
