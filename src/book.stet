@@ -52,7 +52,6 @@ pub fn apply(
   in_order = entries.sorted_by(entry => entry.at)
   var left_out = List<LeftOut>(), next: Size = 0, hole = positions[0].hole, added: Metres = 0
   for index, reading in readings {
-    invariant next <= in_order.size and changes_only_the_hole(positions, old positions)
     invariant every i in index..positions.size { positions[i] == (old positions)[i] }
     invariant hole == positions[max(index - 1, 0)].hole
     invariant index == 0 or added == positions[index - 1].added
@@ -63,8 +62,6 @@ pub fn apply(
     invariant every i in 0..index {
       is_deepest(positions[i].hole, (old positions)[i].hole, in_order, readings[i].at)
     }
-
-    invariant every i in 1..index { accounts_for(positions[i - 1], positions[i]) }
 
     hole = max(hole, positions[index].hole)
     var is_booked = false

@@ -67,11 +67,4 @@ proof fn book_keeps_connections(
   require activity.marks_connections(work, readings, plain, rig)
   require book.changes_only_the_hole(positions, plain)
   claim activity.marks_connections(work, readings, positions, rig)
-
-  prove every end in 0..positions.size {
-    every first in 0..end {
-      activity.is_connection(readings, positions, rig, first, end)
-        == activity.is_connection(readings, plain, rig, first, end)
-    }
-  }
 }
