@@ -37,6 +37,19 @@ table disagreements
 period=$(sed 1d disagreements | tr -d '"' | cut -d, -f1,2)
 test "$period" = '2027-01-08 12:00:00,2027-01-09 00:00:00'
 
+# The driller's book has an entry for every 10 seconds, latest first, and is always ahead of the bit.
+awk 'BEGIN {
+  for (t = 86390; t >= 0; t -= 10)
+    printf "--hole-at=2027-01-08 %02d:%02d:%02d=%.1f\n", t / 3600, t / 60 % 60, t % 60, 2900 + t / 100
+}' > book
+(
+  IFS='
+'
+  "$PROGRAM" day.csv pipes.csv --empty-load 30 $(cat book) --csv runs > runs 2> error
+)
+test ! -s error
+test "$(sed 1d runs | cut -d, -f4,5,7-10)" = '2900.00,3763.90,0.00,0.00,0,'
+
 # A report that can't be written isn't taken for a success.
 if [ -c /dev/full ]; then
   status=0
