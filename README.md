@@ -100,13 +100,31 @@ time      measured  listed  reason                  pipe
   the surface. Either end of the records cuts it short. If the bit never gets deeper than
   `--pipe-tolerance`, it isn't one.
 - `drilled` is the hole made in the log's drilling and slide drilling lines, `slid` is the part made
-  by sliding, and `drilling` is those lines' time. Hole that's found while running in, or after a
-  gap, doesn't count. `rate` is metres per hour of drilling, and is blank if there was none. The
-  hole's depths are blank where the log's would be.
+  by sliding, and `drilling` is those lines' time. Hole that's found while running in or after a
+  gap, or that `--hole-at` adds, doesn't count. `rate` is metres per hour of drilling, and is blank
+  if there was none. The hole's depths are blank where the log's would be.
 - A pipe whose length differs from the list just before is listed to check, when it first enters
   from the new list. The new length is used.
 - Every list is read and checked. A line on standard error names each after the first that no bit
   run used.
+
+## The driller's book
+
+If hole is drilled while the records are down, and the bit is off the bottom when they come back,
+washing down looks like fast drilling. Give the hole's depth from the driller's book.
+
+    tmp/main day.csv pipes.csv --empty-load 27 --hole-at "2027-01-08 02:55:00=1457.73"
+
+- The time is written as the CSV tables print it, by the report's clock, and the depth as for
+  `--hole-depth`. Give as many entries as you like, in any order, with or without `--hole-depth`.
+  One in the wrong form, or two for the same time, is a wrong option.
+- An entry sets the hole's depth at the first reading at or after its time. New hole is then made
+  from that depth, so going down to it with the pumps on is circulating, unless that's brief enough
+  to be a pause in drilling or part of the drilling beside it.
+- The summary, the log's `hole`, and a bit run's `hole_from` and `hole_to` go by it. `deepest` is
+  still the bit's own. An entry gets no line in the log, and doesn't itself split one.
+- An entry is left out if it's after the last reading, or shallower than the hole already is at its
+  reading. A line on standard error gives its time and says why.
 
 ## What it needs
 
@@ -128,6 +146,7 @@ These options matter most, and `--help` lists the rest.
 | `--in-hole` | How many of the first list's pipes hang from the hoist when it's first loaded. Without it, the first recorded depth is believed, so a miscount from the day before goes unnoticed. |
 | `--pipe-tolerance` | How far the hoist may mismeasure a pipe, if that isn't 1 m. |
 | `--hole-depth` | The hole's depth, if the day starts with the bit off the bottom. Without it, washing down through old hole looks like drilling. |
+| `--hole-at` | `TIME=METRES`, the hole's depth later in the day, if some was drilled while the records were down. |
 
 ## Limits
 
@@ -149,6 +168,8 @@ These options matter most, and `--help` lists the rest.
 - A wrong height within 100 m of the floor is believed, unless it leaps away and back within
   `--max-spike`. It can deepen the hole for good. The recorded depth is what's being checked, so it
   never overrules the hoist.
+- An entry from the driller's book that's too deep is believed, and drilling down to it is logged as
+  circulating. No entry can undo a hole that's too deep, since the hole never gets shallower.
 - Trips can't be counted from readings more than 30 seconds apart, since a whole connection can fit
   between two. So that's the default `--max-gap`, and a longer interval is a gap, which is logged as
   unknown. If more than half of the intervals are gaps, a line on standard error says so.
@@ -181,8 +202,9 @@ first list.
 - If the pipes that are counted from out of the hole put the bit from 5 m above the floor to
   `--pipe-tolerance` below it, the string is as listed and is taken to fit (`Well.pick_up`). How many
   are counted, and at what height, is only tested.
-- The hole never gets shallower, and the bit is never below its bottom. It's no deeper than
-  `--hole-depth` or the deepest that the bit has been.
+- The hole never gets shallower, and the bit is never below its bottom. At each reading, its depth
+  is the greatest of `--hole-depth`, the `--hole-at` entries until then, and the deepest that the bit
+  has been.
 - No height that's more than 100 m from the floor is used (`records.parse`). That the others are
   kept, and that the skipped rows are counted, is only tested.
 - A height that's kept is only overruled within `--max-spike` of an impossible leap, and no leap is
@@ -217,6 +239,16 @@ first list.
   serves from then on. The other rules here hold across those changes, and go by the list in use.
 - A rate is rounded to the nearest centimetre an hour, with halves up (`Drilling.rate`). The metres
   and the time that it comes from, when it's blank, and the hole's depths are only tested.
+
+**The driller's book**
+- With or without entries, the bit, the counts, the pipes' moves, the changes that are noted, the
+  disagreements, and each bit run's ends and `deepest` are the same. So are the connections, which
+  follow from the bit and the counts.
+- No time is drilling, of either kind, that wouldn't be without the entries.
+- From one reading to the next, the bit is only credited with how far it went below the bottom, and
+  any other new hole is put down to the book. That the book's part is then left out of `drilled`,
+  `slid` and `rate` is only tested. So are which entries get a warning, and that the log shows an
+  entry at once if the hoist takes hold at its reading.
 
 **The disagreements**
 - There's a counted depth whenever the hoist is loaded, and from then until a gap. There's one from
