@@ -244,7 +244,7 @@ first list.
 - With or without entries, the bit, the counts, the pipes' moves, the changes that are noted, the
   disagreements, and each bit run's ends and `deepest` are the same. So are the connections, which
   follow from the bit and the counts.
-- No time is drilling, of either kind, that wouldn't be without the entries.
+- No time is drilling, of either kind, unless it's recognized as drilling without the entries too.
 - From one reading to the next, the bit is only credited with how far it went below the bottom, and
   any other new hole is put down to the book. That the book's part is then left out of `drilled`,
   `slid` and `rate` is only tested. So are which entries get a warning, and that the log shows an
