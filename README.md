@@ -180,25 +180,29 @@ These are proved of the rebuilt day, for any records, lists and options. The cla
 in src/day.stet. No day is refused once its files are read, if `--in-hole` is given and within the
 first list.
 
+The bit's depth and the count of pipe in these rules are the ones that the program works out. That
+they match what the crew really did is only tested. So a disagreement may be the program's miscount,
+and not the recorder's mistake. REVIEWS.md has such cases.
+
 **The log**
 - The activities run from the start of the reported period to its end, with no gap or overlap.
 - Time is unknown if it's before or after the records, in a gap, or on a loaded hoist with no pump
   flow recorded. No other time is.
 - While a gap leaves no count to go by, a reading whose recorded depth is in the hole isn't logged
   as out of hole.
-- The log's own depths keep the rules: the hole never gets shallower, the bit is within it, and a
-  line for the slips, a connection or time out of the hole ends with the bit exactly where it began.
+- In the depths that the log shows, the hole never gets shallower, and the bit is within it. A line
+  for the slips, a connection or time out of the hole ends with the bit exactly where it began. Any
+  correction as the hoist takes hold shows in the next line.
 
 **The bit and the hole**
 - The hoist never lets go at a reading that's recorded as turning with the pumps on. Apart from that,
   a hook load that stays on one side of `--empty-load` for longer than `--max-spike` decides whether
   the hoist is empty. What's made of a briefer one is only tested.
 - The bit stays where it is from one reading to the next if the hoist is empty at both.
-- Wherever the empty hoist goes, the bit is found where it was left, unless the records had a gap,
-  or it's picked up near the floor from out of the hole. Matching the string to the list may correct
-  it by up to `--pipe-tolerance`. A hoist that was moving as the weight changed hands may also move
-  it, at each end, as far as it went between the two nearest loaded readings. Where it falls within
-  those limits is only tested.
+- Wherever the empty hoist goes, the bit is found close to where it was left. It may differ by
+  `--pipe-tolerance`, plus one reading's travel of the loaded hoist before it let go, and one after
+  it took hold. Where it falls within that is only tested. The rule leaves out a gap in the records,
+  and a bit that's picked up near the floor from out of the hole.
 - If the pipes that are counted from out of the hole put the bit from 5 m above the floor to
   `--pipe-tolerance` below it, the string is as listed and is taken to fit (`Well.pick_up`). How many
   are counted, and at what height, is only tested.
@@ -217,15 +221,15 @@ first list.
 - The count only changes when the hoist takes the string, after a gap, or when the hoist lets go at
   the surface. It begins at `--in-hole`, if that's given and the day doesn't begin out of the hole.
 - Every spell in the slips that's recorded whole, and changes the length of a string that's in the
-  hole, is listed as a connection, from its first empty reading to the first loaded one. Nothing
-  else is.
-- The pipes between the two counts of a connection, or of a change to check, are just those that
-  moved then. None leaves while pipe is being added, or enters while it's being removed.
-- The string is as long as the list makes it, until a change is noted that doesn't fit. Until then,
-  a measured change that listed pipes would make is taken to fit (`Tally.recount`). What the hoist
-  is taken to have measured, and how a change that doesn't fit is counted, are only tested.
-- A measured change within `--pipe-tolerance` gets a count that no other matches better, and keeps
-  the same count in a tie (`Tally.recount`).
+  hole, is in the Connections table, from its first empty reading to the first loaded one. Nothing
+  else is. Which connections the log and the totals count as part of a trip is only tested.
+- A connection, or a change to check, covers just the pipes that moved then. None leaves while pipe
+  is being added, or enters while it's being removed.
+- The string is as long as the list makes it, until the day's first change in length that doesn't
+  fit the list. Until then, a change that matches listed pipes to within `--pipe-tolerance` is taken
+  to fit (`Tally.recount`). Measuring it, and counting one that doesn't fit, are only tested.
+- If the string's length changes by `--pipe-tolerance` or less, the count that best matches the
+  change is used. In a tie, the count stays the same (`Tally.recount`).
 - When the hoist next carries the string after a gap, the count is the same and the bit is within
   `--pipe-tolerance` of where it was, or else the gap is noted as a change to check. Taking a count
   from the recorded depth, at the start or across a gap, is only tested.
@@ -245,20 +249,23 @@ first list.
   disagreements, and each bit run's ends and `deepest` are the same. So are the connections, which
   follow from the bit and the counts.
 - No time is drilling, of either kind, unless it's recognized as drilling without the entries too.
-- From one reading to the next, the bit is only credited with how far it went below the bottom, and
-  any other new hole is put down to the book. That the book's part is then left out of `drilled`,
-  `slid` and `rate` is only tested. So are which entries get a warning, and that the log shows an
-  entry at once if the hoist takes hold at its reading.
+  That going down to an entry's depth becomes circulating, and that the other drilling is kept, is
+  only tested.
+- At each reading, new hole is the bit's as far as the bit went below the old bottom, and the rest
+  is the book's. Working out `drilled`, `slid` and `rate` from the bit's part alone is only tested.
+  So are which entries get a warning, and that the log shows an entry at once if the hoist takes
+  hold at its reading.
 
 **The disagreements**
+- The counted depth is the listed length of the pipe in the hole, less the height of its top. A
+  depth above the floor, counted or recorded, is compared as 0.
 - There's a counted depth whenever the hoist is loaded, and from then until a gap. There's one from
   the start, if no gap comes before the first loaded reading. At any other time, and where no depth
-  is recorded, nothing is checked. The summary says how many readings were, which is only tested.
-- The counted depth is the listed length of the pipe in the hole, less the height of its top.
+  is recorded, nothing is checked. The summary's number of checked readings is only tested.
 - Each reading whose recorded and counted depths differ by more than `--depth-tolerance` is inside
-  just one disagreement. Each disagreement begins and ends with such a reading, never comes within
-  half of the tolerance, and has its largest difference right. Where one is split in two is only
-  tested.
+  just one disagreement. Each disagreement begins and ends with such a reading, and shows its
+  largest difference. In between, the depths stay more than half of the tolerance apart. Where one
+  is split in two is only tested.
 
 Also only tested: which of the other activities is recognized, the period's start and end, reading
 the files and the options, the warnings, finding lengths that differ between lists, and printing the
