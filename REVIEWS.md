@@ -114,3 +114,125 @@ With `--in-hole 1 --hole-depth 44`:
 - **An entry with too early a date is used without a word.** On the example,
   `--hole-at "2027-01-07 06:35:00=450"` takes away all of the day's drilling. The ticket wants early
   entries used, but it's an easy slip when the rig's day crosses midnight.
+
+## 2027-01-08, of d3f653a
+
+The code is as in the review above, so its findings stand and aren't repeated. Tried: simulated days
+read every 1, 5 and 10 seconds, with an unlisted short pipe, gaps, blank or leaping heights, jolts
+and an unsteady clock; a string that bobs, or is eased in and out of the slips; slow drilling; a
+recorder that's wrong beside a gap; many ways to write a time; and odd pipe names, quoting and
+encodings. Nothing panicked. With gaps alone, blank heights alone or an unlisted pipe alone, every
+day ended with the right count and the bit in the right place.
+
+The list, `--empty-load` and the header are as above.
+
+### Bugs, worst first
+
+**1. A leap in height that should be ignored moves the bit for good, and drilling is lost.** With
+`--in-hole 3 --hole-depth 29`, and 80 in place of a true height of 1:
+
+    2027-01-08 00:00:00,40,13,0,0,17
+    2027-01-08 00:00:05,40,10,0,0,20
+    2027-01-08 00:00:10,40,7,0,0,23
+    2027-01-08 00:00:15,40,4,0,0,26
+    2027-01-08 00:00:20,40,80,0,0,29
+    2027-01-08 00:00:25,20,1,0,0,29
+    2027-01-08 00:00:30,20,1,0,0,29
+    2027-01-08 00:00:35,20,11,0,0,29
+    2027-01-08 00:00:40,20,11,0,0,29
+    2027-01-08 00:00:45,40,11,0,0,29
+    2027-01-08 00:00:50,40,11,100,2000,29
+    2027-01-08 00:01:00,40,10,100,2000,30
+    2027-01-08 00:01:10,40,9,100,2000,31
+
+- Right: the bit ends at 31 m, with 2 m drilled, no disagreement and nothing to check. NOTES.md says
+  that such a leap is ignored, and rule 5 that every reported disagreement is real. The program gives
+  this answer if the 80 is written as 1, as -9999 or as a blank.
+- Seen: the bit ends at 28 m, and the drilling is logged as circulating. The honest recorder is
+  reported as 3 m out, and P4 is listed as measuring 7 m.
+- Away from the slips, a leap on a moving string still gives a false disagreement. With one leap
+  about every 10 minutes, 33 of 60 simulated days had one at 5-second readings, and 32 at 10 seconds.
+  With blanks in the same rows, none did.
+
+**2. An hour of circulating is logged as pulling out, if the string bobs a little.** With
+`--in-hole 3 --hole-depth 29`, repeat the first two rows every 20 seconds, so that the last of them
+is at 01:00:00 with a height of 3:
+
+    2027-01-08 00:00:00,40,3,60,2000,27
+    2027-01-08 00:00:10,40,3.2,60,2000,26.8
+    ...
+    2027-01-08 01:00:20,40,11,60,2000,19
+    2027-01-08 01:00:30,20,11,0,0,19
+    2027-01-08 01:00:40,20,11,0,0,19
+    2027-01-08 01:00:50,20,1,0,0,19
+    2027-01-08 01:01:00,20,1,0,0,19
+    2027-01-08 01:01:10,40,1,0,0,19
+    2027-01-08 01:01:20,40,1,0,0,19
+
+- Right: circulating until about 01:00:00, and then pulling out. By NOTES.md, only lifting pipe
+  that's removed within 30 seconds is pulling out. The bit is at 27 m at both ends of the hour, and
+  the program does call it circulating if the records stop at 01:00:20.
+- Seen: one line of pulling out for 1:00:30, and no circulating in the log or the totals, with no
+  warning. So the report denies that the hole was circulated before the trip.
+- It also happens at 1-second readings, with a bob of 0.4 m every 12 or 30 seconds.
+
+**3. Pumping out is logged as circulating, if the string is eased down into the slips.** With
+`--in-hole 3`:
+
+    2027-01-08 00:00:00,40,1,60,2000,29
+    2027-01-08 00:00:30,40,6,60,2000,24
+    2027-01-08 00:01:00,40,11.5,60,2000,18.5
+    2027-01-08 00:01:10,40,11,0,0,19
+    2027-01-08 00:01:20,20,11,0,0,19
+    2027-01-08 00:01:30,20,11,0,0,19
+    2027-01-08 00:01:50,20,1,0,0,19
+    2027-01-08 00:02:00,20,1,0,0,19
+    2027-01-08 00:02:10,40,1,0,0,19
+    2027-01-08 00:02:20,40,1,0,0,19
+
+- Right: pulling out from 00:00:00, by the same rule. The hoist lets go 20 seconds after the lift,
+  and the pipe is removed. The program gives this answer if the lift ends at 11.4 m.
+- Seen: circulating from 29 m to 19 m, and then 10 seconds of pulling out in which the bit is still.
+
+**4. A trip's connection isn't counted as part of it, if the string is lifted to free the slips.**
+With `--in-hole 2 --hole-depth 80`:
+
+    2027-01-08 00:00:00,40,11,0,0,9
+    2027-01-08 00:00:30,40,1,0,0,19
+    2027-01-08 00:00:40,20,1,0,0,19
+    2027-01-08 00:01:10,20,1,0,0,19
+    2027-01-08 00:01:40,20,11,0,0,19
+    2027-01-08 00:02:10,20,11,0,0,19
+    2027-01-08 00:02:20,40,11,0,0,19
+    2027-01-08 00:02:30,40,11.5,0,0,18.5
+    2027-01-08 00:03:00,40,1,0,0,29
+
+- Right: no adding pipe in the log or the totals. NOTES.md counts a trip's connections of up to 10
+  minutes as part of the trip. With a lift to 11.4 m, all 3 minutes are running in.
+- Seen: 1:40 of adding pipe, and only 1:10 of running in. On a simulated trip with a 0.6 m lift
+  after each connection, read every 1 or 5 seconds, over half of its time was totalled as adding pipe.
+
+### Known gaps that could hurt, for the owner to decide
+
+- **One wrong recorded depth just before a gap adds pipe, and deepens the hole for good.** With three
+  pipes and the hoist still at 2 m, depths of 28 and 0, a 2-minute gap, and 28 again gave six pipes
+  and a 58 m hole. Putting a wrong recorder right during a 40-second gap added a pipe too. The gap is
+  listed to check, but the recorder is then blamed for the difference, and no entry can undo it.
+- **Slow drilling can get a rate that's many times too high, or none,** since a pause may only last 2
+  minutes. An hour at 2 m an hour, with heights recorded to 0.1 m, gave 3:20 of drilling and a rate
+  of 36. At 1 m an hour and 0.05 m, it was all circulating, with `drilled` 0. There's no warning.
+- **`--in-hole 0` is the wrong thing to give for a day that begins out of the hole,** though it's the
+  count that the day before ended with. The option counts the first pick-up too. The count was a
+  pipe short throughout, and 10 m of drilling was lost. There was a false disagreement, and nothing
+  to check.
+- **A bit that's let go high above the floor throws the next bit run out.** Let go 7 m up and picked
+  up at the floor, a 10 m pipe was counted as none, and the bit stayed 7 m too shallow. It's listed
+  to check, but no option puts it right.
+- **A hook load of -9999 is an empty hoist,** though such a height is a missing value. Twenty seconds
+  of it while pulling out logged a connection that added a pipe. There was a false disagreement from
+  then on, and nothing to check.
+- **One jolt just after a pick-up can lose a whole connection at 10-second readings.** Loads of 20,
+  20, 40, 20, 40, 40 at heights of 1, 1, 1, 6, 11, 16 put the pick-up at 11 m. The pipe that had
+  been removed stayed in the count, with a false disagreement and nothing to check.
+- **An unlisted short pipe that's added during a gap is missed,** since only whole pipes are counted
+  there. A 3 m one left the bit 3 m too shallow, even after it came out. The gap is listed to check.
