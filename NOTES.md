@@ -1,9 +1,7 @@
 # Notes
 
 ## Open questions
-- Should going down to an entry's depth be circulating even when it's short enough to be a pause in
-  drilling? An entry mustn't itself split a line, so for now it isn't (see the last rule below). That
-  time then counts in `drilling`, and lowers `rate` a little, since its metres don't count.
+None.
 
 ## Rules that must always hold
 1. Every moment of the day is in exactly one activity, and time that the records don't explain is
