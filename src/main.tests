@@ -916,3 +916,61 @@ test "and so are two for the same time" with scenarios {
       == refusal(2, "--hole-at: was given twice for the same time (see --help)")
   })
 }
+
+const six_pipes = "BHA,10\nDP1,10\nDP2,10\nDP3,10\nDP4,10\nDP5,10\n"
+
+test "a leap in height just before the slips is skipped" with scenarios {
+  rows = """
+    00:00,40,13,0,0,17
+    00:05,40,10,0,0,20
+    00:10,40,7,0,0,23
+    00:15,40,4,0,0,26
+    00:20,40,80,0,0,29
+    00:25,20,1,0,0,29
+    00:30,20,1,0,0,29
+    00:35,20,11,0,0,29
+    00:40,20,11,0,0,29
+    00:45,40,11,0,0,29
+    00:50,40,11,100,2000,29
+    01:00,40,10,100,2000,30
+    01:10,40,9,100,2000,31
+    """
+  output = """
+    Day            2027-01-08 00:00:00 to 2027-01-09 00:00:00
+    Readings       12 used, 1 skipped
+    Depth checked  at 12 of 12 readings
+    Hole depth     29.00 m to 31.00 m
+    Bit depth      17.00 m to 31.00 m
+    Pipes in hole  3 to 4
+
+    Activity log
+    from      to        duration  activity     bit from  bit to   hole
+    00:00:00  00:00:25   0:00:25  running in      17.00   29.00  29.00
+    00:00:25  00:00:45   0:00:20  adding pipe     29.00   29.00  29.00
+    00:00:45  00:01:10   0:00:25  drilling        29.00   31.00  31.00
+    00:01:10  00:00:00  23:58:50  unknown         31.00
+
+    Time by activity
+    activity     duration
+    drilling      0:00:25
+    running in    0:00:25
+    adding pipe   0:00:20
+    unknown      23:58:50
+
+    Bit runs
+    from      to        duration  hole from  hole to  deepest  drilled  slid  drilling    rate  list
+    00:00:00  00:01:10   0:01:10      29.00    31.00    31.00     2.00  0.00   0:00:25  288.00  pipes.csv
+
+    Connections
+    from      to        duration  activity       bit  in hole  pipe
+    00:00:25  00:00:45   0:00:20  adding pipe  29.00        4  DP3
+
+    Recorded depth and pipe count disagree
+    none
+
+    Pipe changes to check
+    none
+
+    """
+  expect_output(rows, "--in-hole 3 --hole-depth 29", output, six_pipes)
+}
