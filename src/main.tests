@@ -1,6 +1,6 @@
 // These tests run the real main on a simulated machine.
 import server/scenarios { CommandResult, run_command, start_command, write_file }
-import ./crew { Crew }
+import ./crew { Crew, Pace }
 import ./units { Metres }
 
 fn records_file() -> Text {
@@ -973,4 +973,60 @@ test "a leap in height just before the slips is skipped" with scenarios {
 
     """
   expect_output(rows, "--in-hole 3 --hole-depth 29", output, six_pipes)
+}
+
+// Puts these cells in place of the crew's own, by the reading's position.
+fn report_with(
+  crew: Crew,
+  column: Size,
+  cells: Map<Int, Text>,
+  options: Str = "",
+) -> CommandResult {
+  var text = ""
+  for line, row in crew.records_file().lines() {
+    var values = row.split(',').map(value => Text(value))
+    if cells.get(line - 1) is some(cell) { values[column] = cell }
+    text.add("{values.join(",")}\n")
+  }
+
+  write_file("day", text)
+  rigday(options)
+}
+
+const height_column = 2
+
+fn busy_crew(pace: Pace, seed: u8) -> Crew {
+  var crew = Crew(pace, seed: seed)
+  crew.drill_down(0.2)
+  crew.hoist_to("pulling out", 29.75)
+  crew.connect(-3)
+  crew.connect(3)
+  crew.hoist_to("running in", 1)
+  crew.connect(1)
+  crew.drill_down(0.2)
+  crew
+}
+
+test "heights that leap away and back are the same as blanks, whatever the crew is doing" (
+  pace: Pace,
+  seed: u8,
+) with scenarios {
+  var crew = busy_crew(pace, seed)
+  var leaps = Map<Int, Text>(), blanks = Map<Int, Text>(), first = crew.rng.between(1, 10)
+  while first < crew.readings.size - 10 {
+    end = first + crew.rng.between(1, 10 / pace)
+    leap: Metres = if crew.rng.below(2) == 0 { 60 } else { -60 }
+    for i in first..end {
+      leaps[i] = "{crew.readings[i].hoist_height + leap}"
+      blanks[i] = ""
+    }
+
+    first = end + crew.rng.between(1, 10)
+  }
+
+  with_tool(() => {
+    result = report_with(crew, height_column, leaps)
+    expect result == report_with(crew, height_column, blanks)
+    expect result.stdout.contains(" used, {leaps.size} skipped")
+  })
 }
