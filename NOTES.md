@@ -73,7 +73,7 @@ Pipe and depth
 - Whether turning and pumping keep the string on the hoist goes by each reading's own rotation and
   flow, spike or not, and a missing value is neither. They keep it across a gap too.
 - A hoist height that leaps by more than 2 m for each second or part of one, and leaps back within
-  `--max-spike`, is ignored.
+  `--max-spike`, is a missing value until it's back. A leap is measured from the last row that's kept.
 - A disagreement shows its first and last readings, the two depths and the count at the first, and
   the largest difference. A sudden further jump in the difference starts a new one.
 

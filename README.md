@@ -133,7 +133,8 @@ The files are CSV with a header, and other columns are ignored. Lengths are in m
 - **The records** have `time`, `hook_load`, `hoist_height`, `rotation`, `pump_flow` and `bit_depth`,
   in order of time, and best no more than 10 seconds apart. Times are ISO 8601, such as
   `2027-01-08 06:00:00`. A blank, `NaN` or `-999.25` is a missing value, and so is a hoist height
-  that's more than 100 m from `--floor-height`, to the centimetre. `-` reads standard input.
+  that's more than 100 m from `--floor-height`, to the centimetre, or that leaps away and back
+  within `--max-spike`. `-` reads standard input.
 - **Each pipe list** has `id` and `length`, from the bit up. List every piece, including those that
   are already in the hole and those still to be run.
 
@@ -211,8 +212,9 @@ and not the recorder's mistake. REVIEWS.md has such cases.
   has been.
 - No height that's more than 100 m from the floor is used (`records.parse`). That the others are
   kept, and that the skipped rows are counted, is only tested.
-- A height that's kept is only overruled within `--max-spike` of an impossible leap, and no leap is
-  left that has one the other way that soon after it. What takes a glitch's place is only tested.
+- Any other height is only ruled out within `--max-spike` of an impossible leap, and the readings
+  that are left are unchanged (`hoist.without_glitches`). Among them, no leap has one the other way
+  that soon after it. That the report is then the same as with blanks is only tested.
 
 **The pipe**
 - All the pipe in the hole comes from one list, and enters in that list's order. A pipe only leaves

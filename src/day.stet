@@ -58,11 +58,8 @@ pub fn rebuild(
 
   // The bit, the hole and the pipe.
   claim if succeeds {
-    steady = hoist.without_glitches(result.records.readings, rig)
     result.goes_by_hook_load()
-      and hoist.has_no_glitch(steady, rig)
-      and track_rules.hold(steady, result.lists, rig, result.track)
-      and track_rules.keeps_count(result.records.readings, rig, result.track.positions)
+      and track_rules.hold(result.records.readings, result.lists, rig, result.track)
   }
 
   // The connections.
@@ -100,7 +97,7 @@ pub fn rebuild(
   var activities = activity.recognize(readings, track.positions, rig)
   spec unbooked = track
   left_out = book.apply(entries, readings, edit track.positions)
-  proof book_keeps_rules(hoist.without_glitches(readings, rig), lists, rig, unbooked, track)
+  proof book_keeps_rules(readings, lists, rig, unbooked, track)
   proof book_keeps_connections(activities, readings, rig, unbooked.positions, track.positions)
   if entries.size > 0 {
     activities = activity.revise(activities, readings, track.positions, rig)
@@ -156,7 +153,7 @@ pub spec fn Day.reports_each_miscount(self) -> Bool {
     if position.is_carried
         and reading.recorded_depth is some(recorded)
         and (max(recorded.units, 0) - max(counted, 0)).abs() > @rig.depth_tolerance.units {
-      depth_check.is_reported(@disagreements, i) or hoist.follows_leap(@records.readings, @rig, i)
+      depth_check.is_reported(@disagreements, i)
     }
   }
 }

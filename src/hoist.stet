@@ -63,38 +63,59 @@ pub spec fn is_driven(readings: [Reading], rig: Rig, is_carried: [Bool], index: 
 // No hoist goes farther than this in a second.
 const top_speed: Metres = 2
 
-// Where the height leaps away and soon leaps back, it's held at its earlier value. Otherwise one
-// bad reading would deepen the hole for good, and hide the drilling that came after it.
-pub fn without_glitches(take readings: List<Reading>, rig: Rig) -> List<Reading> {
+// Leaves out the readings where the height leaps away and soon leaps back. Otherwise one bad
+// reading would deepen the hole for good, and hide the drilling that came after it.
+pub fn without_glitches(readings: [Reading], rig: Rig) -> List<Reading> {
   proved require records.are_in_order(readings)
-  claim only_drops_glitches(old readings, rig, result)
+  claim records.are_in_order(result) and only_drops_glitches(readings, rig, result)
   claim has_no_glitch(result, rig)
 
-  for away in 1..readings.size {
-    invariant every i in 1..away { not is_glitch(readings, rig, i) }
-    invariant only_drops_glitches(old readings, rig, readings)
-    invariant every i in away..readings.size {
-      not is_leap(readings[i - 1], readings[i]) or is_leap((old readings)[i - 1], (old readings)[i])
+  var steady = List<Reading>(), next: Size = 0
+  while next < readings.size {
+    invariant next <= readings.size and records.are_in_order(steady)
+    invariant every kept in steady { is_among(kept, readings) }
+    invariant every kept in steady { next == readings.size or kept.at < readings[next].at }
+    invariant every i in 0..next {
+      is_among(readings[i], steady) or follows_leap(readings, rig, i)
     }
 
-    back = leap_back(readings, rig, away) else continue
-    for i in away..back { readings[i].hoist_height = readings[away - 1].hoist_height }
+    invariant has_no_glitch(steady, rig)
+    invariant if next < readings.size and steady.last() is some(last) {
+      identical(last, readings[next - 1]) or is_leap(readings[next - 1], readings[next])
+    }
+
+    // No leap that's been kept will turn out to be a glitch.
+    invariant every away in 1..steady.size {
+      every back in next..readings.size {
+        before = if back == next { steady[steady.size - 1] } else { readings[back - 1] }
+        not leaps_back(steady[away - 1], steady[away], before, readings[back], rig)
+      }
+    }
+
+    if steady.last() is some(before) and leap_back(before, readings, rig, next) is some(back) {
+      next = back
+    } else {
+      steady.push(readings[next])
+      next += 1
+    }
   }
 
-  readings
+  steady
 }
 
-// If the height leaps to this reading, finds where it first leaps the other way, if that's soon.
-fn leap_back(readings: [Reading], rig: Rig, away: Size) -> Size? {
-  proved require records.are_in_order(readings), 0 < away < readings.size
-  claim (result is not none) == is_glitch(readings, rig, away)
-  claim if result is some(back) {
-    away < back < readings.size
-      and is_leap(readings[back - 1], readings[back])
-      and readings[back].at - readings[away].at <= rig.max_spike
+// If the height leaps from `before` to this reading, finds where it first leaps the other way, if
+// that's soon.
+fn leap_back(before: Reading, readings: [Reading], rig: Rig, away: Size) -> Size? {
+  proved require records.are_in_order(readings), away < readings.size, before.at < readings[away].at
+  claim match result {
+    some(back) => away < back < readings.size
+      and leaps_back(before, readings[away], readings[back - 1], readings[back], rig)
+    none => every back in away + 1..readings.size {
+      not leaps_back(before, readings[away], readings[back - 1], readings[back], rig)
+    }
   }
 
-  direction = leap(readings[away - 1], readings[away])
+  direction = leap(before, readings[away])
   if direction == 0 { return none }
   for back in away + 1..readings.size {
     if readings[back].at - readings[away].at > rig.max_spike { break }
@@ -104,12 +125,15 @@ fn leap_back(readings: [Reading], rig: Rig, away: Size) -> Size? {
   none
 }
 
-// Nothing but a height changes, and that only within a spike's time of an impossible leap.
+// No reading is made up or changed, and one is only left out within a spike's time of an impossible
+// leap.
 pub spec fn only_drops_glitches(readings: [Reading], rig: Rig, steady: [Reading]) -> Bool {
-  steady.size == readings.size and every i, reading in readings {
-    identical(steady[i], Reading { ..reading, hoist_height: steady[i].hoist_height })
-      and (steady[i].hoist_height == reading.hoist_height or follows_leap(readings, rig, i))
-  }
+  (every kept in steady { is_among(kept, readings) })
+    and every i, reading in readings { is_among(reading, steady) or follows_leap(readings, rig, i) }
+}
+
+pub spec fn is_among(reading: Reading, readings: [Reading]) -> Bool {
+  any other in readings { identical(other, reading) }
 }
 
 pub spec fn follows_leap(readings: [Reading], rig: Rig, index: Int) -> Bool {
@@ -120,16 +144,25 @@ pub spec fn follows_leap(readings: [Reading], rig: Rig, index: Int) -> Bool {
 
 // No impossible leap is followed by one the other way within a spike's time.
 pub spec fn has_no_glitch(readings: [Reading], rig: Rig) -> Bool {
-  every away in 1..readings.size { not is_glitch(readings, rig, away) }
+  every back in 0..readings.size {
+    every away in 1..back {
+      not leaps_back(readings[away - 1], readings[away], readings[back - 1], readings[back], rig)
+    }
+  }
 }
 
-pub spec fn is_glitch(readings: [Reading], rig: Rig, away: Int) -> Bool {
-  0 < away and any back in away + 1..readings.size {
-    is_leap(readings[away - 1], readings[away])
-      and is_leap(readings[back - 1], readings[back])
-      and rises(readings[away - 1], readings[away]) != rises(readings[back - 1], readings[back])
-      and readings[back].at - readings[away].at <= rig.max_spike
-  }
+// The height leaps from `start` to `away`, and soon leaps the other way from `end` to `back`.
+pub spec fn leaps_back(
+  start: Reading,
+  away: Reading,
+  end: Reading,
+  back: Reading,
+  rig: Rig,
+) -> Bool {
+  is_leap(start, away)
+    and is_leap(end, back)
+    and rises(start, away) != rises(end, back)
+    and back.at - away.at <= rig.max_spike
 }
 
 pub spec fn rises(before: Reading, after: Reading) -> Bool {

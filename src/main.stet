@@ -120,13 +120,10 @@ fn run(options: Options) {
     PipeList { name: file.text(), pipes: load(file.path(), file.text(), pipe_list.parse) }
   })
 
-  recorded = load(
-    options.records.path(),
-    options.records.text(),
-    text => records.parse(text, options.floor_height),
-  )
+  rig = options.rig()
+  recorded = load(options.records.path(), options.records.text(), text => records.parse(text, rig))
   log_options = LogOptions { day_starts: options.day_starts, shows_each_stand: options.each_stand }
-  rebuilt = day.rebuild(recorded, lists, options.rig(), log_options, options.hole_at) catch e {
+  rebuilt = day.rebuild(recorded, lists, rig, log_options, options.hole_at) catch e {
     fail Failure.bad_input(match e {
       :count_unknown => "no bit_depth says how many pipes the day starts with, so give --in-hole"
       :count_beyond_list => "--in-hole is more than the number of pipes in the list"

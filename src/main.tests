@@ -323,8 +323,10 @@ test "a height more than 100 m from the floor is the same as a blank, in any row
 
   options = "--in-hole 3 --floor-height {floor}"
   with_tool(() => {
-    result = rigday_on(rows, options)
-    expect result == rigday_on(with_blanks, options)
+    expect rigday_on(rows, options) == rigday_on(with_blanks, options)
+
+    // These heights leap about, which would have more rows skipped.
+    result = rigday_on(rows, "{options} --max-spike 0s")
     if skipped < rows.lines().size { expect result.stdout.contains(" used, {skipped} skipped") }
   })
 }

@@ -1,5 +1,7 @@
 // Reads the rig's sensor records.
 import zone
+import ./hoist
+import ./rig { Rig, usual }
 import ./sheet { BadInput, Row }
 import ./units { Metres, apart }
 
@@ -15,7 +17,8 @@ pub data Reading {
 
 pub type Records {
   pub readonly readings: List<Reading>,
-  // The rows that were left out because they lack the hook load or the hoist's height.
+  // The rows that were left out because the hook load or the hoist's height is missing, or is
+  // ruled out.
   pub readonly skipped_rows: Int,
 }
   claim @readings.size > 0
@@ -31,16 +34,18 @@ const columns: [Str; 6] = [
   "time", "hook_load", "hoist_height", "rotation", "pump_flow", "bit_depth",
 ]
 
-pub fn parse(text: Str, floor_height: Metres = 0) -> Records {
+pub fn parse(text: Str, rig: Rig = usual) -> Records {
   claim if succeeds {
     every reading in result.readings {
-      (reading.hoist_height.units - floor_height.units).abs() <= 100_00
+      (reading.hoist_height.units - rig.floor_height.units).abs() <= 100_00
     }
   }
 
+  claim if succeeds { hoist.has_no_glitch(result.readings, rig) }
+
   var readings = List<Reading>(), skipped_rows = 0, clock = RigClock.unset
   sheet.each_row(text, columns, row => {
-    reading = read_row(row, clock.time_of(row), floor_height) else {
+    reading = read_row(row, clock.time_of(row), rig.floor_height) else {
       skipped_rows += 1
       return
     }
@@ -56,7 +61,8 @@ pub fn parse(text: Str, floor_height: Metres = 0) -> Records {
     fail BadInput { line: 1, problem: "no row has both a hook_load and a hoist_height" }
   }
 
-  Records { readings, skipped_rows }
+  steady = hoist.without_glitches(readings, rig)
+  Records { readings: steady, skipped_rows: skipped_rows + readings.size - steady.size }
 }
 
 fn read_row(row: Row, at: Moment, floor_height: Metres) -> Reading? {

@@ -330,13 +330,14 @@ test "the summary says at how many readings a wrong depth would be noticed" (
   }
 
   rebuilt = day_of(crew)
-  noticed = List.filled_by(crew.readings.size, i => i).count(i => {
-    var reading = crew.readings[i]
+  readings = rebuilt.records.readings[..]
+  noticed = List.filled_by(readings.size, i => i).count(i => {
+    var reading = readings[i]
     reading.recorded_depth = reading.recorded_depth.map(_ => units.longest)
     not depth_check.find([reading], [rebuilt.track.positions[i]], 1).is_empty()
   })
 
-  expect summary_line(crew, "Depth checked") == "at {noticed} of {crew.readings.size} readings"
+  expect summary_line(crew, "Depth checked") == "at {noticed} of {readings.size} readings"
 }
 
 // Some are before the first reading, and some after the last.

@@ -1,6 +1,5 @@
 // What's claimed of the positions that tracking.stet works out, one for each reading. Nothing here
-// runs, or calls the code that it judges. Lengths are in centimetres, and the readings are those
-// that `hoist.without_glitches` returns.
+// runs, or calls the code that it judges. Lengths are in centimetres.
 part proofs/track_rules
 
 import ./bit_run { BitRun }

@@ -59,25 +59,13 @@ pub fn follow(readings: [Reading], lists: [PipeList], rig: Rig) -> Track {
   }
 
   claim if succeeds {
-    track_rules.hold(hoist.without_glitches(readings, rig), lists, rig, result)
+    track_rules.hold(readings, lists, rig, result)
       and track_rules.is_dug_by_the_bit(rig, result.positions)
-  }
-
-  // These don't look at heights, so they hold of the readings as they were given too.
-  claim if succeeds {
-    track_rules.keeps_string(readings, rig, result.positions)
-      and track_rules.keeps_count(readings, rig, result.positions)
-      and track_rules.moves_match_counts(readings, result.positions, result.tally.moves)
   }
 
   claim if rig.pipes_in_hole is some(count) and count <= lists[0].pipes.size { succeeds }
 
-  sensors = Sensors {
-    readings: hoist.without_glitches(readings, rig),
-    is_loaded: hoist.carrying(readings, rig),
-    rig,
-  }
-
+  sensors = Sensors { readings, is_loaded: hoist.carrying(readings, rig), rig }
   var tracker = Tracker {
     well: starting_well(sensors, lists[0].pipes),
     is_lost: sensors.starts_lost(),
@@ -120,7 +108,7 @@ pub fn follow(readings: [Reading], lists: [PipeList], rig: Rig) -> Track {
 }
 
 // The readings, with heights taken from the rig floor.
-type Sensors { readings: List<Reading>, is_loaded: List<Bool>, rig: Rig }
+type Sensors { readings: [Reading], is_loaded: List<Bool>, rig: Rig }
 
 fn Sensors.height(self, index: Size) -> Metres { @readings[index].hoist_height - @rig.floor_height }
 

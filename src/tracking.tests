@@ -2,6 +2,11 @@ import ./crew { Crew, Pace, Shift, rough_shift, test_rig }
 
 fn track_of(crew: Crew, rig: Rig = test_rig) -> Track { follow(crew.readings, crew.lists(), rig) }
 
+// The same from the crew's file, where rows may be skipped.
+fn track_of_file(crew: Crew) -> Track {
+  follow(records.parse(crew.records_file(), test_rig).readings, crew.lists(), test_rig)
+}
+
 fn Track.end(self) -> Position { @positions[@positions.size - 1] }
 
 test "the bit and the count are where the crew really had them" (shift: Shift) {
@@ -128,7 +133,7 @@ test "a few rows of zeros don't deepen the hole" {
     if drops_load { reading.hook_load = 0.0 }
   }
 
-  expect track_of(crew).positions.all(position => position.bit == 105 and position.hole == 105)
+  expect track_of_file(crew).positions.all(position => position.bit == 105 and position.hole == 105)
 }
 
 test "nor does a glitch that leaps more than once" {
@@ -137,14 +142,14 @@ test "nor does a glitch that leaps more than once" {
   (first, second) = each((20, 0), (5, 0), (0, 5))
   crew.readings[20].hoist_height = Metres(first)
   crew.readings[21].hoist_height = Metres(second)
-  expect track_of(crew).positions.all(position => position.bit == 105 and position.hole == 105)
+  expect track_of_file(crew).positions.all(position => position.bit == 105 and position.hole == 105)
 }
 
 test "a leap in height that lasts is believed" {
   var crew = Crew()
   crew.spend("idle", 60)
   for edit reading in crew.readings[20..40] { reading.hoist_height = 20 }
-  expect track_of(crew).positions[30].bit == 95
+  expect track_of_file(crew).positions[30].bit == 95
 }
 
 test "a jolt soon after the hoist lets go doesn't make it move the bit" {
