@@ -1032,3 +1032,48 @@ test "heights that leap away and back are the same as blanks, whatever the crew 
     expect result.stdout.contains(" used, {leaps.size} skipped")
   })
 }
+
+test "a hook load of 0 while pulling out is skipped" with scenarios {
+  rows = """
+    00:00,40,1,0,0,29
+    00:10,40,4,0,0,26
+    00:20,0,8,0,0,22
+    00:30,0,12,0,0,18
+    00:40,40,16,0,0,14
+    00:50,40,20,0,0,10
+    01:00,40,21,0,0,9
+    """
+  output = """
+    Day            2027-01-08 00:00:00 to 2027-01-09 00:00:00
+    Readings       5 used, 2 skipped
+    Depth checked  at 5 of 5 readings
+    Hole depth     29.00 m to 29.00 m
+    Bit depth      29.00 m to 9.00 m
+    Pipes in hole  3 to 3
+
+    Activity log
+    from      to        duration  activity     bit from  bit to   hole
+    00:00:00  00:01:00   0:01:00  pulling out     29.00    9.00  29.00
+    00:01:00  00:00:00  23:59:00  unknown          9.00
+
+    Time by activity
+    activity     duration
+    pulling out   0:01:00
+    unknown      23:59:00
+
+    Bit runs
+    from      to        duration  hole from  hole to  deepest  drilled  slid  drilling  rate  list
+    00:00:00  00:01:00   0:01:00      29.00    29.00    29.00     0.00  0.00   0:00:00        pipes.csv
+
+    Connections
+    none
+
+    Recorded depth and pipe count disagree
+    none
+
+    Pipe changes to check
+    none
+
+    """
+  expect_output(rows, "--in-hole 3", output, six_pipes)
+}
