@@ -995,6 +995,7 @@ fn report_with(
   rigday(options)
 }
 
+const load_column = 1
 const height_column = 2
 
 fn busy_crew(pace: Pace, seed: u8) -> Crew {
@@ -1076,4 +1077,25 @@ test "a hook load of 0 while pulling out is skipped" with scenarios {
 
     """
   expect_output(rows, "--in-hole 3", output, six_pipes)
+}
+
+test "a hook load that drops out is the same as a blank, whatever the crew is doing" (
+  pace: Pace,
+  seed: u8,
+) with scenarios {
+  var crew = busy_crew(pace, seed)
+  var dropouts = Map<Int, Text>(), blanks = Map<Int, Text>()
+  for _ in 0..3 {
+    first = crew.rng.below(crew.readings.size)
+    for i in first..min(first + crew.rng.between(1, 60 / pace), crew.readings.size) {
+      dropouts[i] = "{[0.0, -0.01, -9999.0][crew.rng.below(3)]}"
+      blanks[i] = ""
+    }
+  }
+
+  with_tool(() => {
+    result = report_with(crew, load_column, dropouts)
+    expect result == report_with(crew, load_column, blanks)
+    expect result.stdout.contains(" used, {dropouts.size} skipped")
+  })
 }
