@@ -18,6 +18,7 @@ None.
    connection or disagreement.
 8. The hole that an entry adds never makes any time drilling, and is never counted in `drilled`,
    `slid` or `rate`.
+9. A height or a hook load that's ruled out gives the same report as a blank.
 
 ## Other rules
 Time

@@ -132,9 +132,9 @@ The files are CSV with a header, and other columns are ignored. Lengths are in m
 
 - **The records** have `time`, `hook_load`, `hoist_height`, `rotation`, `pump_flow` and `bit_depth`,
   in order of time, and best no more than 10 seconds apart. Times are ISO 8601, such as
-  `2027-01-08 06:00:00`. A blank, `NaN` or `-999.25` is a missing value, and so is a hoist height
-  that's more than 100 m from `--floor-height`, to the centimetre, or that leaps away and back
-  within `--max-spike`. `-` reads standard input.
+  `2027-01-08 06:00:00`. A blank, `NaN` or `-999.25` is a missing value. So is a hook load at or
+  below `--min-load`, and a hoist height that's more than 100 m from `--floor-height`, to the
+  centimetre, or that leaps away and back within `--max-spike`. `-` reads standard input.
 - **Each pipe list** has `id` and `length`, from the bit up. List every piece, including those that
   are already in the hole and those still to be run.
 
@@ -143,6 +143,7 @@ These options matter most, and `--help` lists the rest.
 | Option | What to give |
 |-|-|
 | `--empty-load` | Required. A hook load above the empty hoist's and below the lightest string's, even while sliding. |
+| `--min-load` | The hook load at or below which the sensor has dropped out, if that isn't 0. Make it negative if the sensor is zeroed on the empty hoist. It has to be below `--empty-load`. |
 | `--floor-height` | The hoist's height when the top of the pipe is level with the rig floor, if that isn't 0. |
 | `--in-hole` | How many of the first list's pipes hang from the hoist when it's first loaded. Without it, the first recorded depth is believed, so a miscount from the day before goes unnoticed. |
 | `--pipe-tolerance` | How far the hoist may mismeasure a pipe, if that isn't 1 m. |
@@ -163,6 +164,9 @@ These options matter most, and `--help` lists the rest.
   doesn't let go at a reading that shows it turning with the pumps on. Turning and pumping never
   load an empty hoist. So sliding at so light a load is missed, as is drilling from a light reading
   that lacks rotation or flow until the load is back up. Either may be logged as removing pipe.
+- A hook load that drops out to more than `--min-load`, for longer than `--max-spike`, is still
+  taken for an empty hoist. And if the empty hoist really reads `--min-load` or less, those rows are
+  skipped, so its connections become gaps, or are missed if they're within `--max-gap`.
 - A change in length within `--pipe-tolerance` counts listed pipes in or out if they match it better
   than no change does. A tie is no change. One that counts no pipe is taken for the hoist's error,
   so a piece that short that isn't listed is missed, and the bit's depth moves by it.
@@ -210,8 +214,8 @@ and not the recorder's mistake. REVIEWS.md has such cases.
 - The hole never gets shallower, and the bit is never below its bottom. At each reading, its depth
   is the greatest of `--hole-depth`, the `--hole-at` entries until then, and the deepest that the bit
   has been.
-- No height that's more than 100 m from the floor is used (`records.parse`). That the others are
-  kept, and that the skipped rows are counted, is only tested.
+- No hook load at or below `--min-load` is used, and no height that's more than 100 m from the floor
+  (`records.parse`). That the others are kept, and that the skipped rows are counted, is only tested.
 - Any other height is only ruled out within `--max-spike` of an impossible leap, and the readings
   that are left are unchanged (`hoist.without_glitches`). Among them, no leap has one the other way
   that soon after it. That the report is then the same as with blanks is only tested.

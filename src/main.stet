@@ -20,6 +20,7 @@ data Options {
   records: cli.FileOrDash,
   pipes: Files,
   empty_load: Threshold,  // the hoist is empty at this hook load or less
+  min_load: Threshold = usual.min_load,  // a hook load at or below this is a missing value
   in_hole: Size?,  // pipes on the hoist when it's first loaded (default: from the recorded depth)
   hole_depth: Distance = usual.hole_depth,  // the hole's depth at the start, if the bit is above it
   hole_at: Entries,  // the hole's depth at a time, such as "2027-01-08 02:55:00=1457.73"
@@ -33,7 +34,7 @@ data Options {
   min_rotation: Threshold = usual.min_rotation,  // the string is turning from this speed
   max_gap: Wait = usual.max_gap,  // a longer time between readings is unknown
   max_spike: Wait = usual.max_spike,  // ignore a sensor's jump if it's over this soon
-}
+} where min_load < empty_load, "--min-load must be below --empty-load"
 
 type Files = List<cli.File> where it.size > 0
 type Threshold = F64 where it.is_finite(), "must be a number"
@@ -46,6 +47,7 @@ Options is cli.Cli {
   records as "RECORDS"
   pipes as "PIPES"
   empty_load as "--empty-load LOAD"
+  min_load as "--min-load LOAD"
   hole_depth as "--hole-depth METRES"
   hole_at as "--hole-at TIME=METRES"
   floor_height as "--floor-height METRES"
@@ -58,6 +60,7 @@ Options is cli.Cli {
 fn Options.rig(self) -> Rig {
   Rig {
     empty_load: @empty_load,
+    min_load: @min_load,
     floor_height: @floor_height,
     pipes_in_hole: @in_hole,
     hole_depth: @hole_depth,

@@ -31,6 +31,7 @@ test "the records come from a file or from standard input" with scenarios {
 
 table Effect      | option: Str             | shows: Str {
   empty_load      | "--empty-load 10"       | "Connections\nnone"
+  min_load        | "--min-load 25"         | "Connections\nnone"
   in_hole         | "--in-hole 15"          | "15 to 16\n"
   hole_depth      | "--hole-depth 500"      | "500.00 m to 500.00 m"
   floor_height    | "--floor-height -3"     | "Bit depth      102.00 m"
@@ -1097,5 +1098,23 @@ test "a hook load that drops out is the same as a blank, whatever the crew is do
     result = report_with(crew, load_column, dropouts)
     expect result == report_with(crew, load_column, blanks)
     expect result.stdout.contains(" used, {dropouts.size} skipped")
+  })
+}
+
+test "a hook load is missing at or below --min-load, which may be negative" with scenarios {
+  (option, lowest_kept, highest_missing) =
+    each(("", "0.01", "0"), ("--min-load -5", "-4.99", "-5"), ("--min-load 26.5", "26.51", "26.5"))
+  rows = "00:00,40,2,0,0,28\n00:10,{lowest_kept},2,0,0,28\n00:20,{highest_missing},2,0,0,28"
+  with_tool(() => {
+    expect rigday_on(rows, option).stdout.contains(" 2 used, 1 skipped\n")
+  })
+}
+
+test "--min-load has to be below --empty-load, even by default" with scenarios {
+  loads = each("--empty-load 30 --min-load 30", "--empty-load 30 --min-load 31", "--empty-load 0")
+  with_tool(() => {
+    expect run_command("day pipes {loads}")
+      == refusal(2, "--min-load must be below --empty-load (see --help)")
+    expect run_command("day pipes --empty-load -1 --min-load -2").exit_code == 0
   })
 }

@@ -37,7 +37,8 @@ const columns: [Str; 6] = [
 pub fn parse(text: Str, rig: Rig = usual) -> Records {
   claim if succeeds {
     every reading in result.readings {
-      (reading.hoist_height.units - rig.floor_height.units).abs() <= 100_00
+      reading.hook_load > rig.min_load
+        and (reading.hoist_height.units - rig.floor_height.units).abs() <= 100_00
     }
   }
 
@@ -45,7 +46,7 @@ pub fn parse(text: Str, rig: Rig = usual) -> Records {
 
   var readings = List<Reading>(), skipped_rows = 0, clock = RigClock.unset
   sheet.each_row(text, columns, row => {
-    reading = read_row(row, clock.time_of(row), rig.floor_height) else {
+    reading = read_row(row, clock.time_of(row), rig) else {
       skipped_rows += 1
       return
     }
@@ -65,9 +66,9 @@ pub fn parse(text: Str, rig: Rig = usual) -> Records {
   Records { readings: steady, skipped_rows: skipped_rows + readings.size - steady.size }
 }
 
-fn read_row(row: Row, at: Moment, floor_height: Metres) -> Reading? {
-  hook_load = row.number("hook_load")
-  hoist_height = read_height(row, floor_height)
+fn read_row(row: Row, at: Moment, rig: Rig) -> Reading? {
+  hook_load = read_load(row, rig.min_load)
+  hoist_height = read_height(row, rig.floor_height)
   rotation = row.number("rotation")
   pump_flow = row.number("pump_flow")
   recorded_depth = row.metres("bit_depth")
@@ -79,6 +80,12 @@ fn read_row(row: Row, at: Moment, floor_height: Metres) -> Reading? {
     pump_flow,
     recorded_depth,
   }
+}
+
+// A sensor that drops out may read 0 or less, which would look like an empty hoist.
+fn read_load(row: Row, min_load: F64) -> F64? {
+  load = try row.number("hook_load")
+  if load > min_load { load } else { none }
 }
 
 // No hoist gets farther than this from the rig floor.

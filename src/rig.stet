@@ -6,6 +6,7 @@ import ./units { Distance, Metres }
 // The options in main.stet say what each field means.
 pub data Rig {
   empty_load: F64,
+  min_load: F64 = 0.0,
   floor_height: Metres = 0,
   pipes_in_hole: Size? = none,
   hole_depth: Distance = 0,
