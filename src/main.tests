@@ -1118,3 +1118,59 @@ test "--min-load has to be below --empty-load, even by default" with scenarios {
     expect run_command("day pipes --empty-load -1 --min-load -2").exit_code == 0
   })
 }
+
+test "a depth of 0 for a bit above the floor doesn't spoil the count across a gap" with scenarios {
+  rows = """
+    00:00,40,5,0,0,5
+    00:10,40,16,0,0,0
+    00:20,40,16,0,0,0
+    10:20,40,8,100,2000,42
+    10:30,40,6,100,2000,44
+    10:40,40,5,100,2000,45
+    10:50,40,4,100,2000,46
+    11:00,40,3,100,2000,47
+    21:00,40,16,0,0,0
+    21:10,40,16,0,0,0
+    """
+  output = """
+    Day            2027-01-08 00:00:00 to 2027-01-09 00:00:00
+    Readings       10 used, 0 skipped
+    Depth checked  at 10 of 10 readings
+    Hole depth     44.00 m to 47.00 m
+    Bit depth      5.00 m to -6.00 m
+    Pipes in hole  1 to 1
+
+    Activity log
+    from      to        duration  activity     bit from  bit to   hole
+    00:00:00  00:00:20   0:00:20  pulling out      5.00   -6.00  44.00
+    00:00:20  00:10:20   0:10:00  unknown         -6.00   42.00  44.00
+    00:10:20  00:11:00   0:00:40  drilling        42.00   47.00  47.00
+    00:11:00  00:21:00   0:10:00  unknown         47.00   -6.00  47.00
+    00:21:00  00:21:10   0:00:10  idle            -6.00   -6.00  47.00
+    00:21:10  00:00:00  23:38:50  unknown         -6.00
+
+    Time by activity
+    activity     duration
+    drilling      0:00:40
+    pulling out   0:00:20
+    idle          0:00:10
+    unknown      23:58:50
+
+    Bit runs
+    from      to        duration  hole from  hole to  deepest  drilled  slid  drilling    rate  list
+    00:00:00  00:21:10   0:21:10      44.00    47.00    47.00     3.00  0.00   0:00:40  270.00  pipes.csv
+
+    Connections
+    none
+
+    Recorded depth and pipe count disagree
+    none
+
+    Pipe changes to check
+    time      measured  listed  reason                                         pipe
+    00:10:20             40.00  counted from the recorded depth, across a gap  DP1, DP2, DP3, DP4
+    00:21:00            -40.00  counted from the recorded depth, across a gap  DP4, DP3, DP2, DP1
+
+    """
+  expect_output(rows, "--in-hole 1 --hole-depth 44", output, six_pipes)
+}
