@@ -410,3 +410,38 @@ test "a day that begins out of the hole makes its first bit run with the first l
   expect track_of(crew, Rig { ..test_rig, pipes_in_hole: each(none, some(3)) }).end()
     is Position { list: 0, pipes: 3, .. }
 }
+
+// Hangs this many pipes from the hoist with the bit at this depth, where the recorder stops at 0.
+fn Crew.hang(edit self, pipes: Int, bit: Metres) {
+  @count = pipes
+  @bit = bit
+  @height = @pipes[..pipes].sum(pipe => pipe.length) - bit
+  @recorder_error = max(-bit, 0)
+  @is_carried = true
+  @spend("idle", 20)
+}
+
+// Any higher, and one more pipe might leave the bit within the tolerance of the floor too.
+type AboveFloor = Int where 0 <= it <= 844
+type InHole = Int where 1 <= it <= 20
+
+test "a recorder that stops at 0 brings the count through a gap, with the bit on either side" (
+  above_cm: AboveFloor,
+  hanging: FewPipes,
+  in_hole: InHole,
+  pace: Pace,
+) {
+  at_surface = (Int(hanging), -Metres.units(above_cm))
+  down_hole = (Int(in_hole), Crew().pipes[..in_hole].sum(pipe => pipe.length) - 2)
+  (before, after) = each((at_surface, down_hole), (down_hole, at_surface))
+  var crew = Crew(pace)
+  crew.hang(before.0, before.1)
+  crew.is_carried = each(true, false)
+  crew.spend("idle", 20)
+  crew.now += 10m
+  crew.hang(after.0, after.1)
+
+  // A single pipe is too light for the test rig's usual empty load.
+  track = track_of(crew, Rig { ..test_rig, empty_load: 27.0, pipes_in_hole: before.0 })
+  expect track.end().pipes == crew.count and track.end().bit == crew.bit
+}
