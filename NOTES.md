@@ -1,7 +1,9 @@
 # Notes
 
 ## Open questions
-None.
+- Should a day that starts with a recorded depth of 0, and no `--in-hole`, count the most pipes that
+  leave the bit at the surface, as a 0 after a gap does? Only gaps were asked for, so it still counts
+  the nearest. A bit that hangs more than half a pipe above the floor then starts a pipe wrong.
 
 ## Rules that must always hold
 1. Every moment of the day is in exactly one activity, and time that the records don't explain is
@@ -62,6 +64,10 @@ Pipe and depth
   that's in the slips, isn't believed. Only the gaps since the hoist last carried the string count.
   If no depth is recorded before the next spell in the slips or gap, the hoist's travel is all there
   is to go by.
+- The depths on the two sides of a gap are the last and the first that are recorded with the hoist
+  loaded, and both are needed. A 0 only before the gap is no error if the bit was above the floor, so
+  the count goes by the depth after it. A 0 only after it counts the most pipes that leave the bit no
+  deeper than `--pipe-tolerance`, or none if no count does. The limit above is then on those pipes.
 - A gap is listed to be checked even if no pipe is counted, unless a recorded depth confirms the
   count, and the bit is within `--pipe-tolerance` of where it was.
 - After a gap, depths aren't logged or checked until the hoist carries the string again. Until then,

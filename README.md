@@ -156,6 +156,12 @@ These options matter most, and `--help` lists the rest.
 - Within a bit run, pipe that's pulled goes back in the same order.
 - A string that comes out unseen, in a gap or under `--empty-load`, ends no bit run, so the next list
   doesn't take over. Nor does casing that's left in the hole. The records have to be split there.
+- A recorded depth of 0 doesn't say how far above the floor the bit is. If it comes only after a gap,
+  the most pipes are counted that leave the bit no deeper than `--pipe-tolerance`. That's too many if
+  the bit hangs so high that another would fit, and too few if the recorder restarted in a gap long
+  enough to pull them. If it comes only before, with the bit above the floor, the depth after the gap
+  is believed, along with any error in it. With a 0 on both sides, the bit is taken to have hardly
+  moved. A first depth of 0 is taken as exact, so give `--in-hole` if the bit starts above the floor.
 - When the hoist picks up from out of the hole, the nearest pipes are counted. The list is believed
   if it puts the bit from 5 m above the floor to `--pipe-tolerance` below it, so an unlisted piece or
   a wrong length within that isn't noticed there. Otherwise the bit is taken to be where it was

@@ -182,6 +182,12 @@ pub fn Tally.in_whole_pipes(self, change: Metres, tolerance: Distance) -> Metres
   @totals[@nearest_count(change, tolerance)] - @listed_length()
 }
 
+// The change to the most pipes that leave the string no longer than this, or else to none.
+pub fn Tally.most_growth_within(self, longest: Metres) -> Metres {
+  most = @totals.find_last_where(total => total + @unlisted + @misfit <= longest) else 0
+  @totals[most] - @listed_length()
+}
+
 // Settles a change in the string's length that's only known to be from `least` to `most`. It's the
 // nearest there to the likeliest that whole pipes would make, if any would.
 pub fn Tally.best_fit(

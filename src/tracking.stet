@@ -165,8 +165,8 @@ fn starting_well(sensors: Sensors, pipes: [Pipe]) -> Well {
   rig = sensors.rig
   first_loaded = sensors.is_loaded.find(true)
   var count = rig.pipes_in_hole else {
-    recorded = sensors.recorded_length(first_loaded else 0) else fail StartError.count_unknown
-    tally.count_for(pipes, recorded)
+    recorded = sensors.next_recorded(first_loaded else 0) else fail StartError.count_unknown
+    tally.count_for(pipes, recorded.string_length)
   }
 
   if count > pipes.size { fail StartError.count_beyond_list }
@@ -183,13 +183,17 @@ fn starting_well(sensors: Sensors, pipes: [Pipe]) -> Well {
   Well(Tally(pipes, count), rig.pipe_tolerance, is_carried, bit, rig.hole_depth)
 }
 
-// The string's length at this reading, by the next depth that's recorded before it could change.
-fn Sensors.recorded_length(self, from: Size) -> Metres? {
+// A recorded depth, and the string's length by it.
+type Recorded { depth: Metres, string_length: Metres }
+
+// The next depth that's recorded from this reading on, before the string's length could change.
+fn Sensors.next_recorded(self, from: Size) -> Recorded? {
   for index in from..@readings.size {
     if @is_loaded[index] != @is_loaded[from] { break }
     if index > from and @rig.has_gap_before(@readings, index) { break }
     depth = @readings[index].recorded_depth else continue
-    return if @is_loaded[index] { depth + @height(index) } else { depth }
+    string_length = if @is_loaded[index] { depth + @height(index) } else { depth }
+    return Recorded { depth, string_length }
   }
 
   none
@@ -199,8 +203,8 @@ type Tracker {
   well: Well,
   // No unbroken records connect this moment with one when the hoist carried the string.
   is_lost: Bool,
-  // How much deeper than the bit the recorded depth was, when the hoist last carried the string.
-  recorder_error: Metres? = none,
+  // The latest depth that was recorded while the hoist carried the string, and where the bit was.
+  last_depths: (Metres, Metres)? = none,
   // How long the gaps since then have lasted, with a stand's time for the slips on either side.
   unseen: Duration = 0s,
   changes: List<PipeChange> = [],
@@ -232,7 +236,7 @@ fn Tracker.advance(edit self, sensors: Sensors, index: Size) {
   if @well.is_carried {
     @is_lost = false
     @unseen = 0s
-    if reading.recorded_depth is some(depth) { @recorder_error = depth - @well.bit }
+    if reading.recorded_depth is some(depth) { @last_depths = (depth, @well.bit) }
   }
 }
 
@@ -297,7 +301,19 @@ const time_for_stand = 1m
 // is used, so an earlier disagreement isn't hidden. A change that no crew could have made is the
 // recorder's own, as when it restarts from 0.
 fn Tracker.unseen_growth(self, sensors: Sensors, index: Size) -> Metres? {
-  growth = (try sensors.recorded_length(index)) - (try @recorder_error) - @well.tally.length()
+  (depth_before, bit_before) = try @last_depths
+  after = try sensors.next_recorded(index)
+
+  // A recorder shows 0 for a bit that's above the floor. That's no error, and no exact depth
+  // either.
+  growth = if depth_before != 0 and after.depth == 0 {
+    @well.tally.most_growth_within(after.string_length + @well.tolerance)
+  } else if depth_before == 0 and bit_before < 0 and after.depth != 0 {
+    after.string_length - @well.tally.length()
+  } else {
+    after.string_length - (depth_before - bit_before) - @well.tally.length()
+  }
+
   if growth.abs() <= fastest_trip * @unseen.seconds() { growth } else { none }
 }
 

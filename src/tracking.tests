@@ -351,7 +351,9 @@ test "gaps since the string was carried allow 0.5 m a second, and 30 m an end in
   gaps: Gaps,
 ) {
   (begins_carried, ends_carried) = (each(false, true), each(false, true))
-  var crew = Crew()
+
+  // From this depth, no change that's tried leads to 0, which has a rule of its own.
+  var crew = Crew { ..Crew(), bit: 105.25, height: 9.75 }
   crew.spend("idle", 20)
   crew.now += 1s * earlier_gap
   crew.spend("idle", 20)
@@ -444,4 +446,42 @@ test "a recorder that stops at 0 brings the count through a gap, with the bit on
   // A single pipe is too light for the test rig's usual empty load.
   track = track_of(crew, Rig { ..test_rig, empty_load: 27.0, pipes_in_hole: before.0 })
   expect track.end().pipes == crew.count and track.end().bit == crew.bit
+}
+
+// The count after a gap of this length, from 3 pipes and then with the hoist at this height. The
+// first pipes add up to 9.60, 19.05 and 28.75 m.
+fn count_across(gap: Duration, bit: Metres, depths: (Metres, Metres), height: Metres) -> Int {
+  var crew = Crew()
+  crew.hang(3, bit)
+  crew.now += gap - 1s
+  crew.height = height
+  crew.spend("idle", 20)
+  for i, edit reading in crew.readings {
+    reading.recorded_depth = if i < 20 { depths.0 } else { depths.1 }
+  }
+
+  track_of(crew, Rig { ..test_rig, pipes_in_hole: 3 }).end().pipes
+}
+
+test "a 0 after a gap counts the most pipes that leave the bit within the tolerance" {
+  expect count_across(10m, 20, (20, 0), 18.05) == 2
+  expect count_across(10m, 20, (20, 0), 18.04) == 1
+  expect count_across(10m, 20, (20, 0), each(8.59, -2)) == 0
+}
+
+test "a 0 on both sides of a gap goes by the hoist's travel" {
+  expect count_across(10m, -6, (0, 0), 34.75) == 3
+  expect count_across(10m, -6, (0, 0), 25.05) == 2
+  expect count_across(10m, 20, (0, 0), 8.75) == 3
+}
+
+test "a 0 before a gap is still the recorder's error if the bit was in the hole" {
+  expect count_across(10m, 20, (0, 2), 6.75) == 3
+}
+
+test "a 0 on one side of a gap doesn't make an impossible change believable" {
+  expect count_across(39s, 20, (20, 0), 16) == 1
+  expect count_across(38s, 20, (20, 0), 16) == 3
+  expect count_across(39s, -6, (0, 40), 7.8) == 5
+  expect count_across(38s, -6, (0, 40), 7.8) == 3
 }
