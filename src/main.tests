@@ -1174,3 +1174,31 @@ test "a depth of 0 for a bit above the floor doesn't spoil the count across a ga
     """
   expect_output(rows, "--in-hole 1 --hole-depth 44", output, six_pipes)
 }
+
+test "a string that bobs is circulating until the real lift begins" with scenarios {
+  bobbing = List.filled_by(61, i => {
+    (height, depth) = if i % 2 == 0 { ("3", "27") } else { ("3.2", "26.8") }
+    "{(i / 6).zero_pad(2)}:{i % 6}0,40,{height},60,2000,{depth}\n"
+  })
+
+  lift = """
+    10:20,40,11,60,2000,19
+    10:30,20,11,0,0,19
+    10:40,20,11,0,0,19
+    10:50,20,1,0,0,19
+    11:00,20,1,0,0,19
+    11:10,40,1,0,0,19
+    11:20,40,1,0,0,19
+    """
+  log = """
+    from,to,duration,activity,bit_from,bit_to,hole
+    2027-01-08 00:00:00,2027-01-08 00:10:00,600,circulating,27.00,27.00,29.00
+    2027-01-08 00:10:00,2027-01-08 00:10:30,30,pulling out,27.00,19.00,29.00
+    2027-01-08 00:10:30,2027-01-08 00:11:10,40,removing pipe,19.00,19.00,29.00
+    2027-01-08 00:11:10,2027-01-08 00:11:20,10,idle,19.00,19.00,29.00
+    2027-01-08 00:11:20,2027-01-09 00:00:00,85720,unknown,19.00,,
+
+    """
+  options = "--in-hole 3 --hole-depth 29 --csv activities"
+  expect_output(bobbing.join("") + lift, options, log, six_pipes)
+}
