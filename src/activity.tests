@@ -291,3 +291,34 @@ test "the sign of the rotation makes no difference" (shift: Shift) {
   for edit reading in crew.readings { reading.rotation = reading.rotation.map(rate => -rate) }
   expect activities_of(crew) == forward
 }
+
+// The string goes to this height above where it began, and waits there.
+data Bob { cm: SlightMove, seconds: Seconds }
+type SlightMove = Int where 0 <= it <= 49
+
+test "slight moves before pumping out are circulating, however often they're repeated" (
+  bobs: List<Bob>,
+  pace: Pace,
+  does_creep_up: Bool,
+) {
+  var crew = Crew { ..Crew(pace), is_pumping: true }
+  for _ in 0..3 {
+    for bob in bobs.first_items(8) + [Bob { cm: 20, seconds: 20 }] {
+      // Steps the same way are only separate moves if the readings show a stop between them.
+      crew.hoist_to(
+        "circulating",
+        Metres.units(bob.cm) + if does_creep_up { crew.height } else { 10 },
+      )
+      crew.spend("circulating", if does_creep_up { max(bob.seconds, 20) } else { bob.seconds })
+    }
+  }
+
+  lifted_at = crew.now
+  crew.hoist_to("pulling out", 29.75)
+  crew.connect(-3)
+  crew.spend("circulating", 20)
+  for i, activity in activities_of(crew) {
+    if crew.readings[i].at < lifted_at - 10s { expect activity == :circulating }
+    if crew.truths[i].doing == "pulling out" { expect activity == :pulling_out }
+  }
+}
