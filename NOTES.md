@@ -37,7 +37,8 @@ Activities
 - Rotation of either sign is turning.
 - Other time with the pumps on is circulating, which includes reaming. The exceptions are a
   connection, time out of the hole, and lifting pipe that's removed within 30 seconds, which is
-  pulling out.
+  pulling out. In deciding that, a move of less than 0.5 m is standing still, however often it's
+  repeated.
 - With the pumps off, a move of 0.5 m or more is pulling out or running in, and the rest is idle.
   With the pumps on or off, travel of 0.1 m or less in 10 seconds isn't a move.
 - Loaded time without a pump flow is unknown.

@@ -423,11 +423,12 @@ fn Signals.absorb(
 fn Signals.mark_pumping_out(self, edit loaded: List<Activity>, empty: [Activity]) {
   claim is_refined(loaded, old loaded)
 
+  strokes = @strokes()
   var leads_to_removal = false
-  for run in reverse runs.of(List.filled_by(loaded.size, i => @movement(i))) {
+  for run in reverse runs.of(strokes) {
     if empty[run.end] is :removing_pipe | :out_of_hole { leads_to_removal = true }
-    movement = @movement(run.first)
-    if movement == :unknown or (movement != :pulling_out and @is_substantial(run)) {
+    stroke = strokes[run.first]
+    if stroke == :other or (stroke == :still and @duration(run) > longest_changeover) {
       leads_to_removal = false
     }
 
@@ -435,6 +436,22 @@ fn Signals.mark_pumping_out(self, edit loaded: List<Activity>, empty: [Activity]
   }
 }
 
-fn Signals.is_substantial(self, run: Run) -> Bool {
-  @travel(run) >= least_travel or @duration(run) > longest_changeover
+type Stroke = lift | still | other
+
+// What the string did after each reading. A slight move, either way, is standing still.
+fn Signals.strokes(self) -> List<Stroke> {
+  moves = List.filled_by(@readings.size - 1, i => @movement(i))
+  var strokes = List<Stroke>()
+  for run in runs.of(moves) {
+    stroke: Stroke = match moves[run.first] {
+      :unknown => :other
+      _ if @travel(run) < least_travel => :still
+      :pulling_out => :lift
+      else => :other
+    }
+
+    strokes.grow_to(run.end, stroke)
+  }
+
+  strokes
 }

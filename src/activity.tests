@@ -322,3 +322,21 @@ test "slight moves before pumping out are circulating, however often they're rep
     if crew.truths[i].doing == "pulling out" { expect activity == :pulling_out }
   }
 }
+
+test "slight moves into the slips don't end a lift, unless they last over 30 s" {
+  var crew = Crew { ..Crew(10), is_pumping: true }
+  crew.hoist_to("pulling out", 30)
+  step: Metres = each(0.4, -0.4)
+  for rise in [-0.4, 0, step] { crew.move_between_readings(rise) }
+  is_long = each(false, true)
+  if is_long { crew.move_between_readings(0) }
+  crew.connect(-3)
+  crew.spend("circulating", 20)
+  expect activities_of(crew)[0] == if is_long { :circulating } else { :pulling_out }
+}
+
+fn Crew.move_between_readings(edit self, rise: Metres) {
+  @spend("circulating", @seconds_per_reading)
+  @height += rise
+  @bit -= rise
+}
