@@ -1202,3 +1202,52 @@ test "a string that bobs is circulating until the real lift begins" with scenari
   options = "--in-hole 3 --hole-depth 29 --csv activities"
   expect_output(bobbing.join("") + lift, options, log, six_pipes)
 }
+
+test "a connection between two spells of drilling is adding pipe" with scenarios {
+  rows = """
+    00:00,40,2,100,2000,28
+    00:30,40,1,100,2000,29
+    01:00,40,3,0,0,27
+    01:30,40,2,0,0,28
+    01:40,20,2,0,0,28
+    02:10,20,2,0,0,28
+    02:40,20,12,0,0,28
+    03:10,20,12,0,0,28
+    03:40,40,12,0,0,28
+    03:50,40,11.4,100,2000,28.6
+    04:20,40,10,100,2000,30
+    """
+  log = """
+    from,to,duration,activity,bit_from,bit_to,hole
+    2027-01-08 00:00:00,2027-01-08 00:00:30,30,drilling,28.00,29.00,29.00
+    2027-01-08 00:00:30,2027-01-08 00:01:00,30,circulating,29.00,27.00,29.00
+    2027-01-08 00:01:00,2027-01-08 00:01:40,40,running in,27.00,28.00,29.00
+    2027-01-08 00:01:40,2027-01-08 00:03:40,120,adding pipe,28.00,28.00,29.00
+    2027-01-08 00:03:40,2027-01-08 00:03:50,10,running in,28.00,28.60,29.00
+    2027-01-08 00:03:50,2027-01-08 00:04:20,30,drilling,28.60,30.00,30.00
+    2027-01-08 00:04:20,2027-01-09 00:00:00,86140,unknown,30.00,,
+
+    """
+  expect_output(rows, "--in-hole 3 --csv activities", log, six_pipes)
+}
+
+test "a lift that frees the slips is part of the trip" with scenarios {
+  rows = """
+    00:00,40,11,0,0,9
+    00:30,40,1,0,0,19
+    00:40,20,1,0,0,19
+    01:10,20,1,0,0,19
+    01:40,20,11,0,0,19
+    02:10,20,11,0,0,19
+    02:20,40,11,0,0,19
+    02:30,40,11.5,0,0,18.5
+    03:00,40,1,0,0,29
+    """
+  log = """
+    from,to,duration,activity,bit_from,bit_to,hole
+    2027-01-08 00:00:00,2027-01-08 00:03:00,180,running in,9.00,29.00,80.00
+    2027-01-08 00:03:00,2027-01-09 00:00:00,86220,unknown,29.00,,
+
+    """
+  expect_output(rows, "--in-hole 2 --hole-depth 80 --csv activities", log, six_pipes)
+}
