@@ -1,6 +1,6 @@
 import ./crew { Crew, Pace, Shift, Twitch, nonsense, rough_shift, test_rig }
 import ./drilling { Drilling }
-import ./units { Distance }
+import ./units { Distance, Metres }
 
 fn day_of(crew: Crew, options: LogOptions = LogOptions {}) -> Day {
   rebuild(records.parse(crew.records_file()), crew.lists(), test_rig, options)
@@ -36,7 +36,7 @@ test "a trip is one line each way, and its connections are still timed" {
   expect day.log.map(span => span.activity.label).join(", ")
     == "unknown, drilling, pulling out, removing pipe, idle, adding pipe, running in, unknown"
   expect day.connections.size == 6
-  expect day_of(crew, LogOptions { shows_each_stand: true }).log.size == 16
+  expect day_of(crew, each_stand).log.size == 16
 }
 
 test "the log's depths keep the rules, whatever the sensors say" (twitches: List<Twitch>) {
@@ -177,4 +177,67 @@ test "entries only ever take drilling away" (seed: u16) {
   }
 
   expect booked.first_run().drilled <= plain.first_run().drilled
+}
+
+type Side = lifting | lowering | pumping_down
+type Stroke = Int where 300 <= it <= 900
+type Nudge = Int where -299 <= it <= 299
+type Nudges = List<Nudge> where it.size <= 3
+
+// A connection, with small moves on each side of it, and a longer one beyond those.
+data Stop {
+  before: (Side, Stroke),
+  to_set_slips: Nudges,
+  is_adding: Bool,
+  to_free_slips: Nudges,
+  after: (Side, Stroke),
+}
+
+fn Stop.work(self, pace: Pace) -> Crew {
+  var crew = Crew { ..Crew(pace), bit: 95, height: 20 }
+  crew.stroke(@before.0, @before.1)
+  crew.nudge(@to_set_slips)
+  crew.connect(if @is_adding { 1 } else { -1 })
+  crew.nudge(@to_free_slips)
+  crew.stroke(@after.0, @after.1)
+  crew.spend("idle", 20)
+  crew
+}
+
+fn Crew.stroke(edit self, side: Side, cm: Stroke) {
+  @is_pumping = side == :pumping_down
+  @hoist_to(side.name, @height + Metres.units(if side == :lifting { cm } else { -cm }))
+  @is_pumping = false
+}
+
+// The waits are long enough to keep each move apart from the next.
+fn Crew.nudge(edit self, moves_cm: Nudges) {
+  @spend("idle", 60)
+  for cm in moves_cm {
+    @hoist_to("working the slips", @height + Metres.units(cm))
+    @spend("idle", 60)
+  }
+}
+
+const each_stand = LogOptions { shows_each_stand: true }
+
+test "a stop is part of a trip just if the bit goes the trip's way beyond its small moves" (
+  stop: Stop,
+  pace: Pace,
+) {
+  (way, trip) = if stop.is_adding {
+    (Side.lowering, "running in")
+  } else {
+    (Side.lifting, "pulling out")
+  }
+
+  // Few of the stops that are drawn are on a trip.
+  before = each(stop.before.0, way)
+  after = each(stop.after.0, way)
+  crew = Stop { ..stop, before: (before, stop.before.1), after: (after, stop.after.1) }.work(pace)
+  if before == way and after == way {
+    expect day_of(crew).story() == trip
+  } else {
+    expect day_of(crew).log == day_of(crew, each_stand).log
+  }
 }
