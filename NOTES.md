@@ -45,8 +45,12 @@ Activities
 - Up to 30 seconds of idling, or 10 of circulating beside drilling, counts as the work next to it.
 - A connection is timed from the first empty reading to the first loaded one. If a gap or either end
   of the records cuts into it, it isn't timed, and is logged as in slips.
-- A trip's connections of up to 10 minutes count as part of the trip, in the log and in the totals,
-  unless `--each-stand` is given.
+- A stop on a trip counts as part of it, in the log and in the totals, unless `--each-stand` is given.
+  A stop is a connection, with the idling and the moves of less than 3 m beside it. It has to last 10
+  minutes or less, and have 3 m or more of the trip's own activity on both sides. Otherwise none of
+  it counts. Running in only takes in adding pipe, and pulling out only removing it.
+- A move there is a line of the `--each-stand` log, joined across rows that lack the pump's flow. Its
+  size is the farthest that the bit goes its way.
 
 Pipe and depth
 - A change that doesn't fit the list is counted as the nearest number of pipes, and listed to be

@@ -181,6 +181,11 @@ These options matter most, and `--help` lists the rest.
   never overrules the hoist.
 - An entry from the driller's book that's too deep is believed, and drilling down to it is logged as
   circulating. No entry can undo a hole that's too deep, since the hole never gets shallower.
+- A move of less than 3 m, either way, is only working the slips. A connection is logged as part of
+  a trip if longer moves go the trip's way on both sides of it, and the stop between them lasts 10
+  minutes or less. So one at either end of a trip, or beside a move that's logged as circulating, is
+  adding or removing pipe. And one between two spells of drilling is still running in, if the string
+  is lowered 3 m or more on each side with the pumps off.
 - Trips can't be counted from readings more than 30 seconds apart, since a whole connection can fit
   between two. So that's the default `--max-gap`, and a longer interval is a gap, which is logged as
   unknown. If more than half of the intervals are gaps, a line on standard error says so.

@@ -31,6 +31,9 @@ const movement_window = 10s
 const least_drilled: Metres = 0.1
 const least_travel: Metres = 0.5
 
+// A move of less than this, either way, is only working the slips, and makes no trip.
+const least_trip_travel: Metres = 3
+
 // Slow drilling doesn't show in every reading, so it may pause for this long and still go on.
 const longest_drilling_pause = 2m
 
@@ -49,9 +52,7 @@ pub fn recognize(readings: [Reading], positions: [Position], rig: Rig) -> List<A
 
   claim marks_connections(result, readings, positions, rig)
 
-  // Drilling is only called slide drilling if the string is known to be still.
-  is_rotating = readings.map(reading => rig.may_be_rotating(reading))
-  day = Signals { readings, positions, is_rotating: rig.without_spikes(readings, is_rotating), rig }
+  day = Signals(readings, positions, rig)
   empty = day.empty_work()
   var loaded = day.loaded_work()
   day.mark_pumping_out(edit loaded, empty)
@@ -99,6 +100,35 @@ pub fn revise(
   List.filled_by(work.size, i => {
     if is_drilling(work[i]) and not is_drilling(earlier[i]) { earlier[i] } else { work[i] }
   })
+}
+
+// The same work, with each move that's too small to make a trip taken for idling.
+pub fn without_small_moves(
+  take work: List<Activity>,
+  readings: [Reading],
+  positions: [Position],
+  rig: Rig,
+) -> List<Activity> {
+  require readings.size == positions.size == work.size + 1
+  proved require records.are_in_order(readings)
+  claim only_drops_moves(result, old work)
+
+  day = Signals(readings, positions, rig)
+  moves = day.whole_moves(work)
+  for run in runs.of(moves) {
+    way = moves[run.first]
+    if way is :pulling_out | :running_in and day.farthest(moves, run) < least_trip_travel {
+      relabel(edit work, run, way, :idle)
+    }
+  }
+
+  work
+}
+
+pub spec fn only_drops_moves(outline: [Activity], work: [Activity]) -> Bool {
+  outline.size == work.size and every i, activity in work {
+    outline[i] == activity or (outline[i] == :idle and activity is :pulling_out | :running_in)
+  }
 }
 
 // The time from this reading to the next is unknown just if it's a gap, or the hoist is loaded and
@@ -186,6 +216,14 @@ spec fn is_loaded_work(activity: Activity) -> Bool {
 }
 
 type Signals { readings: [Reading], positions: [Position], is_rotating: List<Bool>, rig: Rig }
+
+fn Signals.new(readings: [Reading], positions: [Position], rig: Rig) -> Signals {
+  proved require records.are_in_order(readings)
+
+  // Drilling is only called slide drilling if the string is known to be still.
+  is_rotating = readings.map(reading => rig.may_be_rotating(reading))
+  Signals { readings, positions, is_rotating: rig.without_spikes(readings, is_rotating), rig }
+}
 
 fn Signals.is_pumping(self, i: Size) -> Bool? { @rig.is_pumping(@readings[i]) }
 
@@ -388,10 +426,30 @@ fn Signals.new_hole(self, first: Size, last: Size) -> Metres {
 }
 
 // A move is measured whole, across any readings that lack the pump's flow.
+fn Signals.whole_moves(self, work: [Activity]) -> List<Activity> {
+  List.filled_by(work.size, i => if work[i] == :unknown { @movement(i) } else { work[i] })
+}
+
+// The farthest that the bit went this move's way, which may take in a slight move the other way.
+// As in the log, a move out of the slips begins where the bit rested.
+fn Signals.farthest(self, moves: [Activity], run: Run) -> Metres {
+  leaves_slips = moves.get(run.first - 1) is some(:adding_pipe | :removing_pipe | :in_slips)
+    and @positions[run.first - 1].counted_depth is not none
+  path = @positions[run.first - Int(leaves_slips)..=run.end]
+  way = if moves[run.first] == :running_in { 1 } else { -1 }
+  var start = path[0].bit * way, farthest: Metres = 0
+  for position in path {
+    start = min(start, position.bit * way)
+    farthest = max(farthest, position.bit * way - start)
+  }
+
+  farthest
+}
+
 fn Signals.drop_slight_moves(self, edit work: List<Activity>) {
   claim is_refined(work, old work)
 
-  moves = List.filled_by(work.size, i => if work[i] == :unknown { @movement(i) } else { work[i] })
+  moves = @whole_moves(work)
   for run in runs.of(moves) {
     if moves[run.first] is :pulling_out | :running_in and @travel(run) < least_travel {
       relabel(edit work, run, moves[run.first], :idle)

@@ -105,7 +105,11 @@ pub fn rebuild(
 
   connections = connection.find(readings, track.positions, activities, rig)
   proof connection.match_moves(connections, readings, track.positions, rig, track.tally.moves)
-  if not options.shows_each_stand { activities = timeline.fold_trips(readings, activities) }
+  if not options.shows_each_stand {
+    outline = activity.without_small_moves(activities, readings, track.positions, rig)
+    activities = timeline.fold_trips(readings, activities, outline)
+  }
+
   period = timeline.day_of(records, options.day_starts)
   log = timeline.lay_out(period, records, activities)
   Day { records, lists, rig, period, track, log, connections, disagreements, left_out }

@@ -204,8 +204,10 @@ fn Stop.work(self, pace: Pace) -> Crew {
   crew
 }
 
+// It waits first, so that a reading shows where the move begins, and whether the pumps are on.
 fn Crew.stroke(edit self, side: Side, cm: Stroke) {
   @is_pumping = side == :pumping_down
+  @spend("idle", 10)
   @hoist_to(side.name, @height + Metres.units(if side == :lifting { cm } else { -cm }))
   @is_pumping = false
 }
@@ -240,4 +242,45 @@ test "a stop is part of a trip just if the bit goes the trip's way beyond its sm
   } else {
     expect day_of(crew).log == day_of(crew, each_stand).log
   }
+}
+
+test "the 10 minutes of a trip's stop include its small moves" {
+  var crew = Crew()
+  crew.hoist_to("running in", 2)
+  stopped_at = crew.now
+  crew.nudge([-100])
+  crew.connect(1)
+  crew.nudge([50])
+  is_long = each(false, true)
+  crew.spend("idle", (stopped_at + 10m - crew.now).seconds() + Int(is_long))
+  crew.hoist_to("running in", 1)
+  expect day_of(crew).story()
+    == if is_long { day_of(crew, each_stand).story() } else { "running in" }
+}
+
+// Adds a pipe after running in 9 m. The hoist then has these heights, 10 s apart, from 10.6 m.
+fn picking_up(heights: [Metres]) -> Crew {
+  var crew = Crew(10)
+  crew.hoist_to("running in", 1)
+  crew.connect(1)
+  for height in heights {
+    crew.bit += crew.height - height
+    crew.height = height
+    crew.spend("running in", 10)
+  }
+
+  crew
+}
+
+test "a move is measured from the slips, or from the top of a slight lift" {
+  expect day_of(picking_up([9.6, 8.6, 7.6])).story() == "running in"
+  expect day_of(picking_up([9.6, 8.6, 7.61])).story() == "running in, adding pipe, running in"
+  expect day_of(picking_up([10.6, 11, 8])).story() == "running in"
+  expect day_of(picking_up([10.6, 11, 8.01])).story() == "running in, adding pipe, running in"
+}
+
+test "and across a reading that lacks the pump's flow" {
+  var crew = picking_up([10.6, 8.6, 6.6, 4.6])
+  crew.readings[crew.readings.size - 3].pump_flow = none
+  expect day_of(crew).story() == "running in, unknown, running in"
 }

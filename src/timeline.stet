@@ -79,12 +79,17 @@ fn extend(edit spans: List<Span>, next: Span) {
 const longest_trip_stop = 10m
 
 // Makes each trip one activity, as a daily report has it, by counting its connections as part of
-// it.
-pub fn fold_trips(readings: [Reading], take activities: List<Activity>) -> List<Activity> {
+// it. `outline` is the activities without the small moves, which only work the slips.
+pub fn fold_trips(
+  readings: [Reading],
+  take activities: List<Activity>,
+  outline: [Activity],
+) -> List<Activity> {
+  proved require activity.only_drops_moves(outline, activities)
   claim only_folds(result, old activities)
 
-  fold_trip(readings, edit activities, :pulling_out, :removing_pipe)
-  fold_trip(readings, edit activities, :running_in, :adding_pipe)
+  fold_trip(readings, edit activities, outline, :pulling_out, :removing_pipe)
+  fold_trip(readings, edit activities, outline, :running_in, :adding_pipe)
   activities
 }
 
@@ -98,19 +103,21 @@ pub spec fn only_folds(folded: [Activity], activities: [Activity]) -> Bool {
 fn fold_trip(
   readings: [Reading],
   edit activities: List<Activity>,
+  outline: [Activity],
   moving: Activity,
   connecting: Activity,
 ) {
-  proved require moving is :pulling_out | :running_in
+  proved require moving is :pulling_out | :running_in, activities.size == outline.size
+  proved require every i, activity in activities { activity != :unknown or outline[i] == activity }
   claim only_folds(activities, old activities)
 
   is_stopped =
-    activities.map(activity => activity is :idle | :in_slips | :adding_pipe | :removing_pipe)
+    outline.map(activity => activity is :idle | :in_slips | :adding_pipe | :removing_pipe)
   for stop in runs.of(is_stopped) {
-    work = activities[stop.first..stop.end]
+    work = outline[stop.first..stop.end]
     is_routine = is_stopped[stop.first]
-      and activities.get(stop.first - 1) == moving
-      and activities.get(stop.end) == moving
+      and outline.get(stop.first - 1) == moving
+      and outline.get(stop.end) == moving
       and work.has(connecting)
       and work.all(activity => activity == connecting or activity is :idle | :in_slips)
       and readings[stop.end].at - readings[stop.first].at <= longest_trip_stop

@@ -34,7 +34,8 @@ test "the day may start at another hour" {
 
 fn folded(stop: Activity, until: Str) -> Activity {
   readings = records_at(["08 06:00", "08 06:01", until, "08 07:00"]).readings
-  fold_trips(readings, [:pulling_out, stop, :pulling_out])[1]
+  work: List<Activity> = [:pulling_out, stop, :pulling_out]
+  fold_trips(readings, work, work)[1]
 }
 
 test "a trip takes in its routine connections, and nothing else" {
