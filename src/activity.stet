@@ -504,6 +504,7 @@ fn Signals.strokes(self) -> List<Stroke> {
     stroke: Stroke = match moves[run.first] {
       :unknown => :other
       _ if @travel(run) < least_travel => :still
+      :idle if @duration(run) > longest_changeover => :still  // Creeping adds up to no move.
       :pulling_out => :lift
       else => :other
     }

@@ -301,7 +301,16 @@ test "slight moves before pumping out are circulating, however often they're rep
   pace: Pace,
   does_creep_up: Bool,
 ) {
+  check_bobs(bobs, pace, does_creep_up)
+}
+
+test "even if the string has crept up by 0.5 m in steps too slight to show as moves" {
+  check_bobs([Bob { cm: 1, seconds: 20 }] + List.filled(7, Bob { cm: 7, seconds: 20 }), 1, true)
+}
+
+fn check_bobs(bobs: List<Bob>, pace: Pace, does_creep_up: Bool) {
   var crew = Crew { ..Crew(pace), is_pumping: true }
+  crew.spend("circulating", 10)
   for _ in 0..3 {
     for bob in bobs.first_items(8) + [Bob { cm: 20, seconds: 20 }] {
       // Steps the same way are only separate moves if the readings show a stop between them.
