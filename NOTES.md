@@ -21,6 +21,8 @@
 8. The hole that an entry adds never makes any time drilling, and is never counted in `drilled`,
    `slid` or `rate`.
 9. A height or a hook load that's ruled out gives the same report as a blank.
+10. Counting a stop as part of a trip changes no depth, count or connection, and hides no drilling,
+    circulating or unknown time.
 
 ## Other rules
 Time

@@ -284,3 +284,30 @@ test "and across a reading that lacks the pump's flow" {
   crew.readings[crew.readings.size - 3].pump_flow = none
   expect day_of(crew).story() == "running in, unknown, running in"
 }
+
+fn Day.work_apart_from_trips(self) -> List<Span> {
+  @log.filter(
+    span => span.activity is :drilling | :sliding | :circulating | :unknown | :out_of_hole
+  )
+}
+
+test "a trip's stops change no depth, count or connection, and hide no other work" (
+  stop: Stop,
+  pace: Pace,
+  flows: List<(u8, Bool)>,
+) {
+  way: Side = if stop.is_adding { :lowering } else { :lifting }
+  var crew = Stop { ..stop, before: (way, stop.before.1), after: (way, stop.after.1) }.work(pace)
+  for (place, is_blank) in flows.first_items(3) {
+    crew.readings[Int(place) * crew.readings.size / 256].pump_flow = if is_blank {
+      none
+    } else {
+      2000.0
+    }
+  }
+
+  (folded, plain) = (day_of(crew), day_of(crew, each_stand))
+  expect folded.work_apart_from_trips() == plain.work_apart_from_trips()
+  expect folded.track.positions == plain.track.positions and folded.connections == plain.connections
+  expect folded.first_run() == plain.first_run()
+}

@@ -93,11 +93,17 @@ pub fn fold_trips(
   activities
 }
 
-// Each is the same, or was known and has become part of a trip.
+// Each is the same, or has become part of a trip. That hides no drilling, circulating, unknown time
+// or time out of the hole.
 pub spec fn only_folds(folded: [Activity], activities: [Activity]) -> Bool {
   folded.size == activities.size and every i, activity in activities {
-    folded[i] == activity or (activity != :unknown and folded[i] is :pulling_out | :running_in)
+    folded[i] == activity
+      or (not is_never_hidden(activity) and folded[i] is :pulling_out | :running_in)
   }
+}
+
+pub spec fn is_never_hidden(activity: Activity) -> Bool {
+  activity is :drilling | :sliding | :circulating | :unknown | :out_of_hole
 }
 
 fn fold_trip(
@@ -108,7 +114,10 @@ fn fold_trip(
   connecting: Activity,
 ) {
   proved require moving is :pulling_out | :running_in, activities.size == outline.size
-  proved require every i, activity in activities { activity != :unknown or outline[i] == activity }
+  proved require every i, activity in activities {
+    not is_never_hidden(activity) or outline[i] == activity
+  }
+
   claim only_folds(activities, old activities)
 
   is_stopped =
