@@ -1251,3 +1251,14 @@ test "a lift that frees the slips is part of the trip" with scenarios {
     """
   expect_output(rows, "--in-hole 2 --hole-depth 80 --csv activities", log, six_pipes)
 }
+
+const no_depth_checked =
+  "rigday: no depth was checked, since no reading has both a recorded and a " + "counted one\n"
+
+test "an empty table of disagreements doesn't pass for a clean check" with scenarios {
+  stdout = "from,to,recorded,counted,in_hole,largest\n"
+  with_tool(() => {
+    expect rigday_on("00:00,40,2,0,0,\n00:10,40,2,0,0,", "--in-hole 3 --csv disagreements")
+      == CommandResult { exit_code: 0, stdout, stderr: no_depth_checked }
+  })
+}
