@@ -1262,3 +1262,23 @@ test "an empty table of disagreements doesn't pass for a clean check" with scena
       == CommandResult { exit_code: 0, stdout, stderr: no_depth_checked }
   })
 }
+
+test "--csv disagreements warns just when the summary says that no depth was checked" (
+  readings: List<(Bool, Bool)>,
+) with scenarios {
+  var rows = "00:00,20,2,0,0,\n"
+  for i, (is_loaded, has_depth) in readings.first_items(5) {
+    rows.add(
+      "00:{i + 1}0,{if is_loaded { 40 } else { 20 }},2,0,0,{if has_depth { "28" } else { "" }}\n"
+    )
+  }
+
+  with_tool(() => {
+    whole = rigday_on(rows, "--in-hole 3")
+    is_unchecked = whole.stdout.contains("Depth checked  at 0 of")
+    result = rigday_on(rows, "--in-hole 3 --csv disagreements")
+    expect result.exit_code == 0
+      and result.stderr == if is_unchecked { no_depth_checked } else { "" }
+    expect whole.stderr == "" and rigday_on(rows, "--in-hole 3 --csv totals").stderr == ""
+  })
+}
