@@ -67,6 +67,7 @@ none
 
 `--csv TABLE` prints one table for a spreadsheet: `activities`, `totals`, `runs`, `connections`,
 `disagreements`, `doubts` (the pipe changes to check) or `pipes` (when each pipe entered and left).
+If no reading's depth could be checked, `disagreements` also says so on standard error.
 
     tmp/main example/day.csv example/pipes.csv --empty-load 27 --csv pipes
 

@@ -5,6 +5,7 @@ import system
 import time
 import ./book { Entry }
 import ./day { Day, LogOptions }
+import ./depth_check
 import ./pipe_list { PipeList }
 import ./records { Reading }
 import ./report { Section }
@@ -118,6 +119,15 @@ fn warn_of_unused_entries(rebuilt: Day) {
   }
 }
 
+// The whole report says this itself, but a table with only its header reads as a clean check.
+fn warn_if_unchecked(rebuilt: Day) {
+  if depth_check.count_checked(rebuilt.records.readings, rebuilt.track.positions) == 0 {
+    io.print_error(
+      "rigday: no depth was checked, since no reading has both a recorded and a counted one"
+    )
+  }
+}
+
 fn run(options: Options) {
   lists = options.pipes.map(file => {
     PipeList { name: file.text(), pipes: load(file.path(), file.text(), pipe_list.parse) }
@@ -136,6 +146,7 @@ fn run(options: Options) {
   warn_if_mostly_gaps(rebuilt.records.readings, rebuilt.rig)
   warn_of_unused_lists(rebuilt)
   warn_of_unused_entries(rebuilt)
+  if options.csv == :disagreements { warn_if_unchecked(rebuilt) }
   output = if options.csv is some(section) {
     report.as_csv(rebuilt, section)
   } else {
