@@ -1282,3 +1282,13 @@ test "--csv disagreements warns just when the summary says that no depth was che
     expect whole.stderr == "" and rigday_on(rows, "--in-hole 3 --csv totals").stderr == ""
   })
 }
+
+const all_out_of_reach = "day: line 1: no row is left, and --floor-height ruled out a hoist_height "
+  + "that's more than 100 m from it"
+
+test "a refusal names --floor-height if that left no row" with scenarios {
+  with_tool(() => {
+    expect rigday_on("00:00,40,2,0,0,28\n00:10,40,2,0,0,28", "--floor-height 500")
+      == refusal(1, all_out_of_reach)
+  })
+}
