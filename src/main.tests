@@ -1292,3 +1292,27 @@ test "a refusal names --floor-height if that left no row" with scenarios {
       == refusal(1, all_out_of_reach)
   })
 }
+
+table Cell  | load: Str | height: Str {
+  good      | "40"      | "2"
+  blank     | ""        | ""
+  null      | "-999.25" | "-999.25"
+  ruled_out | "0"       | "100.01"
+  absurd    | "-1e12"   | "1e12"
+}
+
+test "if no row is left, the refusal names just the options that ruled out a value" (
+  cells: List<(Cell, Cell)>,
+) with scenarios {
+  spoiled = cells.filter(row => row != (:good, :good))
+  rows = spoiled.map(row => "00:00,{row.0.load},{row.1.height},0,0,28\n").join("")
+  with_tool(() => {
+    result = rigday_on(rows, "")
+    expect result.exit_code == 1 and result.stdout == ""
+    by_load = spoiled.any(row => row.0 is :ruled_out | :absurd)
+    by_height = spoiled.any(row => row.1 is :ruled_out | :absurd)
+    expect result.stderr.contains("--min-load") == by_load
+    expect result.stderr.contains("--floor-height") == by_height
+    expect result.stderr.contains("no row has both") == not (by_load or by_height)
+  })
+}
