@@ -29,7 +29,9 @@ Time
 - The period is the 24 hours in which the records begin, extended to the last reading if that's later.
 - Times are shown at the first row's offset from UTC. Either every row has an offset, or none does.
 - A row without a hook load or a hoist height is skipped, and counted in the summary. Any other row
-  that repeats a time or goes back in time is refused.
+  that repeats a time or goes back in time is refused, even if its height leaps.
+- Records with no row left are refused. The message names `--min-load` and `--floor-height` if they
+  ruled out a value in any row, even by default.
 - The report rounds durations to the second. CSV gives them in seconds, with any fraction.
 
 Activities

@@ -324,7 +324,9 @@ test "a height more than 100 m from the floor is the same as a blank, in any row
 
   options = "--in-hole 3 --floor-height {floor}"
   with_tool(() => {
-    expect rigday_on(rows, options) == rigday_on(with_blanks, options)
+    is_none_left = 0 < skipped == rows.lines().size
+    expect rigday_on(rows, options)
+      == if is_none_left { refusal(1, all_out_of_reach) } else { rigday_on(with_blanks, options) }
 
     // These heights leap about, which would have more rows skipped.
     result = rigday_on(rows, "{options} --max-spike 0s")

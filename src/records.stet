@@ -45,8 +45,9 @@ pub fn parse(text: Str, rig: Rig = usual) -> Records {
   claim if succeeds { hoist.has_no_glitch(result.readings, rig) }
 
   var readings = List<Reading>(), skipped_rows = 0, clock = RigClock.unset
+  var ruled_out = RuledOut {}
   sheet.each_row(text, columns, row => {
-    reading = read_row(row, clock.time_of(row), rig) else {
+    reading = read_row(row, clock.time_of(row), rig, edit ruled_out) else {
       skipped_rows += 1
       return
     }
@@ -59,16 +60,33 @@ pub fn parse(text: Str, rig: Rig = usual) -> Records {
   })
 
   if readings.is_empty() {
-    fail BadInput { line: 1, problem: "no row has both a hook_load and a hoist_height" }
+    fail BadInput { line: 1, problem: ruled_out.why_no_row_is_left() }
   }
 
   steady = hoist.without_glitches(readings, rig)
   Records { readings: steady, skipped_rows: skipped_rows + readings.size - steady.size }
 }
 
-fn read_row(row: Row, at: Moment, rig: Rig) -> Reading? {
-  hook_load = read_load(row, rig.min_load)
-  hoist_height = read_height(row, rig.floor_height)
+// Whether an option has ruled out a value that was recorded.
+type RuledOut { load: Bool = false, height: Bool = false }
+
+fn RuledOut.why_no_row_is_left(self) -> Text {
+  if not @load and not @height { return "no row has both a hook_load and a hoist_height" }
+  var why = "no row is left"
+  if @load {
+    why.add(", and --min-load ruled out a hook_load that's at or below it")
+  }
+
+  if @height {
+    why.add(", and --floor-height ruled out a hoist_height that's more than 100 m from it")
+  }
+
+  why
+}
+
+fn read_row(row: Row, at: Moment, rig: Rig, edit ruled_out: RuledOut) -> Reading? {
+  hook_load = read_load(row, rig.min_load, edit ruled_out)
+  hoist_height = read_height(row, rig.floor_height, edit ruled_out)
   rotation = row.number("rotation")
   pump_flow = row.number("pump_flow")
   recorded_depth = row.metres("bit_depth")
@@ -83,18 +101,25 @@ fn read_row(row: Row, at: Moment, rig: Rig) -> Reading? {
 }
 
 // A sensor that drops out may read 0 or less, which would look like an empty hoist.
-fn read_load(row: Row, min_load: F64) -> F64? {
+fn read_load(row: Row, min_load: F64, edit ruled_out: RuledOut) -> F64? {
   load = try row.number("hook_load")
-  if load > min_load { load } else { none }
+  if load > min_load { return load }
+  ruled_out.load = true
+  none
 }
 
 // No hoist gets farther than this from the rig floor.
 const hoist_reach: Metres = 100
 
 // A height beyond the hoist's reach, such as -9999, is a missing value.
-fn read_height(row: Row, floor_height: Metres) -> Metres? {
-  height = try units.to_metres(try row.number("hoist_height"))
-  if apart(height, floor_height) <= hoist_reach { height } else { none }
+fn read_height(row: Row, floor_height: Metres, edit ruled_out: RuledOut) -> Metres? {
+  number = try row.number("hoist_height")
+  if units.to_metres(number) is some(height) and apart(height, floor_height) <= hoist_reach {
+    return height
+  }
+
+  ruled_out.height = true
+  none
 }
 
 // A time on the rig's clock, as the CSV tables print it.
