@@ -37,6 +37,17 @@ table disagreements
 period=$(sed 1d disagreements | tr -d '"' | cut -d, -f1,2)
 test "$period" = '2027-01-08 12:00:00,2027-01-09 00:00:00'
 
+# Of every ten rows, one has a leap in height and another a hook load of 0.
+spoil() {
+  awk -F, -v OFS=, -v height="$1" -v load="$2" '
+    NR % 10 == 4 { $3 = height }
+    NR % 10 == 8 { $2 = load }
+    { print }' day.csv | "$PROGRAM" - pipes.csv --empty-load 30
+}
+spoil 80 0 > faulty
+spoil '' '' | cmp - faulty
+grep -q ' 691201 used, 172800 skipped$' faulty
+
 # The driller's book has an entry for every 10 seconds, latest first, and is always ahead of the bit.
 awk 'BEGIN {
   for (t = 86390; t >= 0; t -= 10)
