@@ -230,9 +230,9 @@ and not the recorder's mistake. REVIEWS.md has such cases.
   has been.
 - No hook load at or below `--min-load` is used, and no height that's more than 100 m from the floor
   (`records.parse`). That the others are kept, and that the skipped rows are counted, is only tested.
-- Any other height is only ruled out within `--max-spike` of an impossible leap, and the readings
-  that are left are unchanged (`hoist.without_glitches`). Among them, no leap has one the other way
-  that soon after it. That the report is then the same as with blanks is only tested.
+- Of the rows that pass those checks, one is only left out within `--max-spike` of an impossible
+  leap, and the rest are unchanged (`hoist.without_glitches`). Among them, no leap has one the other
+  way that soon after it. That the report is then the same as with blanks is only tested.
 
 **The pipe**
 - All the pipe in the hole comes from one list, and enters in that list's order. A pipe only leaves
@@ -295,5 +295,6 @@ prove safe are checked at run time, and the proofs are about the runs that finis
 The tests compare the rebuilt day with what a simulated crew really did. Its hook load is noisy,
 grows with the string, drops with weight on the bit, and takes up to 12 seconds to pass to the
 slips. Other tests have it work between two readings, change the bit or the whole string, add short
-subs, drill at a light load, lose values and lose minutes of its records. They also run a whole day of
-ten readings a second. It hasn't been tried on a real rig's records.
+subs, drill at a light load, bob the string, ease it in and out of the slips, lose values and lose
+minutes of its records. Its height may leap, its hook load drop out and its recorder stop at 0. They
+also run a whole day of ten readings a second. It hasn't been tried on a real rig's records.
