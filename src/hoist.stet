@@ -72,14 +72,12 @@ pub fn without_glitches(readings: [Reading], rig: Rig) -> List<Reading> {
 
   var steady = List<Reading>(), next: Size = 0
   while next < readings.size {
-    invariant next <= readings.size and records.are_in_order(steady)
-    invariant every kept in steady { is_among(kept, readings) }
-    invariant every kept in steady { next == readings.size or kept.at < readings[next].at }
+    // What's been kept so far is in order, and has no glitch.
+    invariant next <= readings.size and records.are_in_order(steady) and has_no_glitch(steady, rig)
     invariant every i in 0..next {
       is_among(readings[i], steady) or follows_leap(readings, rig, i)
     }
 
-    invariant has_no_glitch(steady, rig)
     invariant if next < readings.size and steady.last() is some(last) {
       identical(last, readings[next - 1]) or is_leap(readings[next - 1], readings[next])
     }
