@@ -1,10 +1,5 @@
 # Notes
 
-## Open questions
-- Should a day that starts with a recorded depth of 0, and no `--in-hole`, count the most pipes that
-  leave the bit at the surface, as a 0 after a gap does? Only gaps were asked for, so it still counts
-  the nearest. A bit that hangs more than half a pipe above the floor then starts a pipe wrong.
-
 ## Rules that must always hold
 1. Every moment of the day is in exactly one activity, and time that the records don't explain is
    labeled unknown.
