@@ -1,7 +1,8 @@
 // Times each connection.
 part proofs/connection
 
-import ./activity { Activity, connection_work, is_connection }
+import ./activity { Activity }
+import ./activity_rules { connection_work, is_connection }
 import ./records { Reading }
 import ./rig { Rig }
 import ./runs { Run }
@@ -21,7 +22,7 @@ pub fn find(
 ) -> List<Connection> {
   proved require records.are_in_order(readings)
   proved require readings.size == positions.size == activities.size + 1
-  proved require activity.marks_connections(activities, readings, positions, rig)
+  proved require activity_rules.marks_connections(activities, readings, positions, rig)
   claim are_all(result, readings, positions, rig)
 
   var found = List<Connection>()

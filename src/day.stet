@@ -3,11 +3,13 @@ part proofs/day
 
 import time
 import ./activity { Activity }
+import ./activity_rules
 import ./book { Entry, LeftOut }
 import ./connection { Connection }
 import ./depth_check { Disagreement }
 import ./hoist
 import ./pipe_list { PipeList }
+import ./recognition
 import ./records { Reading, Records }
 import ./rig { Rig }
 import ./timeline { Period, Span }
@@ -87,26 +89,26 @@ pub fn rebuild(
       and result.disagreements
         == depth_check.find(result.records.readings, plain.positions, rig.depth_tolerance)
       and result.drills_only_during(
-        activity.recognize(result.records.readings, plain.positions, rig)
+        recognition.recognize(result.records.readings, plain.positions, rig)
       )
   }
 
   readings = records.readings[..]
   var track = tracking.follow(readings, lists, rig)
   disagreements = depth_check.find(readings, track.positions, rig.depth_tolerance)
-  var activities = activity.recognize(readings, track.positions, rig)
+  var activities = recognition.recognize(readings, track.positions, rig)
   spec unbooked = track
   left_out = book.apply(entries, readings, edit track.positions)
   proof book_keeps_rules(readings, lists, rig, unbooked, track)
   proof book_keeps_connections(activities, readings, rig, unbooked.positions, track.positions)
   if entries.size > 0 {
-    activities = activity.revise(activities, readings, track.positions, rig)
+    activities = recognition.revise(activities, readings, track.positions, rig)
   }
 
   connections = connection.find(readings, track.positions, activities, rig)
   proof connection.match_moves(connections, readings, track.positions, rig, track.tally.moves)
   if not options.shows_each_stand {
-    outline = activity.without_small_moves(activities, readings, track.positions, rig)
+    outline = recognition.without_small_moves(activities, readings, track.positions, rig)
     activities = timeline.fold_trips(readings, activities, outline)
   }
 
@@ -131,7 +133,7 @@ pub spec fn Day.logs_what_it_knows(self) -> Bool {
   every i in 0..readings.size - 1 {
     every span in @log {
       if max(span.from, readings[i].at) < min(span.to, readings[i + 1].at) {
-        activity.fits_records(span.activity, readings, @track.positions, @rig, i)
+        activity_rules.fits_records(span.activity, readings, @track.positions, @rig, i)
       }
     }
   }

@@ -1,6 +1,7 @@
 // Lays the activities out over the whole day.
 import time
 import ./activity { Activity }
+import ./recognition
 import ./records { Reading, Records }
 import ./runs
 
@@ -85,7 +86,7 @@ pub fn fold_trips(
   take activities: List<Activity>,
   outline: [Activity],
 ) -> List<Activity> {
-  proved require activity.only_drops_moves(outline, activities)
+  proved require recognition.only_drops_moves(outline, activities)
   claim only_folds(result, old activities)
 
   fold_trip(readings, edit activities, outline, :pulling_out, :removing_pipe)

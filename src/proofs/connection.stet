@@ -9,7 +9,7 @@ proof fn is_whole(
   run: Run,
 ) {
   require readings.size == positions.size == activities.size + 1, run.end <= activities.size
-  require activity.marks_connections(activities, readings, positions, rig)
+  require activity_rules.marks_connections(activities, readings, positions, rig)
   require every i, work in activities {
     not positions[i].is_carried or work is not :adding_pipe | :removing_pipe
   }

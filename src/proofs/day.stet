@@ -31,7 +31,7 @@ proof fn depths_keep_rules(day: Day, first: Int, last: Int, start: Depths, end: 
     }
   } by {
     prove every i in first..last {
-      activity.fits_records(span.activity, readings, positions, day.rig, i)
+      activity_rules.fits_records(span.activity, readings, positions, day.rig, i)
     }
 
     track_rules.bit_rests(readings, day.rig, positions, first, last - 1)
@@ -64,7 +64,7 @@ proof fn book_keeps_connections(
   plain: [Position],
   positions: [Position],
 ) {
-  require activity.marks_connections(work, readings, plain, rig)
+  require activity_rules.marks_connections(work, readings, plain, rig)
   require book.changes_only_the_hole(positions, plain)
-  claim activity.marks_connections(work, readings, positions, rig)
+  claim activity_rules.marks_connections(work, readings, positions, rig)
 }

@@ -1,7 +1,7 @@
-part of activity
+part of activity_rules
 
 // A connection that ends within a whole spell, loaded or empty, is that spell.
-proof fn is_one_spell(readings: [Reading], positions: [Position], rig: Rig, spell: Run) {
+pub proof fn is_one_spell(readings: [Reading], positions: [Position], rig: Rig, spell: Run) {
   require spell.end <= positions.size
 
   spec is_carried = positions[spell.first].is_carried
