@@ -6,6 +6,7 @@ import ./activity { Activity }
 import ./records { Reading }
 import ./rig { Rig }
 import ./runs { Run }
+import ./signals { Signals }
 import ./track_rules
 import ./tracking { Position }
 
@@ -91,4 +92,13 @@ pub spec fn is_refined(work: [Activity], earlier: [Activity]) -> Bool {
 
 pub spec fn is_loaded_work(activity: Activity) -> Bool {
   activity != :unknown and not activity.is_hoist_empty
+}
+
+// What `fits_records` asks of an empty hoist's work, if no gap follows the reading.
+pub spec fn fits_empty_hoist(activity: Activity, signals: Signals, index: Int) -> Bool {
+  0 <= index < min(signals.readings.size, signals.positions.size)
+    and (activity.is_hoist_empty or activity == :circulating)
+    and if activity == :out_of_hole and signals.positions[index].counted_depth is none {
+      (signals.readings[index].recorded_depth else 0) <= signals.rig.pipe_tolerance
+    }
 }

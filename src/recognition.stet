@@ -1,16 +1,14 @@
 // Recognizes what the rig was doing between each reading and the next.
 import ./activity { Activity, is_drilling, relabel }
-import ./activity_rules {
-  connection_work, fits_records, is_connection, is_loaded_work, is_refined, marks_connections,
-}
+import ./activity_rules { fits_records, is_loaded_work, is_refined, marks_connections }
 import ./drilling_spells
+import ./empty_hoist
 import ./records { Reading }
 import ./rig { Rig }
 import ./runs { Run }
 import ./signals { Signals }
 import ./tracking { Position }
 import ./units { Metres, apart }
-import ./well { is_at_surface }
 
 // The string is still unless it goes farther than `wobble` in `movement_window`.
 const wobble: Metres = 0.1
@@ -38,25 +36,16 @@ pub fn recognize(readings: [Reading], positions: [Position], rig: Rig) -> List<A
   claim marks_connections(result, readings, positions, rig)
 
   signals = Signals { readings, positions, rig }
-  empty = empty_work(signals)
+  empty = empty_hoist.work(signals)
   var loaded = loaded_work(signals)
   mark_pumping_out(signals, edit loaded, empty)
-  is_back_in_hole = back_in_hole(signals)
   List.filled_by(readings.size - 1, i => {
-    work: Activity = if empty[i] == :out_of_hole and is_back_in_hole[i] {
-      :in_slips
-    } else {
-      empty[i]
-    }
-
     if rig.has_gap_before(readings, i + 1) {
       :unknown
     } else if positions[i].is_carried {
       loaded[i]
-    } else if work == :in_slips and signals.is_pumping(i) == true {
-      :circulating
     } else {
-      work
+      empty[i]
     }
   })
 }
@@ -114,80 +103,6 @@ pub spec fn only_drops_moves(outline: [Activity], work: [Activity]) -> Bool {
   outline.size == work.size and every i, activity in work {
     outline[i] == activity or (outline[i] == :idle and activity is :pulling_out | :running_in)
   }
-}
-
-// What the empty hoist was doing after each reading, and :unknown where it was loaded.
-fn empty_work(signals: Signals) -> List<Activity> {
-  claim result.size == signals.positions.size
-  claim every i, activity in result { signals.positions[i].is_carried or activity.is_hoist_empty }
-  claim marks_connections(result, signals.readings, signals.positions, signals.rig)
-
-  var work = List<Activity>()
-  spells = runs.of(signals.positions.map(position => position.is_carried))
-  for done, run in spells {
-    invariant work.size == if done == 0 { 0 } else { spells[done - 1].end }
-    invariant every i, activity in work {
-      signals.positions[i].is_carried or activity.is_hoist_empty
-    }
-
-    invariant marks_connections(work, signals.readings, signals.positions, signals.rig)
-
-    proof activity_rules.is_one_spell(signals.readings, signals.positions, signals.rig, run)
-    activity: Activity = if signals.positions[run.first].is_carried {
-      :unknown
-    } else {
-      slips_work(signals, run)
-    }
-
-    work.grow_to(run.end, activity)
-  }
-
-  work
-}
-
-// A spell with the hoist empty is a connection if it's recorded whole, and changes the string.
-fn slips_work(signals: Signals, spell: Run) -> Activity {
-  proved require spell.end <= signals.positions.size
-  proved require every i in spell.first..spell.end { not signals.positions[i].is_carried }
-  proved require spell.first == 0 or signals.positions[spell.first - 1].is_carried
-  proved require spell.end == signals.positions.size or signals.positions[spell.end].is_carried
-  claim if is_connection(signals.readings, signals.positions, signals.rig, spell.first, spell.end) {
-    result == connection_work(signals.positions[spell.first], signals.positions[spell.end])
-  } else {
-    result is :in_slips | :out_of_hole
-  }
-
-  if signals.positions[spell.first].string_length == 0 { return :out_of_hole }
-  if spell.first == 0 or spell.end == signals.positions.size { return :in_slips }
-  for index in spell.first..=spell.end {
-    if signals.rig.has_gap_before(signals.readings, index) { return :in_slips }
-  }
-
-  growth = signals.positions[spell.end].string_length - signals.positions[spell.first].string_length
-  if growth > 0 { :adding_pipe } else if growth < 0 { :removing_pipe } else { :in_slips }
-}
-
-// Whether a gap has made the count stale, and the latest depth since then has the bit in the hole.
-fn back_in_hole(signals: Signals) -> List<Bool> {
-  proved require signals.readings.size == signals.positions.size
-  claim result.size == signals.positions.size and every i, position in signals.positions {
-    result[i]
-      or position.counted_depth is not none
-      or (signals.readings[i].recorded_depth else 0) <= signals.rig.pipe_tolerance
-  }
-
-  var is_back = List<Bool>()
-  for i, position in signals.positions {
-    if position.counted_depth is not none {
-      is_back.push(false)
-    } else if signals.readings[i].recorded_depth is some(depth) {
-      is_back.push(not is_at_surface(depth, signals.rig.pipe_tolerance))
-    } else {
-      is_back.push(is_back.last() == true)
-    }
-  }
-
-  is_back
 }
 
 // What the loaded hoist was doing after each reading, and :unknown where it was empty.
