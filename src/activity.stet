@@ -15,6 +15,9 @@ pub table Activity | label: Str       | is_hoist_empty: Bool {
   unknown          | "unknown"        | false
 }
 
+// The seconds between one job and the next aren't worth a line of their own.
+pub const longest_changeover = 30s
+
 pub fn is_drilling(activity: Activity) -> Bool { activity is :drilling | :sliding }
 
 // Within the run, puts `to` in place of each `from`.

@@ -1,7 +1,7 @@
 // Finds the drilling and the slide drilling, in the time when the pumps are on.
 import ./activity { Activity, is_drilling, relabel }
 import ./activity_rules { is_refined }
-import ./recognition { least_travel }
+import ./moves { least_travel }
 import ./records
 import ./runs { Run }
 import ./signals { Signals }

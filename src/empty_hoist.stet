@@ -6,7 +6,7 @@ import ./signals { Signals }
 import ./well { is_at_surface }
 
 // The work after each reading, and :unknown where the hoist was loaded.
-pub fn work(signals: Signals) -> List<Activity> {
+pub fn recognize(signals: Signals) -> List<Activity> {
   proved require signals.readings.size == signals.positions.size
   claim result.size == signals.positions.size
   claim every i, activity in result {
@@ -16,27 +16,27 @@ pub fn work(signals: Signals) -> List<Activity> {
   claim marks_connections(result, signals.readings, signals.positions, signals.rig)
 
   positions = signals.positions
-  var found = List<Activity>()
+  var work = List<Activity>()
   spells = runs.of(positions.map(position => position.is_carried))
   for done, spell in spells {
-    invariant found.size == if done == 0 { 0 } else { spells[done - 1].end }
-    invariant every i, activity in found {
+    invariant work.size == if done == 0 { 0 } else { spells[done - 1].end }
+    invariant every i, activity in work {
       positions[i].is_carried or fits_empty_hoist(activity, signals, i)
     }
 
-    invariant marks_connections(found, signals.readings, positions, signals.rig)
+    invariant marks_connections(work, signals.readings, positions, signals.rig)
 
     proof activity_rules.is_one_spell(signals.readings, positions, signals.rig, spell)
     if positions[spell.first].is_carried {
-      found.grow_to(spell.end, :unknown)
+      work.grow_to(spell.end, :unknown)
     } else if as_connection(signals, spell) is some(connecting) {
-      found.grow_to(spell.end, connecting)
+      work.grow_to(spell.end, connecting)
     } else {
-      found.append(waiting(signals, spell))
+      work.append(waiting(signals, spell))
     }
   }
 
-  found
+  work
 }
 
 // A spell with the hoist empty is a connection if it's recorded whole, and changes the string.
@@ -72,7 +72,7 @@ fn waiting(signals: Signals, spell: Run) -> List<Activity> {
   }
 
   began_out_of_hole = signals.positions[spell.first].string_length == 0
-  var found = List<Activity>(), is_back_in_hole = false
+  var work = List<Activity>(), is_back_in_hole = false
   for i in spell.first..spell.end {
     // The string may have gone back in during a gap. Until it's counted again, only the latest
     // recorded depth can show that.
@@ -82,11 +82,11 @@ fn waiting(signals: Signals, spell: Run) -> List<Activity> {
     }
 
     if began_out_of_hole and not is_back_in_hole {
-      found.push(:out_of_hole)
+      work.push(:out_of_hole)
     } else {
-      found.push(if signals.is_pumping(i) == true { :circulating } else { :in_slips })
+      work.push(if signals.is_pumping(i) == true { :circulating } else { :in_slips })
     }
   }
 
-  found
+  work
 }

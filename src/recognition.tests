@@ -1,4 +1,5 @@
 import ./crew { Crew, Hook, Pace, Shift, Stands, rough_shift, test_rig }
+import ./units { Metres }
 
 fn activities_of(crew: Crew) -> List<Activity> {
   recognize(
