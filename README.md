@@ -208,7 +208,7 @@ and not the recorder's mistake. REVIEWS.md has such cases.
 - While a gap leaves no count to go by, a reading whose recorded depth is in the hole isn't logged
   as out of hole.
 - Counting a stop as part of a trip hides no drilling, circulating, unknown time or time out of the
-  hole (`timeline.fold_trips`). That it changes no depth, count or connection is only tested.
+  hole (`trips.fold`). That it changes no depth, count or connection is only tested.
 - In the depths that the log shows, the hole never gets shallower, and the bit is within it. A line
   for the slips, a connection or time out of the hole ends with the bit exactly where it began. Any
   correction as the hoist takes hold shows in the next line.

@@ -102,3 +102,16 @@ pub spec fn fits_empty_hoist(activity: Activity, signals: Signals, index: Int) -
       (signals.readings[index].recorded_depth else 0) <= signals.rig.pipe_tolerance
     }
 }
+
+// Each is the same, or has become part of a trip. That hides no drilling, circulating, unknown time
+// or time out of the hole.
+pub spec fn only_folds(folded: [Activity], activities: [Activity]) -> Bool {
+  folded.size == activities.size and every i, activity in activities {
+    folded[i] == activity
+      or (not is_never_hidden(activity) and folded[i] is :pulling_out | :running_in)
+  }
+}
+
+pub spec fn is_never_hidden(activity: Activity) -> Bool {
+  activity is :drilling | :sliding | :circulating | :unknown | :out_of_hole
+}

@@ -98,7 +98,7 @@ pub fn Crew.spend(edit self, doing: Str, seconds: Int) {
   }
 }
 
-fn Crew.record(edit self, doing: Str) {
+pub fn Crew.record(edit self, doing: Str) {
   @truths.push(Truth { doing, bit: @bit, pipes: @count, is_passing: @share is not none })
   hook_load = @hook_load(doing)
   slack = Metres.units((F64(@hook.slack_cm) * (1.0 - @carried_share())).to_int_clamped(0, 100))

@@ -12,9 +12,11 @@ import ./pipe_list { PipeList }
 import ./recognition
 import ./records { Reading, Records }
 import ./rig { Rig }
+import ./signals { Signals }
 import ./timeline { Period, Span }
 import ./track_rules
 import ./tracking { Position, Track }
+import ./trips
 import ./units { Metres }
 
 pub data Day {
@@ -108,8 +110,7 @@ pub fn rebuild(
   connections = connection.find(readings, track.positions, activities, rig)
   proof connection.match_moves(connections, readings, track.positions, rig, track.tally.moves)
   if not options.shows_each_stand {
-    outline = recognition.without_small_moves(activities, readings, track.positions, rig)
-    activities = timeline.fold_trips(readings, activities, outline)
+    activities = trips.fold(Signals { readings, positions: track.positions, rig }, activities)
   }
 
   period = timeline.day_of(records, options.day_starts)

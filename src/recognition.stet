@@ -1,9 +1,8 @@
 // Recognizes what the rig was doing between each reading and the next.
-import ./activity { Activity, is_drilling, relabel }
+import ./activity { Activity, is_drilling }
 import ./activity_rules { fits_records, marks_connections }
 import ./empty_hoist
 import ./loaded_hoist
-import ./moves
 import ./pumping_out
 import ./records { Reading }
 import ./rig { Rig }
@@ -58,28 +57,4 @@ pub fn revise(
   List.filled_by(work.size, i => {
     if is_drilling(work[i]) and not is_drilling(earlier[i]) { earlier[i] } else { work[i] }
   })
-}
-
-// The same work, with each move that's too small to make a trip taken for idling.
-pub fn without_small_moves(
-  take work: List<Activity>,
-  readings: [Reading],
-  positions: [Position],
-  rig: Rig,
-) -> List<Activity> {
-  require readings.size == positions.size == work.size + 1
-  proved require records.are_in_order(readings)
-  claim only_drops_moves(result, old work)
-
-  signals = Signals { readings, positions, rig }
-  small = moves.in_work(signals, work).filter(move => move.is_small(signals, work))
-  for move in small { relabel(edit work, move.run, move.way, :idle) }
-
-  work
-}
-
-pub spec fn only_drops_moves(outline: [Activity], work: [Activity]) -> Bool {
-  outline.size == work.size and every i, activity in work {
-    outline[i] == activity or (outline[i] == :idle and activity is :pulling_out | :running_in)
-  }
 }

@@ -1,9 +1,7 @@
 // Lays the activities out over the whole day.
 import time
 import ./activity { Activity }
-import ./recognition
 import ./records { Reading, Records }
-import ./runs
 
 pub data Period { from: Moment, to: Moment }
 
@@ -73,65 +71,5 @@ fn extend(edit spans: List<Span>, next: Span) {
     spans[spans.size - 1].to = next.to
   } else {
     spans.push(next)
-  }
-}
-
-// A longer stop between two stands is worth a line in the log.
-const longest_trip_stop = 10m
-
-// Makes each trip one activity, as a daily report has it, by counting its connections as part of
-// it. `outline` is the activities without the small moves, which only work the slips.
-pub fn fold_trips(
-  readings: [Reading],
-  take activities: List<Activity>,
-  outline: [Activity],
-) -> List<Activity> {
-  proved require recognition.only_drops_moves(outline, activities)
-  claim only_folds(result, old activities)
-
-  fold_trip(readings, edit activities, outline, :pulling_out, :removing_pipe)
-  fold_trip(readings, edit activities, outline, :running_in, :adding_pipe)
-  activities
-}
-
-// Each is the same, or has become part of a trip. That hides no drilling, circulating, unknown time
-// or time out of the hole.
-pub spec fn only_folds(folded: [Activity], activities: [Activity]) -> Bool {
-  folded.size == activities.size and every i, activity in activities {
-    folded[i] == activity
-      or (not is_never_hidden(activity) and folded[i] is :pulling_out | :running_in)
-  }
-}
-
-pub spec fn is_never_hidden(activity: Activity) -> Bool {
-  activity is :drilling | :sliding | :circulating | :unknown | :out_of_hole
-}
-
-fn fold_trip(
-  readings: [Reading],
-  edit activities: List<Activity>,
-  outline: [Activity],
-  moving: Activity,
-  connecting: Activity,
-) {
-  proved require moving is :pulling_out | :running_in, activities.size == outline.size
-  proved require every i, activity in activities {
-    not is_never_hidden(activity) or outline[i] == activity
-  }
-
-  claim only_folds(activities, old activities)
-
-  is_stopped =
-    outline.map(activity => activity is :idle | :in_slips | :adding_pipe | :removing_pipe)
-  for stop in runs.of(is_stopped) {
-    work = outline[stop.first..stop.end]
-    is_routine = is_stopped[stop.first]
-      and outline.get(stop.first - 1) == moving
-      and outline.get(stop.end) == moving
-      and work.has(connecting)
-      and work.all(activity => activity == connecting or activity is :idle | :in_slips)
-      and readings[stop.end].at - readings[stop.first].at <= longest_trip_stop
-    if not is_routine { continue }
-    for i in stop.first..stop.end { activities[i] = moving }
   }
 }

@@ -31,16 +31,3 @@ test "the day may start at another hour" {
   expect log_of(["08 05:59"], [], "06:00") == ["07 06:00 to 08 06:00 unknown"]
   expect log_of(["08 06:00"], [], "06:00") == ["08 06:00 to 09 06:00 unknown"]
 }
-
-fn folded(stop: Activity, until: Str) -> Activity {
-  readings = records_at(["08 06:00", "08 06:01", until, "08 07:00"]).readings
-  work: List<Activity> = [:pulling_out, stop, :pulling_out]
-  fold_trips(readings, work, work)[1]
-}
-
-test "a trip takes in its routine connections, and nothing else" {
-  expect folded(:removing_pipe, "08 06:11") == :pulling_out
-  expect folded(:removing_pipe, "08 06:11:01") == :removing_pipe
-  other: Activity = each(:adding_pipe, :idle, :circulating, :unknown)
-  expect folded(other, "08 06:02") == other
-}
