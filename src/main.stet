@@ -162,7 +162,8 @@ fn report_error(exit_code: u8, message: Str) -> u8 {
   io.report(exit_code, "rigday: {system.unquoted_line(message)}")
 }
 
-fn main() -> u8 {
+// This is public for the tests in command/.
+pub fn main() -> u8 {
   options = cli.read<Options>("rigday") catch e { return cli.report(e) }
   run(options) catch failure {
     return match failure {

@@ -1,31 +1,27 @@
 // These tests run the real main on a simulated machine.
 import server/scenarios { CommandResult, run_command, start_command, write_file }
+import ./command/runner {
+  Input, ListFile, from_crew, from_rows, printed, refusal, rigday, six_pipes, with_files,
+}
 import ./crew { Crew, Pace }
 import ./units { Metres }
 
-fn records_file() -> Text {
+fn short_day() -> Input {
   var crew = Crew(10)
   crew.drill_down()
   crew.connect(1)
   crew.recorder_error = 2
   crew.drill_down()
   crew.round_trip(2)
-  crew.records_file()
+  from_crew(crew)
 }
-
-fn with_tool(scene: fn()) {
-  day_file = records_file()
-  pipes_file = "id,length\n" + Crew().pipes.map(pipe => "{pipe.id},{pipe.length}\n").join("")
-  scenarios.run(main, autostart: false, files: [("day", day_file), ("pipes", pipes_file)], scene)
-}
-
-fn rigday(options: Str) -> CommandResult { run_command("day pipes --empty-load 30 {options}") }
 
 test "the records come from a file or from standard input" with scenarios {
-  with_tool(() => {
-    result = rigday("")
-    expect result.exit_code == 0 and result.stdout.contains("105.00 m to 123.56 m")
-    expect run_command("- pipes --empty-load 30", input: records_file()) == result
+  input = short_day()
+  result = rigday(input)
+  expect result.exit_code == 0 and result.stdout.contains("105.00 m to 123.56 m")
+  with_files(input, () => {
+    expect run_command("- pipes.csv --empty-load 30", input: input.records) == result
   })
 }
 
@@ -48,47 +44,39 @@ table Effect      | option: Str             | shows: Str {
 
 test "each option has its effect" with scenarios {
   effect = each(Effect.all)
-  with_tool(() => {
-    expect rigday(effect.option).stdout.contains(effect.shows)
-    expect not rigday("").stdout.contains(effect.shows)
-  })
-}
-
-fn refusal(exit_code: u8, message: Str) -> CommandResult {
-  CommandResult { exit_code, stderr: "rigday: {message}\n" }
+  expect rigday(short_day(), effect.option).stdout.contains(effect.shows)
+  expect not rigday(short_day()).stdout.contains(effect.shows)
 }
 
 test "each failure has its message and exit code" with scenarios {
-  with_tool(() => {
-    expect run_command("x pipes --empty-load 30") == refusal(2, "\"x\": no such file or folder")
-    expect run_command("pipes day --empty-load 30")
+  input = short_day()
+  with_files(input, () => {
+    expect run_command("x pipes.csv --empty-load 30") == refusal(2, "\"x\": no such file or folder")
+    expect run_command("pipes.csv day --empty-load 30")
       == refusal(1, "day: line 1: there's no column named id")
-    expect rigday("--in-hole 61")
-      == refusal(1, "--in-hole is more than the number of pipes in the list")
-    expect run_command("day pipes").exit_code == 2
-    for wrong in ["--in-hole -1", "--hole-depth 1000000", "--min-flow nan", "--csv x"] {
-      expect rigday(wrong).exit_code == 2
-    }
-
-    write_file("day", [255])
-    expect rigday("") == refusal(1, "day: this isn't UTF-8 text")
+    expect run_command("day pipes.csv").exit_code == 2
   })
+
+  expect rigday(input, "--in-hole 61")
+    == refusal(1, "--in-hole is more than the number of pipes in the list")
+  for wrong in ["--in-hole -1", "--hole-depth 1000000", "--min-flow nan", "--csv x"] {
+    expect rigday(input, wrong).exit_code == 2
+  }
+
+  expect rigday(Input { ..input, records: [255] }) == refusal(1, "day: this isn't UTF-8 text")
 }
 
 test "damaged records are rebuilt or refused" (position: u16, new_byte: u8?) with scenarios {
-  var input = records_file().into_bytes()
-  index = Int(position) % input.size
-  if new_byte is some(byte) { input[index] = byte } else { input.truncate(index) }
-  with_tool(() => {
-    write_file("day", input)
-    expect rigday("") is CommandResult { exit_code: 0, stderr: "", .. }
-      | CommandResult { exit_code: 1, stdout: "", .. }
-  })
+  var input = short_day()
+  index = Int(position) % input.records.size
+  if new_byte is some(byte) { input.records[index] = byte } else { input.records.truncate(index) }
+  expect rigday(input) is CommandResult { exit_code: 0, stderr: "", .. }
+    | CommandResult { exit_code: 1, stdout: "", .. }
 }
 
 test "a reader that goes away ends the tool with 141" with scenarios {
-  with_tool(() => {
-    process = start_command("day pipes --empty-load 30")
+  with_files(short_day(), () => {
+    process = start_command("day pipes.csv --empty-load 30")
     process.close_output()
     expect process.wait_for_exit(1m) == 141
   })
@@ -99,7 +87,7 @@ const example_pipes: [u8] = embed "../example/pipes.csv"
 const readme: [u8] = embed "../README.md"
 
 test "the example prints what the README shows" with scenarios {
-  with_tool(() => {
+  with_files(from_rows(""), () => {
     write_file("day", example_day)
     write_file("example/pipes.csv", example_pipes)
     result = run_command("day example/pipes.csv --empty-load 27 --day-starts 06:00")
@@ -109,32 +97,12 @@ test "the example prints what the README shows" with scenarios {
 
 const example_trip = embed "../example/trip/"
 
-test "so does the example with two lists" with scenarios {
-  with_tool(() => {
+test "the example with two lists prints the tables that the README shows" with scenarios {
+  with_files(from_rows(""), () => {
     for (name, bytes) in example_trip { write_file(name, bytes) }
     result = run_command("day.csv first.csv second.csv --empty-load 27")
     tables = result.stdout.split_text("\n\n").list()
     expect readme.contains("```\n{tables[3]}\n\n{tables[6]}```")
-  })
-}
-
-const ten_pipes: Text = List.filled_by(10, i => "P{i + 1},10\n").join("")
-
-// Each row's time is in minutes and seconds after midnight.
-fn write_day(rows: Str) {
-  header = "time,hook_load,hoist_height,rotation,pump_flow,bit_depth\n"
-  write_file("day", header + rows.lines().map(row => "2027-01-08 00:{row}\n").join(""))
-}
-
-fn rigday_on(rows: Str, options: Str, pipes: Str = ten_pipes) -> CommandResult {
-  write_day(rows)
-  write_file("pipes.csv", "id,length\n{pipes}")
-  run_command("day pipes.csv --empty-load 27 {options}")
-}
-
-fn expect_output(rows: Str, options: Str, output: Str, pipes: Str = ten_pipes) {
-  with_tool(() => {
-    expect rigday_on(rows, options, pipes) == CommandResult { exit_code: 0, stdout: output }
   })
 }
 
@@ -159,15 +127,12 @@ test "a bit that's picked up 3 m above where it was let go has its true depth" w
     02:40,40,12,0,0,8
     02:50,40,12,0,0,8
     """
-  expect_output(
-    rows,
-    "--in-hole 1 --csv connections",
-    """
-      from,to,duration,activity,bit,in_hole,pipe
-      2027-01-08 00:02:00,2027-01-08 00:02:40,40,adding pipe,8.00,2,P2
+  connections = """
+    from,to,duration,activity,bit,in_hole,pipe
+    2027-01-08 00:02:00,2027-01-08 00:02:40,40,adding pipe,8.00,2,P2
 
-      """,
-  )
+    """
+  expect rigday(from_rows(rows), "--in-hole 1 --csv connections") == printed(connections)
 }
 
 test "drilling at less than the empty load is still drilling" with scenarios {
@@ -190,7 +155,7 @@ test "drilling at less than the empty load is still drilling" with scenarios {
     2027-01-08 00:01:40,2027-01-09 00:00:00,86300,unknown,28.00,,
 
     """
-  expect_output(rows, "--in-hole 3 --csv activities", log)
+  expect rigday(from_rows(rows), "--in-hole 3 --csv activities") == printed(log)
 }
 
 test "a minute between readings, which can hide a connection, is unknown" with scenarios {
@@ -208,7 +173,7 @@ test "a minute between readings, which can hide a connection, is unknown" with s
     2027-01-08 00:02:00,2027-01-09 00:00:00,86280,unknown,29.00,,
 
     """
-  expect_output(rows, "--in-hole 3 --csv activities", log)
+  expect rigday(from_rows(rows), "--in-hole 3 --csv activities") == printed(log)
 }
 
 test "records that are mostly gaps get a warning, and a report" (is_gap: List<Bool>)
@@ -224,12 +189,10 @@ test "records that are mostly gaps get a warning, and a report" (is_gap: List<Bo
   warning = "rigday: {gaps} of {intervals.size} intervals between readings are longer than "
     + "--max-gap (30s), and are logged as unknown\n"
   options = each("", "--csv totals")
-  with_tool(() => {
-    result = rigday_on(rows, options)
-    expect result.exit_code == 0 and result.stdout.contains("unknown")
-    expect result.stderr == if gaps > intervals.size - gaps { warning } else { "" }
-    expect rigday_on(rows, "--max-gap 31s").stderr == ""
-  })
+  result = rigday(from_rows(rows), options)
+  expect result.exit_code == 0 and result.stdout.contains("unknown")
+  expect result.stderr == if gaps > intervals.size - gaps { warning } else { "" }
+  expect rigday(from_rows(rows), "--max-gap 31s").stderr == ""
 }
 
 test "a listed sub that's shorter than the tolerance is counted" with scenarios {
@@ -248,8 +211,8 @@ test "a listed sub that's shorter than the tolerance is counted" with scenarios 
     2027-01-08 00:00:20,2027-01-08 00:01:00,40,adding pipe,28.00,4,SUB
 
     """
-  pipes = "P1,10\nP2,10\nP3,10\nSUB,0.8\nP4,10\n"
-  expect_output(rows, "--in-hole 3 --csv connections", connections, pipes)
+  pipes = ListFile { rows: "P1,10\nP2,10\nP3,10\nSUB,0.8\nP4,10\n" }
+  expect rigday(from_rows(rows, [pipes]), "--in-hole 3 --csv connections") == printed(connections)
 }
 
 test "heights of -9999 don't deepen the hole" with scenarios {
@@ -297,7 +260,7 @@ test "heights of -9999 don't deepen the hole" with scenarios {
     none
 
     """
-  expect_output(rows, "--in-hole 3", output)
+  expect rigday(from_rows(rows), "--in-hole 3") == printed(output)
 }
 
 table Reach   | metres: Metres | is_believed: Bool {
@@ -323,15 +286,17 @@ test "a height more than 100 m from the floor is the same as a blank, in any row
   }
 
   options = "--in-hole 3 --floor-height {floor}"
-  with_tool(() => {
-    is_none_left = 0 < skipped == rows.lines().size
-    expect rigday_on(rows, options)
-      == if is_none_left { refusal(1, all_out_of_reach) } else { rigday_on(with_blanks, options) }
+  is_none_left = 0 < skipped == rows.lines().size
+  expect rigday(from_rows(rows), options)
+    == if is_none_left {
+      refusal(1, all_out_of_reach)
+    } else {
+      rigday(from_rows(with_blanks), options)
+    }
 
-    // These heights leap about, which would have more rows skipped.
-    result = rigday_on(rows, "{options} --max-spike 0s")
-    if skipped < rows.lines().size { expect result.stdout.contains(" used, {skipped} skipped") }
-  })
+  // These heights leap about, which would have more rows skipped.
+  result = rigday(from_rows(rows), "{options} --max-spike 0s")
+  if skipped < rows.lines().size { expect result.stdout.contains(" used, {skipped} skipped") }
 }
 
 test "an earlier gap doesn't make a recorder's restart believable" with scenarios {
@@ -343,7 +308,7 @@ test "an earlier gap doesn't make a recorder's restart believable" with scenario
     11:30,40,10,0,0,0
     11:40,40,10,0,0,0
     """
-  expect_output(rows, "--in-hole 6 --csv pipes", "time,pipe,listed,move\n")
+  expect rigday(from_rows(rows), "--in-hole 6 --csv pipes") == printed("time,pipe,listed,move\n")
 }
 
 test "two stands that are added around a short gap are both counted" with scenarios {
@@ -364,7 +329,7 @@ test "two stands that are added around a short gap are both counted" with scenar
     2027-01-08 00:01:50,,60.00,"counted from the recorded depth, across a gap","P4, P5, P6, P7, P8, P9"
 
     """
-  expect_output(rows, "--in-hole 3 --max-gap 30s --csv doubts", doubts)
+  expect rigday(from_rows(rows), "--in-hole 3 --max-gap 30s --csv doubts") == printed(doubts)
 }
 
 test "drilling at a negative rotation isn't slide drilling" with scenarios {
@@ -377,19 +342,13 @@ test "drilling at a negative rotation isn't slide drilling" with scenarios {
     00:50,40,7,-100,2000,23
     01:00,40,6,-100,2000,24
     """
-  expect_output(rows, "--in-hole 3 --csv totals", "activity,duration\ndrilling,60\nunknown,86340\n")
+  expect rigday(from_rows(rows), "--in-hole 3 --csv totals")
+    == printed("activity,duration\ndrilling,60\nunknown,86340\n")
 }
 
-// The arguments may name a.csv, b.csv and c.csv.
-fn with_lists(rows: Str, arguments: Str, b: Str = "B1,14\nP2,10\nP1,10\nP3,10\n") -> CommandResult {
-  write_day(rows)
-  write_file("a.csv", "id,length\nA1,10\nP1,10\nP2,10\nP3,10\n")
-  write_file("b.csv", "id,length\n{b}")
-  write_file("c.csv", "id,length\nC1,12\nP1,10\n")
-  run_command("day {arguments} --empty-load 27")
-}
-
-fn printed(stdout: Str) -> CommandResult { CommandResult { exit_code: 0, stdout } }
+const list_a = ListFile { name: "a.csv", rows: "A1,10\nP1,10\nP2,10\nP3,10\n" }
+const list_b = ListFile { name: "b.csv", rows: "B1,14\nP2,10\nP1,10\nP3,10\n" }
+const list_c = ListFile { name: "c.csv", rows: "C1,12\nP1,10\n" }
 
 const two_strings = """
   00:00,40,4,100,2000,16
@@ -438,21 +397,21 @@ test "the next list takes over after a bit trip" with scenarios {
     2027-01-08 00:04:30,P2,10.00,entered
 
     """
-  with_tool(() => {
-    expect with_lists(two_strings, "a.csv b.csv --csv pipes") == printed(moves)
-  })
+  expect rigday(from_rows(two_strings, [list_a, list_b]), "--csv pipes") == printed(moves)
 }
 
 const standing_still = "00:00,40,2,0,0,18\n00:10,40,2,0,0,18"
 
 test "every list is read and checked, even if it's never reached" with scenarios {
-  with_tool(() => {
-    expect with_lists(standing_still, "a.csv b.csv", b: "B1,14\nP1,10\nP1,10\n")
-      == refusal(1, "b.csv: line 4: P1 is listed twice")
-    expect with_lists(standing_still, "a.csv b.csv x")
+  repeating = ListFile { ..list_b, rows: "B1,14\nP1,10\nP1,10\n" }
+  expect rigday(from_rows(standing_still, [list_a, repeating]))
+    == refusal(1, "b.csv: line 4: P1 is listed twice")
+  with_files(from_rows(standing_still, [list_a, list_b]), () => {
+    expect run_command("day a.csv b.csv x --empty-load 27")
       == refusal(2, "\"x\": no such file or folder")
-    expect with_lists(standing_still, "").exit_code == 2
   })
+
+  expect rigday(from_rows(standing_still, [])).exit_code == 2
 }
 
 test "the report has a row for each bit run" with scenarios {
@@ -498,9 +457,7 @@ test "the report has a row for each bit run" with scenarios {
     none
 
     """
-  with_tool(() => {
-    expect with_lists(two_strings, "a.csv b.csv --in-hole 2") == printed(output)
-  })
+  expect rigday(from_rows(two_strings, [list_a, list_b]), "--in-hole 2") == printed(output)
 }
 
 test "hole that's found while running in wasn't drilled, and half a rate rounds up" with scenarios {
@@ -530,7 +487,7 @@ test "hole that's found while running in wasn't drilled, and half a rate rounds 
     2027-01-08 00:00:00,2027-01-08 00:03:00,180,20.00,29.01,29.01,4.01,1.51,160,90.23,a.csv
 
     """
-  with_tool(() => { expect with_lists(rows, "a.csv --csv runs") == printed(runs) })
+  expect rigday(from_rows(rows, [list_a]), "--csv runs") == printed(runs)
 }
 
 test "a dip within the tolerance uses up no list, and the last list goes on" with scenarios {
@@ -586,9 +543,8 @@ test "a dip within the tolerance uses up no list, and the last list goes on" wit
     2027-01-08 00:06:20,2027-01-08 00:06:50,30,50.00,50.00,10.00,0.00,0.00,0,,c.csv
 
     """
-  with_tool(() => {
-    expect with_lists(rows, "a.csv b.csv c.csv --hole-depth 50 --csv runs") == printed(runs)
-  })
+  expect rigday(from_rows(rows, [list_a, list_b, list_c]), "--hole-depth 50 --csv runs")
+    == printed(runs)
 }
 
 test "hole that's found after a gap wasn't drilled, and an unknown depth is blank" with scenarios {
@@ -601,10 +557,8 @@ test "hole that's found after a gap wasn't drilled, and an unknown depth is blan
     05:20,40,10,0,0,0
     09:00,20,10,0,0,0
     """
-  with_tool(() => {
-    expect with_lists(rows, "a.csv --csv runs").stdout.lines()[1..]
-      == ["2027-01-08 00:00:00,2027-01-08 00:09:00,540,,,8.00,2.00,0.00,20,360.00,a.csv"]
-  })
+  expect rigday(from_rows(rows, [list_a]), "--csv runs").stdout.lines()[1..]
+    == ["2027-01-08 00:00:00,2027-01-08 00:09:00,540,,,8.00,2.00,0.00,20,360.00,a.csv"]
 }
 
 test "a short trip keeps its list, and the one that's left over gets a warning" with scenarios {
@@ -638,21 +592,17 @@ test "a short trip keeps its list, and the one that's left over gets a warning" 
     2027-01-08 00:02:20,2027-01-08 00:03:00,40,adding pipe,9.00,2,P1
 
     """
-  with_tool(() => {
-    expect with_lists(rows, "a.csv b.csv --csv connections")
-      == CommandResult { exit_code: 0, stdout, stderr: "rigday: b.csv: no bit run used list 2\n" }
-  })
+  expect rigday(from_rows(rows, [list_a, list_b]), "--csv connections")
+    == printed(stdout, "rigday: b.csv: no bit run used list 2\n")
 }
 
 test "a list that has taken over is unused until the bit goes in" with scenarios {
   // The day ends with the second string at the floor. From 02:10 on, it has no bit run at all.
   rows = two_strings.lines()[each(0, 13)..21].join("\n")
-  with_tool(() => {
-    result = with_lists(rows, "a.csv b.csv a.csv")
-    expect result.exit_code == 0 and result.stdout.contains("Bit runs")
-    expect result.stderr.lines()
-      == ["rigday: b.csv: no bit run used list 2", "rigday: a.csv: no bit run used list 3"]
-  })
+  result = rigday(from_rows(rows, [list_a, list_b, list_a]))
+  expect result.exit_code == 0 and result.stdout.contains("Bit runs")
+  expect result.stderr.lines()
+    == ["rigday: b.csv: no bit run used list 2", "rigday: a.csv: no bit run used list 3"]
 }
 
 test "a new length that enters in a gap is listed after the gap" with scenarios {
@@ -676,10 +626,8 @@ test "a new length that enters in a gap is listed after the gap" with scenarios 
     2027-01-08 00:11:20,,10.09,listed before as 10.00,P1
 
     """
-  b = "B1,14\nP2,10\nP1,10.09\nP3,10\n"
-  with_tool(() => {
-    expect with_lists(rows, "a.csv b.csv --csv doubts", b) == printed(doubts)
-  })
+  second = ListFile { ..list_b, rows: "B1,14\nP2,10\nP1,10.09\nP3,10\n" }
+  expect rigday(from_rows(rows, [list_a, second]), "--csv doubts") == printed(doubts)
 }
 
 test "a new length is listed once, and only if the pipe enters" with scenarios {
@@ -720,15 +668,18 @@ test "a new length is listed once, and only if the pipe enters" with scenarios {
     2027-01-08 00:02:40,,9.91,listed before as 10.00,P2
 
     """
-  b = "B1,14\nP2,9.91\nP1,10\nP3,9.5\n"
-  with_tool(() => {
-    expect with_lists(rows, "a.csv b.csv --csv doubts", b) == printed(doubts)
-  })
+  second = ListFile { ..list_b, rows: "B1,14\nP2,9.91\nP1,10\nP3,9.5\n" }
+  expect rigday(from_rows(rows, [list_a, second]), "--csv doubts") == printed(doubts)
 }
 
-fn with_book(rows: Str, entries: [Str], options: Str = "") -> CommandResult {
-  given = entries.map(entry => "--hole-at '{entry}'").join(" ")
-  rigday_on(rows, "--in-hole 3 {given} {options}", "BHA,10\nDP1,10\nDP2,10\nDP3,10\n")
+const four_pipes = ListFile { rows: "BHA,10\nDP1,10\nDP2,10\nDP3,10\n" }
+
+// A day that starts with three pipes in the hole, and has these entries from the driller's book.
+fn with_entries(rows: Str, entries: [Str]) -> Input {
+  var input = from_rows(rows, [four_pipes])
+  input.options.add(" --in-hole 3")
+  for entry in entries { input.options.add(" --hole-at '{entry}'") }
+  input
 }
 
 const drilled_in_gap = """
@@ -754,9 +705,8 @@ test "going down to an entry's depth is circulating" with scenarios {
     2027-01-08 00:11:20,2027-01-09 00:00:00,85720,unknown,27.00,,
 
     """
-  with_tool(() => {
-    expect with_book(drilled_in_gap, ["2027-01-08 00:08:00=24"], "--csv activities") == printed(log)
-  })
+  input = with_entries(drilled_in_gap, ["2027-01-08 00:08:00=24"])
+  expect rigday(input, "--csv activities") == printed(log)
 }
 
 const off_bottom = """
@@ -780,9 +730,8 @@ test "an entry gets no line in the log, and splits none" with scenarios {
     2027-01-08 00:01:30,2027-01-09 00:00:00,86310,unknown,20.00,,
 
     """
-  with_tool(() => {
-    expect with_book(off_bottom, ["2027-01-08 00:00:50=22.5"], "--csv activities") == printed(log)
-  })
+  input = with_entries(off_bottom, ["2027-01-08 00:00:50=22.5"])
+  expect rigday(input, "--csv activities") == printed(log)
 }
 
 test "an entry at the last reading sets hole_to, but not deepest" with scenarios {
@@ -791,10 +740,8 @@ test "an entry at the last reading sets hole_to, but not deepest" with scenarios
     2027-01-08 00:00:00,2027-01-08 00:01:30,90,20.00,22.50,20.00,0.00,0.00,0,,pipes.csv
 
     """
-  with_tool(() => {
-    expect with_book(off_bottom, ["2027-01-08 00:01:30=22.5"], "--hole-depth 20 --csv runs")
-      == printed(runs)
-  })
+  input = with_entries(off_bottom, ["2027-01-08 00:01:30=22.5"])
+  expect rigday(input, "--hole-depth 20 --csv runs") == printed(runs)
 }
 
 test "entries come in any order, and their hole isn't in the rate" with scenarios {
@@ -818,10 +765,8 @@ test "entries come in any order, and their hole isn't in the rate" with scenario
     2027-01-08 00:00:00,2027-01-08 00:21:40,1300,12.00,27.00,27.00,5.50,0.00,60,330.00,pipes.csv
 
     """
-  with_tool(() => {
-    expect with_book(rows, ["2027-01-08 00:15:00=25.50", "2027-01-08 00:05:00=18"], "--csv runs")
-      == printed(runs)
-  })
+  input = with_entries(rows, ["2027-01-08 00:15:00=25.50", "2027-01-08 00:05:00=18"])
+  expect rigday(input, "--csv runs") == printed(runs)
 }
 
 test "an entry that matches a wrong recorded depth hides no disagreement" with scenarios {
@@ -842,9 +787,8 @@ test "an entry that matches a wrong recorded depth hides no disagreement" with s
     2027-01-08 00:10:30,2027-01-08 00:10:50,26.00,20.00,3,6.00
 
     """
-  with_tool(() => {
-    expect with_book(rows, ["2027-01-08 00:10:30=26"], "--csv disagreements") == printed(found)
-  })
+  input = with_entries(rows, ["2027-01-08 00:10:30=26"])
+  expect rigday(input, "--csv disagreements") == printed(found)
 }
 
 test "an entry before the records is used, and one after them gets a warning" with scenarios {
@@ -862,28 +806,22 @@ test "an entry before the records is used, and one after them gets a warning" wi
 
     """
   stderr = "rigday: --hole-at 2027-01-08 00:20:00=40.00 is left out: it's after the last reading\n"
-  with_tool(() => {
-    expect with_book(rows, ["2027-01-07 23:30:00=20", "2027-01-08 00:20:00=40"], "--csv runs")
-      == CommandResult { exit_code: 0, stdout, stderr }
-  })
+  input = with_entries(rows, ["2027-01-07 23:30:00=20", "2027-01-08 00:20:00=40"])
+  expect rigday(input, "--csv runs") == printed(stdout, stderr)
 }
 
 test "an entry that's shallower than the hole gets a warning, and changes nothing" with scenarios {
   (options, hole) = each(("", "18.00"), ("--hole-depth 20", "20.00"))
   stderr = "rigday: --hole-at 2027-01-08 00:08:00.250=17.50 is left out: "
     + "the hole is already {hole} m deep at its reading\n"
-  with_tool(() => {
-    expect with_book(drilled_in_gap, ["2027-01-08 00:08:00.250=17.5"], options)
-      == CommandResult { ..with_book(drilled_in_gap, [], options), stderr }
-  })
+  expect rigday(with_entries(drilled_in_gap, ["2027-01-08 00:08:00.250=17.5"]), options)
+    == CommandResult { ..rigday(with_entries(drilled_in_gap, []), options), stderr }
 }
 
 test "an entry goes by the report's clock if the records have an offset" with scenarios {
   with_offset = drilled_in_gap.replace(",40,", "+02:00,40,")
-  with_tool(() => {
-    expect with_book(with_offset, ["2027-01-08 00:08:00=24"])
-      == with_book(drilled_in_gap, ["2027-01-08 00:08:00=24"])
-  })
+  expect rigday(with_entries(with_offset, ["2027-01-08 00:08:00=24"]))
+    == rigday(with_entries(drilled_in_gap, ["2027-01-08 00:08:00=24"]))
 }
 
 test "an entry in the wrong form is a wrong option" with scenarios {
@@ -906,23 +844,17 @@ test "an entry in the wrong form is a wrong option" with scenarios {
     "2027-01-08 00:08:00=24=25",
     "",
   ]
-  with_tool(() => {
-    for entry in wrong {
-      result = with_book(drilled_in_gap, [entry])
-      expect result.exit_code == 2 and result.stdout == "" and result.stderr.contains("--hole-at")
-    }
-  })
+  for entry in wrong {
+    result = rigday(with_entries(drilled_in_gap, [entry]))
+    expect result.exit_code == 2 and result.stdout == "" and result.stderr.contains("--hole-at")
+  }
 }
 
 test "and so are two for the same time" with scenarios {
   again = each("2027-01-08 00:08:00=24", "2027-01-08 00:08:00.000=25")
-  with_tool(() => {
-    expect with_book(drilled_in_gap, ["2027-01-08 00:08:00=24", again])
-      == refusal(2, "--hole-at: was given twice for the same time (see --help)")
-  })
+  expect rigday(with_entries(drilled_in_gap, ["2027-01-08 00:08:00=24", again]))
+    == refusal(2, "--hole-at: was given twice for the same time (see --help)")
 }
-
-const six_pipes = "BHA,10\nDP1,10\nDP2,10\nDP3,10\nDP4,10\nDP5,10\n"
 
 test "a leap in height just before the slips is skipped" with scenarios {
   rows = """
@@ -977,16 +909,11 @@ test "a leap in height just before the slips is skipped" with scenarios {
     none
 
     """
-  expect_output(rows, "--in-hole 3 --hole-depth 29", output, six_pipes)
+  expect rigday(from_rows(rows, [six_pipes]), "--in-hole 3 --hole-depth 29") == printed(output)
 }
 
 // Puts these cells in place of the crew's own, by the reading's position.
-fn report_with(
-  crew: Crew,
-  column: Size,
-  cells: Map<Int, Text>,
-  options: Str = "",
-) -> CommandResult {
+fn with_cells(crew: Crew, column: Size, cells: Map<Int, Text>) -> Input {
   var text = ""
   for line, row in crew.records_file().lines() {
     var values = row.split(',').map(value => Text(value))
@@ -994,8 +921,7 @@ fn report_with(
     text.add("{values.join(",")}\n")
   }
 
-  write_file("day", text)
-  rigday(options)
+  Input { ..from_crew(crew), records: text.into_bytes() }
 }
 
 const load_column = 1
@@ -1030,11 +956,9 @@ test "heights that leap away and back are the same as blanks, whatever the crew 
     first = end + crew.rng.between(1, 10)
   }
 
-  with_tool(() => {
-    result = report_with(crew, height_column, leaps)
-    expect result == report_with(crew, height_column, blanks)
-    expect result.stdout.contains(" used, {leaps.size} skipped")
-  })
+  result = rigday(with_cells(crew, height_column, leaps))
+  expect result == rigday(with_cells(crew, height_column, blanks))
+  expect result.stdout.contains(" used, {leaps.size} skipped")
 }
 
 test "a hook load of 0 while pulling out is skipped" with scenarios {
@@ -1079,7 +1003,7 @@ test "a hook load of 0 while pulling out is skipped" with scenarios {
     none
 
     """
-  expect_output(rows, "--in-hole 3", output, six_pipes)
+  expect rigday(from_rows(rows, [six_pipes]), "--in-hole 3") == printed(output)
 }
 
 test "a hook load that drops out is the same as a blank, whatever the crew is doing" (
@@ -1096,29 +1020,23 @@ test "a hook load that drops out is the same as a blank, whatever the crew is do
     }
   }
 
-  with_tool(() => {
-    result = report_with(crew, load_column, dropouts)
-    expect result == report_with(crew, load_column, blanks)
-    expect result.stdout.contains(" used, {dropouts.size} skipped")
-  })
+  result = rigday(with_cells(crew, load_column, dropouts))
+  expect result == rigday(with_cells(crew, load_column, blanks))
+  expect result.stdout.contains(" used, {dropouts.size} skipped")
 }
 
 test "a hook load is missing at or below --min-load, which may be negative" with scenarios {
   (option, lowest_kept, highest_missing) =
     each(("", "0.01", "0"), ("--min-load -5", "-4.99", "-5"), ("--min-load 26.5", "26.51", "26.5"))
   rows = "00:00,40,2,0,0,28\n00:10,{lowest_kept},2,0,0,28\n00:20,{highest_missing},2,0,0,28"
-  with_tool(() => {
-    expect rigday_on(rows, option).stdout.contains(" 2 used, 1 skipped\n")
-  })
+  expect rigday(from_rows(rows), option).stdout.contains(" 2 used, 1 skipped\n")
 }
 
 test "--min-load has to be below --empty-load, even by default" with scenarios {
   loads = each("--empty-load 30 --min-load 30", "--empty-load 30 --min-load 31", "--empty-load 0")
-  with_tool(() => {
-    expect run_command("day pipes {loads}")
-      == refusal(2, "--min-load must be below --empty-load (see --help)")
-    expect run_command("day pipes --empty-load -1 --min-load -2").exit_code == 0
-  })
+  expect rigday(Input { ..short_day(), options: loads })
+    == refusal(2, "--min-load must be below --empty-load (see --help)")
+  expect rigday(Input { ..short_day(), options: "--empty-load -1 --min-load -2" }).exit_code == 0
 }
 
 test "a depth of 0 for a bit above the floor doesn't spoil the count across a gap" with scenarios {
@@ -1174,7 +1092,7 @@ test "a depth of 0 for a bit above the floor doesn't spoil the count across a ga
     00:21:00            -40.00  counted from the recorded depth, across a gap  DP4, DP3, DP2, DP1
 
     """
-  expect_output(rows, "--in-hole 1 --hole-depth 44", output, six_pipes)
+  expect rigday(from_rows(rows, [six_pipes]), "--in-hole 1 --hole-depth 44") == printed(output)
 }
 
 test "a string that bobs is circulating until the real lift begins" with scenarios {
@@ -1202,7 +1120,8 @@ test "a string that bobs is circulating until the real lift begins" with scenari
 
     """
   options = "--in-hole 3 --hole-depth 29 --csv activities"
-  expect_output(bobbing.join("") + lift, options, log, six_pipes)
+  rows = bobbing.join("") + lift
+  expect rigday(from_rows(rows, [six_pipes]), options) == printed(log)
 }
 
 test "a connection between two spells of drilling is adding pipe" with scenarios {
@@ -1230,7 +1149,7 @@ test "a connection between two spells of drilling is adding pipe" with scenarios
     2027-01-08 00:04:20,2027-01-09 00:00:00,86140,unknown,30.00,,
 
     """
-  expect_output(rows, "--in-hole 3 --csv activities", log, six_pipes)
+  expect rigday(from_rows(rows, [six_pipes]), "--in-hole 3 --csv activities") == printed(log)
 }
 
 test "a lift that frees the slips is part of the trip" with scenarios {
@@ -1251,7 +1170,8 @@ test "a lift that frees the slips is part of the trip" with scenarios {
     2027-01-08 00:03:00,2027-01-09 00:00:00,86220,unknown,29.00,,
 
     """
-  expect_output(rows, "--in-hole 2 --hole-depth 80 --csv activities", log, six_pipes)
+  expect rigday(from_rows(rows, [six_pipes]), "--in-hole 2 --hole-depth 80 --csv activities")
+    == printed(log)
 }
 
 const no_depth_checked =
@@ -1259,10 +1179,8 @@ const no_depth_checked =
 
 test "an empty table of disagreements doesn't pass for a clean check" with scenarios {
   stdout = "from,to,recorded,counted,in_hole,largest\n"
-  with_tool(() => {
-    expect rigday_on("00:00,40,2,0,0,\n00:10,40,2,0,0,", "--in-hole 3 --csv disagreements")
-      == CommandResult { exit_code: 0, stdout, stderr: no_depth_checked }
-  })
+  expect rigday(from_rows("00:00,40,2,0,0,\n00:10,40,2,0,0,"), "--in-hole 3 --csv disagreements")
+    == printed(stdout, no_depth_checked)
 }
 
 test "--csv disagreements warns just when the summary says that no depth was checked" (
@@ -1275,24 +1193,19 @@ test "--csv disagreements warns just when the summary says that no depth was che
     )
   }
 
-  with_tool(() => {
-    whole = rigday_on(rows, "--in-hole 3")
-    is_unchecked = whole.stdout.contains("Depth checked  at 0 of")
-    result = rigday_on(rows, "--in-hole 3 --csv disagreements")
-    expect result.exit_code == 0
-      and result.stderr == if is_unchecked { no_depth_checked } else { "" }
-    expect whole.stderr == "" and rigday_on(rows, "--in-hole 3 --csv totals").stderr == ""
-  })
+  whole = rigday(from_rows(rows), "--in-hole 3")
+  is_unchecked = whole.stdout.contains("Depth checked  at 0 of")
+  result = rigday(from_rows(rows), "--in-hole 3 --csv disagreements")
+  expect result.exit_code == 0 and result.stderr == if is_unchecked { no_depth_checked } else { "" }
+  expect whole.stderr == "" and rigday(from_rows(rows), "--in-hole 3 --csv totals").stderr == ""
 }
 
 const all_out_of_reach = "day: line 1: no row is left, and --floor-height ruled out a hoist_height "
   + "that's more than 100 m from it"
 
 test "a refusal names --floor-height if that left no row" with scenarios {
-  with_tool(() => {
-    expect rigday_on("00:00,40,2,0,0,28\n00:10,40,2,0,0,28", "--floor-height 500")
-      == refusal(1, all_out_of_reach)
-  })
+  expect rigday(from_rows("00:00,40,2,0,0,28\n00:10,40,2,0,0,28"), "--floor-height 500")
+    == refusal(1, all_out_of_reach)
 }
 
 table Cell  | load: Str | height: Str {
@@ -1308,13 +1221,11 @@ test "if no row is left, the refusal names just the options that ruled out a val
 ) with scenarios {
   spoiled = cells.filter(row => row != (:good, :good))
   rows = spoiled.map(row => "00:00,{row.0.load},{row.1.height},0,0,28\n").join("")
-  with_tool(() => {
-    result = rigday_on(rows, "")
-    expect result.exit_code == 1 and result.stdout == ""
-    by_load = spoiled.any(row => row.0 is :ruled_out | :absurd)
-    by_height = spoiled.any(row => row.1 is :ruled_out | :absurd)
-    expect result.stderr.contains("--min-load") == by_load
-    expect result.stderr.contains("--floor-height") == by_height
-    expect result.stderr.contains("no row has both") == not (by_load or by_height)
-  })
+  result = rigday(from_rows(rows))
+  expect result.exit_code == 1 and result.stdout == ""
+  by_load = spoiled.any(row => row.0 is :ruled_out | :absurd)
+  by_height = spoiled.any(row => row.1 is :ruled_out | :absurd)
+  expect result.stderr.contains("--min-load") == by_load
+  expect result.stderr.contains("--floor-height") == by_height
+  expect result.stderr.contains("no row has both") == not (by_load or by_height)
 }
