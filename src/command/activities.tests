@@ -96,24 +96,51 @@ test "a connection between two spells of drilling is adding pipe" with scenarios
   expect rigday(from_rows(rows, [six_pipes]), "--in-hole 3 --csv activities") == printed(log)
 }
 
+const lift_to_free_slips = """
+  00:00,40,11,0,0,9
+  00:30,40,1,0,0,19
+  00:40,20,1,0,0,19
+  01:10,20,1,0,0,19
+  01:40,20,11,0,0,19
+  02:10,20,11,0,0,19
+  02:20,40,11,0,0,19
+  02:30,40,11.5,0,0,18.5
+  03:00,40,1,0,0,29
+  """
+
 test "a lift that frees the slips is part of the trip" with scenarios {
-  rows = """
-    00:00,40,11,0,0,9
-    00:30,40,1,0,0,19
-    00:40,20,1,0,0,19
-    01:10,20,1,0,0,19
-    01:40,20,11,0,0,19
-    02:10,20,11,0,0,19
-    02:20,40,11,0,0,19
-    02:30,40,11.5,0,0,18.5
-    03:00,40,1,0,0,29
-    """
   log = """
     from,to,duration,activity,bit_from,bit_to,hole
     2027-01-08 00:00:00,2027-01-08 00:03:00,180,running in,9.00,29.00,80.00
     2027-01-08 00:03:00,2027-01-09 00:00:00,86220,unknown,29.00,,
 
     """
-  expect rigday(from_rows(rows, [six_pipes]), "--in-hole 2 --hole-depth 80 --csv activities")
-    == printed(log)
+  input = from_rows(lift_to_free_slips, [six_pipes])
+  expect rigday(input, "--in-hole 2 --hole-depth 80 --csv activities") == printed(log)
+}
+
+test "--each-stand gives a trip's connection and its small moves their own lines" with scenarios {
+  log = """
+    from,to,duration,activity,bit_from,bit_to,hole
+    2027-01-08 00:00:00,2027-01-08 00:00:40,40,running in,9.00,19.00,80.00
+    2027-01-08 00:00:40,2027-01-08 00:02:20,100,adding pipe,19.00,19.00,80.00
+    2027-01-08 00:02:20,2027-01-08 00:02:30,10,pulling out,19.00,18.50,80.00
+    2027-01-08 00:02:30,2027-01-08 00:03:00,30,running in,18.50,29.00,80.00
+    2027-01-08 00:03:00,2027-01-09 00:00:00,86220,unknown,29.00,,
+
+    """
+  input = from_rows(lift_to_free_slips, [six_pipes])
+  expect rigday(input, "--in-hole 2 --hole-depth 80 --each-stand --csv activities") == printed(log)
+}
+
+test "a stop of more than 10 minutes isn't part of the trip" with scenarios {
+  var rows = "00:00,40,11,0,0,9\n00:30,40,1,0,0,19\n"
+  for seconds in 40..=640 by 30 {
+    height = if seconds < 310 { 1 } else { 11 }
+    rows.add("{(seconds / 60).zero_pad(2)}:{(seconds % 60).zero_pad(2)},20,{height},0,0,19\n")
+  }
+
+  rows.add("10:50,40,11,0,0,19\n11:20,40,1,0,0,29\n")
+  expect rigday(from_rows(rows, [six_pipes]), "--in-hole 2 --hole-depth 80 --csv totals")
+    == printed("activity,duration\nrunning in,70\nadding pipe,610\nunknown,85720\n")
 }

@@ -102,6 +102,27 @@ test "a hook load is missing at or below --min-load, which may be negative" with
   expect rigday(from_rows(rows), option).stdout.contains(" 2 used, 1 skipped\n")
 }
 
+test "a sensor that's zeroed on the empty hoist still shows a connection" with scenarios {
+  rows = """
+    00:00,20,2,0,0,28
+    00:10,20,2,0,0,28
+    00:20,-5,2,0,0,28
+    00:30,0,2,0,0,28
+    00:40,-0.2,2,0,0,28
+    00:50,0.1,12,0,0,28
+    01:00,-4.99,12,0,0,28
+    01:10,20,12,0,0,28
+    01:20,20,12,0,0,28
+    """
+  connections = """
+    from,to,duration,activity,bit,in_hole,pipe
+    2027-01-08 00:00:30,2027-01-08 00:01:10,40,adding pipe,28.00,4,DP3
+
+    """
+  input = Input { ..from_rows(rows, [six_pipes]), options: "--empty-load 7 --min-load -5" }
+  expect rigday(input, "--in-hole 3 --csv connections") == printed(connections)
+}
+
 const all_out_of_reach = "day: line 1: no row is left, and --floor-height ruled out a hoist_height "
   + "that's more than 100 m from it"
 

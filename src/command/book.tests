@@ -148,6 +148,26 @@ test "an entry that's shallower than the hole gets a warning, and changes nothin
     == CommandResult { ..rigday(with_entries(drilled_in_gap, []), options), stderr }
 }
 
+test "an entry that the bit passes on its way to that reading takes no drilling away"
+    with scenarios {
+  rows = """
+    00:00,40,14,100,2000,16
+    00:10,40,13,100,2000,17
+    00:20,40,12,100,2000,18
+    00:30,40,11,100,2000,19
+    00:40,40,10,100,2000,20
+    """
+  runs = """
+    from,to,duration,hole_from,hole_to,deepest,drilled,slid,drilling,rate,list
+    2027-01-08 00:00:00,2027-01-08 00:00:40,40,16.00,20.00,20.00,4.00,0.00,40,360.00,pipes.csv
+
+    """
+  stderr = "rigday: --hole-at 2027-01-08 00:00:20=17.50 is left out: "
+    + "the hole is already 18.00 m deep at its reading\n"
+  input = with_entries(rows, ["2027-01-08 00:00:20=17.5"])
+  expect rigday(input, "--csv runs") == printed(runs, stderr)
+}
+
 test "an entry goes by the report's clock if the records have an offset" with scenarios {
   with_offset = drilled_in_gap.replace(",40,", "+02:00,40,")
   expect rigday(with_entries(with_offset, ["2027-01-08 00:08:00=24"]))

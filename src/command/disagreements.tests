@@ -1,9 +1,34 @@
 // Comparing the recorded depth with the pipe count.
 import server/scenarios
-import ./runner { from_rows, printed, rigday }
+import ./runner { from_rows, printed, rigday, six_pipes }
+
+test "a disagreement outlasts a dip within the tolerance, and a jump starts another"
+    with scenarios {
+  rows = """
+    00:00,40,2,0,0,28
+    00:10,40,2,0,0,30
+    00:20,40,2,0,0,30.5
+    00:30,40,2,0,0,29.5
+    00:40,40,2,0,0,30.4
+    00:50,40,2,0,0,29
+    01:00,40,2,0,0,38
+    01:10,40,2,0,0,38
+    01:20,40,2,0,0,48
+    01:30,40,2,0,0,48
+    """
+  found = """
+    from,to,recorded,counted,in_hole,largest
+    2027-01-08 00:00:20,2027-01-08 00:00:40,30.50,28.00,3,2.50
+    2027-01-08 00:01:00,2027-01-08 00:01:10,38.00,28.00,3,10.00
+    2027-01-08 00:01:20,2027-01-08 00:01:30,48.00,28.00,3,20.00
+
+    """
+  expect rigday(from_rows(rows, [six_pipes]), "--in-hole 3 --depth-tolerance 2 --csv disagreements")
+    == printed(found)
+}
 
 const no_depth_checked =
-  "rigday: no depth was checked, since no reading has both a recorded and a " + "counted one\n"
+  "rigday: no depth was checked, since no reading has both a recorded and a counted one\n"
 
 test "an empty table of disagreements doesn't pass for a clean check" with scenarios {
   stdout = "from,to,recorded,counted,in_hole,largest\n"

@@ -127,3 +127,18 @@ test "a depth of 0 for a bit above the floor doesn't spoil the count across a ga
     """
   expect rigday(from_rows(rows, [six_pipes]), "--in-hole 1 --hole-depth 44") == printed(output)
 }
+
+test "a depth of 0 on both sides of a gap is counted by the hoist's height" with scenarios {
+  rows = """
+    00:00,40,36,0,0,0
+    00:10,40,36,0,0,0
+    10:10,40,26,0,0,0
+    10:20,40,26,0,0,0
+    """
+  doubts = """
+    time,measured,listed,reason,pipe
+    "2027-01-08 00:10:10","","-10.00","counted from the recorded depth, across a gap","DP2"
+
+    """
+  expect rigday(from_rows(rows, [six_pipes]), "--in-hole 3 --csv doubts") == printed(doubts)
+}

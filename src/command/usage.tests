@@ -1,7 +1,7 @@
 // The options, where the input comes from, and the ways that a run can fail.
 import server/scenarios { CommandResult, run_command, start_command }
 import ../crew { Crew }
-import ./runner { Input, from_crew, refusal, rigday, with_files }
+import ./runner { Input, from_crew, from_rows, printed, refusal, rigday, six_pipes, with_files }
 
 fn short_day() -> Input {
   var crew = Crew(10)
@@ -19,6 +19,28 @@ test "the records come from a file or from standard input" with scenarios {
   expect result.exit_code == 0 and result.stdout.contains("105.00 m to 123.56 m")
   with_files(input, () => {
     expect run_command("- pipes.csv --empty-load 30", input: input.records) == result
+  })
+}
+
+test "--day-starts goes by the first row's clock when summer time ends" with scenarios {
+  records = """
+    time,hook_load,hoist_height,rotation,pump_flow,bit_depth
+    2027-10-31T02:59:40+02:00,40,19,100,2000,18
+    2027-10-31T02:59:50+02:00,40,18,100,2000,19
+    2027-10-31T02:00:00+01:00,40,17,100,2000,20
+    2027-10-31T02:00:10+01:00,40,16,100,2000,21
+
+    """
+  log = """
+    from,to,duration,activity,bit_from,bit_to,hole
+    2027-10-30 06:00:00,2027-10-31 02:59:40,75580,unknown,,18.00,18.00
+    2027-10-31 02:59:40,2027-10-31 03:00:10,30,drilling,18.00,21.00,21.00
+    2027-10-31 03:00:10,2027-10-31 06:00:00,10790,unknown,21.00,,
+
+    """
+  options = "--empty-load 27 --day-starts 06:00 --floor-height 7 --csv activities"
+  with_files(from_rows("", [six_pipes]), () => {
+    expect run_command("- pipes.csv {options}", input: records) == printed(log)
   })
 }
 
