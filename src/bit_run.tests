@@ -1,11 +1,5 @@
-import ./crew { Crew, test_rig }
-
-fn runs_of(crew: Crew) -> List<BitRun> {
-  tracking.follow(crew.readings, crew.lists(), test_rig).bit_runs
-}
-
-// One stand hangs from the hoist, with the bit at the floor.
-fn at_surface() -> Crew { Crew { ..Crew(), count: 3, bit: 0, height: 28.75 } }
+import ./crew { Crew }
+import ./rebuilt { track_of }
 
 // Lowers the bit to this depth, and brings it back.
 fn dip(edit crew: Crew, depth: Metres) {
@@ -22,28 +16,28 @@ fn let_go(edit crew: Crew) {
 }
 
 test "a bit run lasts from the first loaded reading to the first empty one at the surface" {
-  var crew = at_surface()
+  var crew = Crew.at_surface()
   let_go(edit crew)
   dip(edit crew, 20)
   last = crew.readings.size
   crew.now += each(0s, 1h)
   let_go(edit crew)
-  expect runs_of(crew) == [BitRun { first: 20, last, deepest: 20 }]
+  expect track_of(crew).bit_runs == [BitRun { first: 20, last, deepest: 20 }]
 }
 
 test "the bit has to get deeper than the tolerance" {
   (cm, runs) = each((100, 0), (101, 1))
-  var crew = at_surface()
+  var crew = Crew.at_surface()
   dip(edit crew, Metres.units(cm))
   if each(false, true) { let_go(edit crew) }
-  expect runs_of(crew).size == runs
+  expect track_of(crew).bit_runs.size == runs
 }
 
 test "a bit that comes to the surface and isn't let go is still on its run" {
-  var crew = at_surface()
+  var crew = Crew.at_surface()
   dip(edit crew, 20)
   dip(edit crew, 10)
-  expect runs_of(crew) == [BitRun { first: 0, last: crew.readings.size - 1, deepest: 20 }]
+  expect track_of(crew).bit_runs == [BitRun { first: 0, last: crew.readings.size - 1, deepest: 20 }]
 }
 
 test "a string that's in the slips at both ends of the records is on its run throughout" {
@@ -52,7 +46,8 @@ test "a string that's in the slips at both ends of the records is on its run thr
   crew.now += each(0s, 1h)
   crew.spend("idle", each(0, 20))
   let_go(edit crew)
-  expect runs_of(crew) == [BitRun { first: 0, last: crew.readings.size - 1, deepest: 105 }]
+  expect track_of(crew).bit_runs
+    == [BitRun { first: 0, last: crew.readings.size - 1, deepest: 105 }]
 }
 
 test "a string that comes out in a gap ends no bit run" {
@@ -61,5 +56,6 @@ test "a string that comes out in a gap ends no bit run" {
   crew = Crew { ..crew, now: crew.now + 1h, count: 3, bit: 0, height: 28.75 }
   let_go(edit crew)
   dip(edit crew, 20)
-  expect runs_of(crew) == [BitRun { first: 0, last: crew.readings.size - 1, deepest: 105 }]
+  expect track_of(crew).bit_runs
+    == [BitRun { first: 0, last: crew.readings.size - 1, deepest: 105 }]
 }

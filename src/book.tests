@@ -1,12 +1,11 @@
-import ./crew { Crew, test_rig }
-
-fn entry(seconds: Int, depth: Distance) -> Entry { Entry { at: Crew().now + 1s * seconds, depth } }
+import ./crew { Crew }
+import ./rebuilt { entry, track_of }
 
 // The bit drills from 105 m to 109 m, a metre for each reading, and those are 10 seconds apart.
 fn holes_with(entries: [Entry]) -> (List<Metres>, List<Reason>) {
   var crew = Crew(10)
   crew.hoist_to("drilling", 5, 0.1)
-  var positions = copy tracking.follow(crew.readings, crew.lists(), test_rig).positions
+  var positions = copy track_of(crew).positions
   left_out = apply(entries, crew.readings, edit positions)
   (positions.map(position => position.hole), left_out.map(each => each.reason))
 }

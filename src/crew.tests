@@ -75,6 +75,14 @@ pub fn Crew.new(seconds_per_reading: Int = 1, noise_cm: Int = 0, seed: Int = 0) 
   }
 }
 
+// Only one stand is left in the hole, and the hoist is down, ready to pull it.
+pub fn Crew.on_last_stand(seconds_per_reading: Int = 1) -> Crew {
+  Crew { ..Crew(seconds_per_reading), count: 3, bit: 27.75, height: 1 }
+}
+
+// One stand hangs from the hoist, with the bit at the floor.
+pub fn Crew.at_surface() -> Crew { Crew { ..Crew(), count: 3, bit: 0, height: 28.75 } }
+
 // A list for each string so far.
 pub fn Crew.lists(self) -> List<PipeList> {
   strings = @earlier_strings + [@pipes]

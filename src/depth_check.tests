@@ -1,7 +1,8 @@
-import ./crew { Crew, Shift, test_rig }
+import ./crew { Crew, Shift }
+import ./rebuilt { track_of }
 
 fn found_in(crew: Crew) -> List<Text> {
-  positions = tracking.follow(crew.readings, crew.lists(), test_rig).positions
+  positions = track_of(crew).positions
   find(crew.readings, positions, 1).map(found => "{found.first}-{found.last} by {found.largest}")
 }
 

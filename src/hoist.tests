@@ -1,4 +1,4 @@
-const test_rig = Rig { empty_load: 30.0 }
+import ./crew { test_rig }
 
 fn every_five_seconds(loads: [Int], heights: [Metres] = []) -> List<Reading> {
   List.filled_by(loads.size, i => Reading {

@@ -1,12 +1,9 @@
 import ./crew { Crew, Hook, Pace, Shift, Stands, rough_shift, test_rig }
+import ./rebuilt { track_of }
 import ./units { Metres }
 
 fn activities_of(crew: Crew) -> List<Activity> {
-  recognize(
-    crew.readings,
-    tracking.follow(crew.readings, crew.lists(), test_rig).positions,
-    test_rig,
-  )
+  recognize(crew.readings, track_of(crew).positions, test_rig)
 }
 
 fn story(crew: Crew) -> Text {
@@ -210,7 +207,7 @@ test "steady progress is drilling, however it's broken up" (
 }
 
 test "the last stand is pulled out with the pumps on, as the others are" {
-  var crew = Crew { ..Crew(), count: 3, bit: 27.75, height: 1, is_pumping: true }
+  var crew = Crew { ..Crew.on_last_stand(), is_pumping: true }
   crew.hoist_to("pulling out", 28.75)
   crew.connect(0)
   expect story(crew) == "pulling out, out of hole"
@@ -244,7 +241,7 @@ test "every lift on the way to the surface is pulling out" (
 }
 
 test "a string that went back in during a gap is no longer out of the hole" {
-  var crew = Crew { ..Crew(), count: 3, bit: 27.75, height: 1 }
+  var crew = Crew.on_last_stand()
   crew.hoist_to("pulling out", 28.75)
   crew.connect(0)
   crew.is_recording = false
@@ -262,7 +259,7 @@ test "a string that went back in during a gap is no longer out of the hole" {
 }
 
 test "but one that stayed out still is" {
-  var crew = Crew { ..Crew(), count: 3, bit: 27.75, height: 1 }
+  var crew = Crew.on_last_stand()
   crew.hoist_to("pulling out", 28.75)
   crew.connect(0)
   crew.now += 1h
@@ -278,7 +275,7 @@ test "a lift isn't idling if every other row lacks the pump's flow" {
 }
 
 test "picking up the bit at another height doesn't hide the move that follows" {
-  var crew = Crew { ..Crew(), count: 3, bit: 27.75, height: 1 }
+  var crew = Crew.on_last_stand()
   crew.hoist_to("pulling out", 28.75)
   crew.change_bit(3, -3)
   crew.hoist_to("running in", 28.75)

@@ -1,17 +1,8 @@
 import ./book { Entry }
 import ./crew { Crew, Twitch, nonsense, nonsense_near_surface, test_rig }
 import ./depth_check
-import ./rig
-
-fn day_of(crew: Crew, entries: [Entry] = []) -> Day {
-  day.rebuild(
-    records.parse(crew.records_file()),
-    crew.lists(),
-    test_rig,
-    day.LogOptions {},
-    entries,
-  )
-}
+import ./rebuilt { day_of }
+import ./rig { Rig }
 
 // The recorder misses the pipe that's added.
 fn short_day() -> Crew {
@@ -366,9 +357,9 @@ test "entries change no pipe, connection or disagreement, whatever the sensors s
 test "an entry at the first reading is the same as --hole-depth" (seed: u16, metres: u8) {
   crew = nonsense_near_surface(seed)
   hole_depth = Metres(metres)
-  known = rig.Rig { ..test_rig, hole_depth }
+  known = Rig { ..test_rig, hole_depth }
   expect text(day_of(crew, [Entry { at: crew.readings[0].at, depth: hole_depth }]))
-    == text(day.rebuild(records.parse(crew.records_file()), crew.lists(), known, day.LogOptions {}))
+    == text(day_of(crew, rig: known))
 }
 
 test "an entry puts the rate right after hole was drilled in a gap" {

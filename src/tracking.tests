@@ -1,11 +1,5 @@
 import ./crew { Crew, Pace, Shift, rough_shift, test_rig }
-
-fn track_of(crew: Crew, rig: Rig = test_rig) -> Track { follow(crew.readings, crew.lists(), rig) }
-
-// The same from the crew's file, where rows may be skipped.
-fn track_of_file(crew: Crew) -> Track {
-  follow(records.parse(crew.records_file(), test_rig).readings, crew.lists(), test_rig)
-}
+import ./rebuilt { day_of, track_of }
 
 fn Track.end(self) -> Position { @positions[@positions.size - 1] }
 
@@ -133,7 +127,7 @@ test "a few rows of zeros don't deepen the hole" {
     if drops_load { reading.hook_load = 0.0 }
   }
 
-  expect track_of_file(crew).positions.all(position => position.bit == 105 and position.hole == 105)
+  expect day_of(crew).track.positions.all(position => position.bit == 105 and position.hole == 105)
 }
 
 test "nor does a glitch that leaps more than once" {
@@ -142,14 +136,14 @@ test "nor does a glitch that leaps more than once" {
   (first, second) = each((20, 0), (5, 0), (0, 5))
   crew.readings[20].hoist_height = Metres(first)
   crew.readings[21].hoist_height = Metres(second)
-  expect track_of_file(crew).positions.all(position => position.bit == 105 and position.hole == 105)
+  expect day_of(crew).track.positions.all(position => position.bit == 105 and position.hole == 105)
 }
 
 test "a leap in height that lasts is believed" {
   var crew = Crew()
   crew.spend("idle", 60)
   for edit reading in crew.readings[20..40] { reading.hoist_height = 20 }
-  expect track_of_file(crew).positions[30].bit == 95
+  expect day_of(crew).track.positions[30].bit == 95
 }
 
 test "a jolt soon after the hoist lets go doesn't make it move the bit" {
@@ -174,7 +168,7 @@ test "a jolt soon after the hoist takes hold doesn't lose the string's travel" {
 }
 
 test "a day that begins with the bit at the floor has no pipe in the hole" {
-  var crew = Crew { ..Crew(), count: 3, bit: 0, height: 28.75, is_carried: false }
+  var crew = Crew { ..Crew.at_surface(), is_carried: false }
   crew.spend("out of hole", 60)
   crew.is_carried = true
   crew.hoist_to("running in", 1)
@@ -262,7 +256,7 @@ test "the bit and the count survive a trip, however quickly the crew works the l
 
 // The last stand is let go with the bit at one depth, and some pipes are picked up at another.
 fn bit_trip(let_go: Metres, picked_up: Metres, pipes: Int = 3, pace: Pace = 1) -> Crew {
-  var crew = Crew { ..Crew(pace), count: 3, bit: 27.75, height: 1 }
+  var crew = Crew.on_last_stand(pace)
   crew.hoist_to("pulling out", 28.75 - let_go)
   crew.change_bit(pipes, picked_up)
 
@@ -404,7 +398,7 @@ test "--in-hole counts in the first list" {
 }
 
 test "a day that begins out of the hole makes its first bit run with the first list" {
-  var crew = Crew { ..Crew(), count: 3, bit: 0, height: 28.75, is_carried: false }
+  var crew = Crew { ..Crew.at_surface(), is_carried: false }
   crew.spend("out of hole", 60)
   crew.is_carried = true
   crew.hoist_to("running in", 1)
