@@ -57,7 +57,7 @@ test "the hole that an entry adds isn't drilling, and doesn't make noise into dr
   expect story(day) == "circulating" and first_run(day) == Drilling {}
 }
 
-test "nor does it make up the least new hole that counts" {
+test "the hole that an entry adds doesn't make up the least new hole that counts" {
   var crew = Crew { ..Crew(), is_pumping: true }
   crew.hoist_to("circulating", 9.88, 0.01)
   crew.circulate(60)

@@ -157,7 +157,7 @@ test "drilling is still drilling if the string turns in short bursts" {
   expect activities_of(crew)[60..340].all(activity => activity is :drilling | :sliding)
 }
 
-test "or if the pump's flow drops out of a row now and then" {
+test "drilling is still drilling if the pump's flow drops out of a row now and then" {
   var crew = Crew()
   crew.drill_down(0.01)
   flow: F64? = each(none, 0.0)
@@ -258,7 +258,7 @@ test "a string that went back in during a gap is no longer out of the hole" {
   expect story(crew) == "pulling out, out of hole, unknown, in slips, circulating"
 }
 
-test "but one that stayed out still is" {
+test "a string that stayed out during a gap is still out of the hole" {
   var crew = Crew.on_last_stand()
   crew.hoist_to("pulling out", 28.75)
   crew.connect(0)
@@ -302,7 +302,7 @@ test "slight moves before pumping out are circulating, however often they're rep
   check_bobs(bobs, pace, does_creep_up)
 }
 
-test "even if the string has crept up by 0.5 m in steps too slight to show as moves" {
+test "creeping up by 0.5 m in steps too slight to show as moves is still circulating" {
   check_bobs([Bob { cm: 1, seconds: 20 }] + List.filled(7, Bob { cm: 7, seconds: 20 }), 1, true)
 }
 

@@ -23,7 +23,7 @@ test "a missing value isn't taken for a zero" {
   expect records.readings is [Reading { rotation: none, pump_flow: none, recorded_depth: none, .. }]
 }
 
-test "a height that no hoist could reach is missing too" {
+test "a height that no hoist could reach is a missing value" {
   height = each("100.01", "-9999", "1e12", "-1e300")
   records = parse("{header}2027-01-08 06:00,95,{height},0,0,1500\n2027-01-08 06:01,95,12,0,0,1500")
   expect records.skipped_rows == 1 and records.readings is [Reading { hoist_height: 12, .. }]

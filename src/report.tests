@@ -248,7 +248,7 @@ test "a gap is pointed out if the recorder may have missed a pipe in it" {
     == ["1970-01-01 06:09:22||0.00|counted from the recorded depth, across a gap|(none counted)"]
 }
 
-test "and so is one that has no believable depth to count by" {
+test "a gap is pointed out if it has no believable depth to count by" {
   var crew = connection_in_gap(-114)
   if each(false, true) {
     for edit reading in crew.readings[450..] { reading.recorded_depth = none }

@@ -34,7 +34,7 @@ test "a day that's all in the slips has no depth to check" {
   expect track_of(crew).end() is Position { bit: 105, counted_depth: none, .. }
 }
 
-test "nor has one that begins in the slips, until after a gap" {
+test "a day that begins in the slips, with a gap before the pick-up, starts with no depth" {
   var crew = Crew()
   crew.connect(0)
   crew.now += 1h
@@ -62,7 +62,7 @@ test "the starting count isn't guessed from a depth that's recorded after a conn
   expect track_of(crew) fails :count_unknown
 }
 
-test "nor from one that's recorded after a gap" {
+test "the starting count isn't guessed from a depth that's recorded after a gap" {
   var crew = Crew()
   crew.spend("idle", 5)
   for edit reading in crew.readings { reading.recorded_depth = none }
@@ -130,7 +130,7 @@ test "a few rows of zeros don't deepen the hole" {
   expect day_of(crew).track.positions.all(position => position.bit == 105 and position.hole == 105)
 }
 
-test "nor does a glitch that leaps more than once" {
+test "a glitch that leaps more than once doesn't deepen the hole" {
   var crew = Crew()
   crew.spend("idle", 60)
   (first, second) = each((20, 0), (5, 0), (0, 5))

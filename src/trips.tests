@@ -116,7 +116,7 @@ test "a move is measured from the slips, or from the top of a slight lift" {
   expect story(day_of(picking_up([10.6, 11, 8.01]))) == "running in, adding pipe, running in"
 }
 
-test "and across a reading that lacks the pump's flow" {
+test "a move is measured whole across a reading that lacks the pump's flow" {
   var crew = picking_up([10.6, 8.6, 6.6, 4.6])
   crew.readings[crew.readings.size - 3].pump_flow = none
   expect story(day_of(crew)) == "running in, unknown, running in"

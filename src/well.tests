@@ -26,7 +26,7 @@ test "a connection lengthens the string and leaves the bit where it was" {
   expect well.bit == 23
 }
 
-test "pipe that isn't listed doesn't move the bit either" {
+test "pipe that isn't listed doesn't move the bit" {
   var well = new_well()
   well.set_down(noon, 2)
   expect not well.pick_up(noon, 6).fits_list

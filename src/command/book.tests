@@ -200,7 +200,7 @@ test "an entry in the wrong form is a wrong option" with scenarios {
   }
 }
 
-test "and so are two for the same time" with scenarios {
+test "two entries for the same time are a wrong option" with scenarios {
   again = each("2027-01-08 00:08:00=24", "2027-01-08 00:08:00.000=25")
   expect rigday(with_entries(drilled_in_gap, ["2027-01-08 00:08:00=24", again]))
     == refusal(2, "--hole-at: was given twice for the same time (see --help)")
