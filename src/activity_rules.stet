@@ -3,7 +3,7 @@
 part proofs/activity_rules
 
 import ./activity { Activity }
-import ./records { Reading }
+import ./reading { Reading }
 import ./rig { Rig }
 import ./runs { Run }
 import ./signals { Signals }

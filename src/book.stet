@@ -1,6 +1,7 @@
 // Takes the hole's depth from the driller's book, once the bit and the pipe have been followed.
 import zone
-import ./records { Reading }
+import ./reading { Reading, are_in_order }
+import ./records
 import ./track_rules
 import ./tracking { Position }
 import ./units { Distance, Metres }
@@ -40,7 +41,7 @@ pub fn apply(
   edit positions: List<Position>,
 ) -> List<LeftOut> {
   require readings.size == positions.size > 0
-  proved require records.are_in_order(readings), track_rules.keeps_rules(positions)
+  proved require are_in_order(readings), track_rules.keeps_rules(positions)
   proved require every i in 1..positions.size {
     positions[i].hole == max(positions[i].bit, positions[i - 1].hole)
   }

@@ -3,7 +3,7 @@ part proofs/connection
 
 import ./activity { Activity }
 import ./activity_rules { connection_work, is_connection }
-import ./records { Reading }
+import ./reading { Reading, are_in_order }
 import ./rig { Rig }
 import ./runs { Run }
 import ./tally { Move }
@@ -20,7 +20,7 @@ pub fn find(
   activities: [Activity],
   rig: Rig,
 ) -> List<Connection> {
-  proved require records.are_in_order(readings)
+  proved require are_in_order(readings)
   proved require readings.size == positions.size == activities.size + 1
   proved require activity_rules.marks_connections(activities, readings, positions, rig)
   claim are_all(result, readings, positions, rig)

@@ -2,7 +2,7 @@
 // It calls none of the code that rebuilds the day.
 import random
 import ./pipe_list { Pipe, PipeList }
-import ./records { Reading }
+import ./reading { Reading }
 import ./rig { Rig }
 import ./units { Metres }
 

@@ -9,8 +9,9 @@ import ./connection { Connection }
 import ./depth_check { Disagreement }
 import ./hoist
 import ./pipe_list { PipeList }
+import ./reading { Reading }
 import ./recognition
-import ./records { Reading, Records }
+import ./records { Records }
 import ./rig { Rig }
 import ./signals { Signals }
 import ./timeline { Period, Span }

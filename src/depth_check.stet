@@ -1,5 +1,5 @@
 // Finds when the recorded depth and the pipe count disagree.
-import ./records { Reading }
+import ./reading { Reading }
 import ./tracking { Position }
 import ./units { Distance, Metres, apart }
 

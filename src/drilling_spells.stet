@@ -2,7 +2,7 @@
 import ./activity { Activity, is_drilling, relabel }
 import ./activity_rules { is_refined }
 import ./moves { least_travel }
-import ./records
+import ./reading { are_in_order }
 import ./runs { Run }
 import ./signals { Signals }
 import ./units { Metres }
@@ -15,7 +15,7 @@ const longest_pause = 2m
 
 // Puts drilling in place of the circulating that makes new hole, and of the pauses in it.
 pub fn mark(signals: Signals, edit work: List<Activity>) {
-  proved require records.are_in_order(signals.readings)
+  proved require are_in_order(signals.readings)
   claim is_refined(work, old work)
 
   is_rotating = rotating(signals)
@@ -31,7 +31,7 @@ pub fn mark(signals: Signals, edit work: List<Activity>) {
 
 // Drilling is only called slide drilling if the string is known to be still.
 fn rotating(signals: Signals) -> List<Bool> {
-  proved require records.are_in_order(signals.readings)
+  proved require are_in_order(signals.readings)
 
   is_rotating = signals.readings.map(reading => signals.rig.may_be_rotating(reading))
   signals.rig.without_spikes(signals.readings, is_rotating)

@@ -1,5 +1,5 @@
 // Works out when the hoist carries the string, and where it takes hold and lets go.
-import ./records { Reading }
+import ./reading { Reading, are_in_order }
 import ./rig { Rig, holds }
 import ./units { Metres, apart }
 
@@ -7,7 +7,7 @@ import ./units { Metres, apart }
 // crew to have worked the slips is ignored. Weight on the bit can make the hoist look empty, so it
 // doesn't let go of a string that's turning with the pumps on.
 pub fn carrying(readings: [Reading], rig: Rig) -> List<Bool> {
-  proved require records.are_in_order(readings)
+  proved require are_in_order(readings)
   claim result.size == readings.size
   claim goes_by_load(readings, rig, result)
 
@@ -66,14 +66,14 @@ const top_speed: Metres = 2
 // Leaves out the readings where the height leaps away and soon leaps back. Otherwise one bad
 // reading would deepen the hole for good, and hide the drilling that came after it.
 pub fn without_glitches(readings: [Reading], rig: Rig) -> List<Reading> {
-  proved require records.are_in_order(readings)
-  claim records.are_in_order(result) and only_drops_glitches(readings, rig, result)
+  proved require are_in_order(readings)
+  claim are_in_order(result) and only_drops_glitches(readings, rig, result)
   claim has_no_glitch(result, rig)
 
   var steady = List<Reading>(), next: Size = 0
   while next < readings.size {
     // What's been kept so far is in order, and has no glitch.
-    invariant next <= readings.size and records.are_in_order(steady) and has_no_glitch(steady, rig)
+    invariant next <= readings.size and are_in_order(steady) and has_no_glitch(steady, rig)
     invariant every i in 0..next {
       is_among(readings[i], steady) or follows_leap(readings, rig, i)
     }
@@ -104,7 +104,7 @@ pub fn without_glitches(readings: [Reading], rig: Rig) -> List<Reading> {
 // If the height leaps from `before` to this reading, finds where it first leaps the other way, if
 // that's soon.
 fn leap_back(before: Reading, readings: [Reading], rig: Rig, away: Size) -> Size? {
-  proved require records.are_in_order(readings), away < readings.size, before.at < readings[away].at
+  proved require are_in_order(readings), away < readings.size, before.at < readings[away].at
   claim match result {
     some(back) => away < back < readings.size
       and leaps_back(before, readings[away], readings[back - 1], readings[back], rig)

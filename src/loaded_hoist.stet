@@ -3,7 +3,7 @@ import ./activity { Activity, longest_changeover, relabel }
 import ./activity_rules { fits_records, is_loaded_work, is_refined }
 import ./drilling_spells
 import ./moves
-import ./records
+import ./reading { are_in_order }
 import ./runs
 import ./signals { Signals }
 
@@ -13,7 +13,7 @@ const longest_sliver = 10s
 // The work after each reading but the last, and :unknown where the hoist was empty.
 pub fn recognize(signals: Signals) -> List<Activity> {
   proved require signals.readings.size == signals.positions.size
-  proved require records.are_in_order(signals.readings)
+  proved require are_in_order(signals.readings)
   claim result.size == signals.readings.size - 1
   claim every i, activity in result {
     not signals.positions[i].is_carried

@@ -7,7 +7,8 @@ import ./book { Entry }
 import ./day { Day, LogOptions }
 import ./depth_check
 import ./pipe_list { PipeList }
-import ./records { Reading }
+import ./reading { Reading }
+import ./records
 import ./report { Section }
 import ./rig { Rig, usual }
 import ./sheet { BadInput }

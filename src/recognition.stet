@@ -4,7 +4,7 @@ import ./activity_rules { fits_records, marks_connections }
 import ./empty_hoist
 import ./loaded_hoist
 import ./pumping_out
-import ./records { Reading }
+import ./reading { Reading, are_in_order }
 import ./rig { Rig }
 import ./signals { Signals }
 import ./tracking { Position }
@@ -12,7 +12,7 @@ import ./tracking { Position }
 // Returns one activity for each pair of neighboring readings.
 pub fn recognize(readings: [Reading], positions: [Position], rig: Rig) -> List<Activity> {
   require readings.size == positions.size > 0
-  proved require records.are_in_order(readings)
+  proved require are_in_order(readings)
   claim result.size == readings.size - 1
   claim every i, activity in result { fits_records(activity, readings, positions, rig, i) }
 
@@ -43,7 +43,7 @@ pub fn revise(
   rig: Rig,
 ) -> List<Activity> {
   require readings.size == positions.size == earlier.size + 1
-  proved require records.are_in_order(readings)
+  proved require are_in_order(readings)
   proved require every i, activity in earlier {
     fits_records(activity, readings, positions, rig, i)
   }

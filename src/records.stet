@@ -1,19 +1,10 @@
 // Reads the rig's sensor records.
 import zone
 import ./hoist
+import ./reading { Reading, are_in_order }
 import ./rig { Rig, usual }
 import ./sheet { BadInput, Row }
 import ./units { Metres, apart }
-
-pub data Reading {
-  // The time on the rig's clock, held as if that clock showed UTC.
-  at: Moment,
-  hook_load: F64,
-  hoist_height: Metres,
-  rotation: F64?,
-  pump_flow: F64?,
-  recorded_depth: Metres?,
-}
 
 pub type Records {
   pub readonly readings: List<Reading>,
@@ -23,12 +14,6 @@ pub type Records {
 }
   claim @readings.size > 0
   claim are_in_order(@readings)
-
-pub spec fn are_in_order(readings: [Reading]) -> Bool {
-  every later in 0..readings.size {
-    every earlier in 0..later { readings[earlier].at < readings[later].at }
-  }
-}
 
 const columns: [Str; 6] = [
   "time", "hook_load", "hoist_height", "rotation", "pump_flow", "bit_depth",

@@ -1,5 +1,5 @@
 // What has to be known about a rig, and about the start of its day, to make sense of its records.
-import ./records { Reading }
+import ./reading { Reading, are_in_order }
 import ./runs { Run }
 import ./units { Distance, Metres }
 
@@ -42,7 +42,7 @@ pub fn Rig.is_turning_and_pumping(self, reading: Reading) -> Bool {
 // one.
 pub fn Rig.without_spikes(self, readings: [Reading], take signal: List<Bool>) -> List<Bool> {
   require signal.size == readings.size
-  proved require records.are_in_order(readings)
+  proved require are_in_order(readings)
   claim result.size == (old signal).size
   claim @keeps_what_lasts(readings, old signal, result)
 

@@ -1,5 +1,5 @@
 // All that the activities are recognized from.
-import ./records { Reading }
+import ./reading { Reading }
 import ./rig { Rig }
 import ./runs { Run }
 import ./tracking { Position }

@@ -1,7 +1,8 @@
 // Lays the activities out over the whole day.
 import time
 import ./activity { Activity }
-import ./records { Reading, Records }
+import ./reading { Reading }
+import ./records { Records }
 
 pub data Period { from: Moment, to: Moment }
 

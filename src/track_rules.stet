@@ -4,7 +4,7 @@ part proofs/track_rules
 
 import ./bit_run { BitRun }
 import ./pipe_list { PipeList }
-import ./records { Reading }
+import ./reading { Reading }
 import ./rig { Rig }
 import ./tally { Move, go_between, made_at }
 import ./tracking { PipeChange, Position, Track }

@@ -4,7 +4,7 @@ part proofs/tracking
 import ./bit_run { BitRun }
 import ./hoist { Handover }
 import ./pipe_list { Pipe, PipeList }
-import ./records { Reading }
+import ./reading { Reading, are_in_order }
 import ./rig { Rig }
 import ./tally { Recount, Tally }
 import ./track_rules
@@ -43,7 +43,7 @@ pub data Track {
 pub type StartError = count_unknown | count_beyond_list
 
 pub fn follow(readings: [Reading], lists: [PipeList], rig: Rig) -> Track {
-  proved require records.are_in_order(readings), lists.size > 0
+  proved require are_in_order(readings), lists.size > 0
   claim if succeeds {
     result.positions.size == readings.size and track_rules.keeps_rules(result.positions)
   }

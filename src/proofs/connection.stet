@@ -40,7 +40,7 @@ pub proof fn match_moves(
   rig: Rig,
   moves: [Move],
 ) {
-  require records.are_in_order(readings), readings.size == positions.size
+  require are_in_order(readings), readings.size == positions.size
   require are_all(found, readings, positions, rig)
   require track_rules.keeps_string(readings, rig, positions)
   require track_rules.counts_with_the_string(positions)

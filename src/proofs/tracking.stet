@@ -148,7 +148,7 @@ proof fn follows_pipe(
   positions: [Position],
   next: Position,
 ) {
-  require records.are_in_order(readings), positions.size < readings.size
+  require are_in_order(readings), positions.size < readings.size
   require has_followed_pipe(readings, lists, earlier, positions)
   require is_pipe_step(readings[positions.size].at, earlier, later), describes(next, later)
   require next.list == later.well.tally.list
