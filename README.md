@@ -231,7 +231,7 @@ and not the recorder's mistake. REVIEWS.md has such cases.
 - No hook load at or below `--min-load` is used, and no height that's more than 100 m from the floor
   (`records.parse`). That the others are kept, and that the skipped rows are counted, is only tested.
 - Of the rows that pass those checks, one is only left out within `--max-spike` of an impossible
-  leap, and the rest are unchanged (`hoist.without_glitches`). Among them, no leap has one the other
+  leap, and the rest are unchanged (`bad_readings.without_glitches`). Among them, no leap has one the other
   way that soon after it. That the report is then the same as with blanks is only tested.
 
 **The pipe**

@@ -285,8 +285,10 @@ pub fn Crew.lose_records(edit self, from: Moment, to: Moment) {
   @truths.remove_range(first, end)
 }
 
+pub const header = "time,hook_load,hoist_height,rotation,pump_flow,bit_depth\n"
+
 pub fn Crew.records_file(self) -> Text {
-  var text = "time,hook_load,hoist_height,rotation,pump_flow,bit_depth\n"
+  var text = Text(header)
   for row in @readings {
     text.add("{row.at},{row.hook_load},{row.hoist_height},")
     text.add("{cell(row.rotation)},{cell(row.pump_flow)},{cell(row.recorded_depth)}\n")

@@ -1,6 +1,7 @@
 // Finds the drilling and the slide drilling, in the time when the pumps are on.
 import ./activity { Activity, is_drilling, relabel }
 import ./activity_rules { is_refined }
+import ./bad_readings
 import ./moves { least_travel }
 import ./reading { are_in_order }
 import ./runs { Run }
@@ -34,7 +35,7 @@ fn rotating(signals: Signals) -> List<Bool> {
   proved require are_in_order(signals.readings)
 
   is_rotating = signals.readings.map(reading => signals.rig.may_be_rotating(reading))
-  signals.rig.without_spikes(signals.readings, is_rotating)
+  bad_readings.without_spikes(signals.readings, signals.rig, is_rotating)
 }
 
 fn kind(is_rotating: [Bool], i: Size) -> Activity {

@@ -18,12 +18,12 @@ fn pattern(loads: [Int], rotation: F64? = none, pump_flow: F64? = none) -> Text 
 
 test "the hoist is empty up to the given load" { expect pattern([31, 30, 30, 31]) == "#..#" }
 
-test "a jolt is ignored, in either direction" {
+test "a spike is ignored, in either direction" {
   expect pattern([90, 20, 90, 90, 20, 20, 90, 20]) == "####...."
   expect pattern([90, 20, 90, 20, 90, 20, 20]) == "#####.."
 }
 
-test "a lone reading is a jolt, unless the records are farther apart than a jolt lasts" {
+test "a lone reading is a spike, unless the records are farther apart than a spike lasts" {
   readings = every_five_seconds([90, 20, 90])
   expect carrying(readings, Rig { ..test_rig, max_spike: 5s }) == [true, true, true]
   expect carrying(readings, Rig { ..test_rig, max_spike: 4s }) == [true, false, true]
@@ -36,7 +36,7 @@ test "the hoist only keeps a light string that's recorded as turning with the pu
   expect pattern(loads, 5.0, each(49.9, none)) == "#.."
 }
 
-test "turning and pumping don't load an empty hoist, even after a jolt" {
+test "turning and pumping don't load an empty hoist, even after a spike" {
   expect pattern([20, 20, 90, 20, 20, 20], 100.0, 2000.0) == "......"
 }
 

@@ -1,10 +1,9 @@
 // Reads the rig's sensor records.
 import zone
-import ./hoist
+import ./bad_readings { RuledOut }
 import ./reading { Reading, are_in_order }
-import ./rig { Rig, usual }
+import ./rig { Rig }
 import ./sheet { BadInput, Row }
-import ./units { Metres, apart }
 
 pub type Records {
   pub readonly readings: List<Reading>,
@@ -19,7 +18,7 @@ const columns: [Str; 6] = [
   "time", "hook_load", "hoist_height", "rotation", "pump_flow", "bit_depth",
 ]
 
-pub fn parse(text: Str, rig: Rig = usual) -> Records {
+pub fn parse(text: Str, rig: Rig) -> Records {
   claim if succeeds {
     every reading in result.readings {
       reading.hook_load > rig.min_load
@@ -27,7 +26,7 @@ pub fn parse(text: Str, rig: Rig = usual) -> Records {
     }
   }
 
-  claim if succeeds { hoist.has_no_glitch(result.readings, rig) }
+  claim if succeeds { bad_readings.has_no_glitch(result.readings, rig) }
 
   var readings = List<Reading>(), skipped_rows = 0, clock = RigClock.unset
   var ruled_out = RuledOut {}
@@ -48,30 +47,13 @@ pub fn parse(text: Str, rig: Rig = usual) -> Records {
     fail BadInput { line: 1, problem: ruled_out.why_no_row_is_left() }
   }
 
-  steady = hoist.without_glitches(readings, rig)
+  steady = bad_readings.without_glitches(readings, rig)
   Records { readings: steady, skipped_rows: skipped_rows + readings.size - steady.size }
 }
 
-// Whether an option has ruled out a value that was recorded.
-type RuledOut { load: Bool = false, height: Bool = false }
-
-fn RuledOut.why_no_row_is_left(self) -> Text {
-  if not @load and not @height { return "no row has both a hook_load and a hoist_height" }
-  var why = "no row is left"
-  if @load {
-    why.add(", and --min-load ruled out a hook_load that's at or below it")
-  }
-
-  if @height {
-    why.add(", and --floor-height ruled out a hoist_height that's more than 100 m from it")
-  }
-
-  why
-}
-
 fn read_row(row: Row, at: Moment, rig: Rig, edit ruled_out: RuledOut) -> Reading? {
-  hook_load = read_load(row, rig.min_load, edit ruled_out)
-  hoist_height = read_height(row, rig.floor_height, edit ruled_out)
+  hook_load = bad_readings.possible_load(row.number("hook_load"), rig, edit ruled_out)
+  hoist_height = bad_readings.possible_height(row.number("hoist_height"), rig, edit ruled_out)
   rotation = row.number("rotation")
   pump_flow = row.number("pump_flow")
   recorded_depth = row.metres("bit_depth")
@@ -83,28 +65,6 @@ fn read_row(row: Row, at: Moment, rig: Rig, edit ruled_out: RuledOut) -> Reading
     pump_flow,
     recorded_depth,
   }
-}
-
-// A sensor that drops out may read 0 or less, which would look like an empty hoist.
-fn read_load(row: Row, min_load: F64, edit ruled_out: RuledOut) -> F64? {
-  load = try row.number("hook_load")
-  if load > min_load { return load }
-  ruled_out.load = true
-  none
-}
-
-// No hoist gets farther than this from the rig floor.
-const hoist_reach: Metres = 100
-
-// A height beyond the hoist's reach, such as -9999, is a missing value.
-fn read_height(row: Row, floor_height: Metres, edit ruled_out: RuledOut) -> Metres? {
-  number = try row.number("hoist_height")
-  if units.to_metres(number) is some(height) and apart(height, floor_height) <= hoist_reach {
-    return height
-  }
-
-  ruled_out.height = true
-  none
 }
 
 // A time on the rig's clock, as the CSV tables print it.

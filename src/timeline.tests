@@ -1,8 +1,9 @@
 import zone
+import ./crew { header, test_rig }
 
 fn records_at(times: [Str]) -> Records {
   rows = times.map(at => "2027-01-{at},90,10,0,0,100\n").join("")
-  records.parse("time,hook_load,hoist_height,rotation,pump_flow,bit_depth\n{rows}")
+  records.parse(header + rows, test_rig)
 }
 
 fn log_of(times: [Str], activities: [Activity], day_starts: Str = "00:00") -> List<Text> {

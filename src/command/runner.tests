@@ -1,6 +1,6 @@
 // Runs the real main on a simulated machine, for the tests in this folder.
 import server/scenarios { CommandResult, run_command }
-import ../crew { Crew }
+import ../crew { Crew, header }
 import ../main
 
 // A pipe list's file, without its header.
@@ -12,8 +12,6 @@ pub data Input { records: List<u8>, lists: List<ListFile>, options: Text }
 
 pub const ten_pipes = ListFile { rows: List.filled_by(10, i => "P{i + 1},10\n").join("") }
 pub const six_pipes = ListFile { rows: "BHA,10\nDP1,10\nDP2,10\nDP3,10\nDP4,10\nDP5,10\n" }
-
-pub const header = "time,hook_load,hoist_height,rotation,pump_flow,bit_depth\n"
 
 // Each row's time is in minutes and seconds after midnight.
 pub fn from_rows(rows: Str, lists: [ListFile] = [ten_pipes]) -> Input {
