@@ -1,5 +1,5 @@
 import ./crew { Crew, header, test_rig }
-import ./rebuilt { day_of, track_of }
+import ./rebuilt { day_of, end_of, track_of }
 import ./records
 import ./tracking { Position }
 
@@ -56,5 +56,5 @@ test "a spike soon after the hoist takes hold doesn't lose the string's travel" 
   crew.hoist_to("running in", 1)
   crew.spend("idle", 1)
   crew.readings[taken + each(2..15)].hook_load = 20.0
-  expect track_of(crew).positions.last() is some(Position { bit: 142.75, pipes: 15, .. })
+  expect end_of(track_of(crew)) is Position { bit: 142.75, pipes: 15, .. }
 }

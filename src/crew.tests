@@ -233,6 +233,7 @@ pub fn Crew.change_string(edit self) {
   @spend("idle", 60)
 }
 
+pub type FewPipes = Int where 1 <= it <= 3
 pub type Stands = Int where 1 <= it <= 3
 pub type Job = drill | circulate | trip(Stands) | wave_hoist | rest
 

@@ -5,13 +5,15 @@ import ./day { Day, LogOptions }
 import ./drilling { Drilling }
 import ./records
 import ./rig { Rig }
-import ./tracking { Track }
+import ./tracking { Position, Track }
 import ./units { Distance }
 
 // Follows the crew's readings as they are, so none is skipped.
 pub fn track_of(crew: Crew, rig: Rig = test_rig) -> Track {
   tracking.follow(crew.readings, crew.lists(), rig)
 }
+
+pub fn end_of(track: Track) -> Position { track.positions[track.positions.size - 1] }
 
 // Reads the crew's file and rebuilds the day from it, as the command does.
 pub fn day_of(

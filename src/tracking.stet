@@ -5,6 +5,7 @@ import ./bit_run { BitRun }
 import ./hoist { Handover }
 import ./pipe_list { Pipe, PipeList }
 import ./reading { Reading, are_in_order }
+import ./recorder { LastDepth, Recorded, Unseen }
 import ./rig { Rig }
 import ./tally { Recount, Tally }
 import ./track_rules
@@ -166,7 +167,7 @@ fn starting_well(sensors: Sensors, pipes: [Pipe]) -> Well {
   first_loaded = sensors.is_loaded.find(true)
   var count = rig.pipes_in_hole else {
     recorded = sensors.next_recorded(first_loaded else 0) else fail StartError.count_unknown
-    tally.count_for(pipes, recorded.string_length)
+    tally.count_for(pipes, recorded.string_length())
   }
 
   if count > pipes.size { fail StartError.count_beyond_list }
@@ -183,17 +184,15 @@ fn starting_well(sensors: Sensors, pipes: [Pipe]) -> Well {
   Well(Tally(pipes, count), rig.pipe_tolerance, is_carried, bit, rig.hole_depth)
 }
 
-// A recorded depth, and the string's length by it.
-type Recorded { depth: Metres, string_length: Metres }
-
 // The next depth that's recorded from this reading on, before the string's length could change.
 fn Sensors.next_recorded(self, from: Size) -> Recorded? {
   for index in from..@readings.size {
     if @is_loaded[index] != @is_loaded[from] { break }
     if index > from and @rig.has_gap_before(@readings, index) { break }
     depth = @readings[index].recorded_depth else continue
-    string_length = if @is_loaded[index] { depth + @height(index) } else { depth }
-    return Recorded { depth, string_length }
+
+    // The empty hoist's height says nothing of the string, whose top is in the slips at the floor.
+    return Recorded { depth, top: if @is_loaded[index] { @height(index) } else { 0 } }
   }
 
   none
@@ -203,10 +202,8 @@ type Tracker {
   well: Well,
   // No unbroken records connect this moment with one when the hoist carried the string.
   is_lost: Bool,
-  // The latest depth that was recorded while the hoist carried the string, and where the bit was.
-  last_depths: (Metres, Metres)? = none,
-  // How long the gaps since then have lasted, with a stand's time for the slips on either side.
-  unseen: Duration = 0s,
+  last_depth: LastDepth? = none,
+  unseen: Unseen = Unseen {},
   changes: List<PipeChange> = [],
 }
 
@@ -219,8 +216,8 @@ fn Tracker.advance(edit self, sensors: Sensors, index: Size) {
   reading = sensors.readings[index]
   if sensors.rig.has_gap_before(sensors.readings, index) {
     @is_lost = true
-    spells_cut = sensors.is_loaded[index - 1..=index].count(is_loaded => not is_loaded)
-    @unseen += reading.at - sensors.readings[index - 1].at + time_for_stand * spells_cut
+    @unseen.time += reading.at - sensors.readings[index - 1].at
+    @unseen.ends_in_slips += sensors.is_loaded[index - 1..=index].count(is_loaded => not is_loaded)
   }
 
   if not sensors.is_loaded[index] {
@@ -235,8 +232,10 @@ fn Tracker.advance(edit self, sensors: Sensors, index: Size) {
   @well.move_hoist(sensors.height(index))
   if @well.is_carried {
     @is_lost = false
-    @unseen = 0s
-    if reading.recorded_depth is some(depth) { @last_depths = (depth, @well.bit) }
+    @unseen = Unseen {}
+    if reading.recorded_depth is some(recorded) {
+      @last_depth = LastDepth { recorded, bit: @well.bit }
+    }
   }
 }
 
@@ -290,31 +289,9 @@ fn Tracker.find_string(edit self, sensors: Sensors, index: Size) {
   }
 }
 
-// No crew adds or removes more pipe than this in a second, over a whole stand.
-const fastest_trip: Metres = 0.5
-
-// A spell in the slips that a gap cuts into may move a stand too, which takes this long at that
-// rate.
-const time_for_stand = 1m
-
-// Nothing but the recorded depth can say how much pipe went in or out during a gap. Only its change
-// is used, so an earlier disagreement isn't hidden. A change that no crew could have made is the
-// recorder's own, as when it restarts from 0.
+// It takes a recorded depth on each side of the gap.
 fn Tracker.unseen_growth(self, sensors: Sensors, index: Size) -> Metres? {
-  (depth_before, bit_before) = try @last_depths
-  after = try sensors.next_recorded(index)
-
-  // A recorder shows 0 for a bit that's above the floor. That's no error, and no exact depth
-  // either.
-  growth = if depth_before != 0 and after.depth == 0 {
-    @well.tally.most_growth_within(after.string_length + @well.tolerance)
-  } else if depth_before == 0 and bit_before < 0 and after.depth != 0 {
-    after.string_length - @well.tally.length()
-  } else {
-    after.string_length - (depth_before - bit_before) - @well.tally.length()
-  }
-
-  if growth.abs() <= fastest_trip * @unseen.seconds() { growth } else { none }
+  recorder.growth_across(@unseen, try @last_depth, try sensors.next_recorded(index), @well)
 }
 
 fn Tracker.note(edit self, at: Moment, evidence: Evidence, recount: Recount) {
