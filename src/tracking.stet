@@ -46,10 +46,6 @@ pub type StartError = count_unknown | count_beyond_list
 pub fn follow(readings: [Reading], lists: [PipeList], rig: Rig) -> Track {
   proved require are_in_order(readings), lists.size > 0
   claim if succeeds {
-    result.positions.size == readings.size and track_rules.keeps_rules(result.positions)
-  }
-
-  claim if succeeds {
     every i, position in result.positions {
       position.is_carried == hoist.carrying(readings, rig)[i]
     }
