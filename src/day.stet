@@ -7,6 +7,7 @@ import ./activity_rules
 import ./book { Entry, LeftOut }
 import ./connection { Connection }
 import ./depth_check { Disagreement }
+import ./depths { Depths, starting_reading }
 import ./hoist
 import ./pipe_list { PipeList }
 import ./reading { Reading }
@@ -18,7 +19,6 @@ import ./timeline { Period, Span }
 import ./track_rules
 import ./tracking { Position, Track }
 import ./trips
-import ./units { Metres }
 
 pub data Day {
   records: Records,
@@ -190,12 +190,9 @@ pub spec fn Day.drills_only_during(self, work: [Activity]) -> Bool {
   }
 }
 
-// `added` is the part of the hole that the driller's book has added.
-pub data Depths { bit: Metres, hole: Metres, added: Metres }
-
-// The depths as one activity gave way to the next, or none if the records don't say. The first
-// loaded reading after a spell in the slips shows travel that belongs to the work that follows.
-// But if the driller's book sets the hole's depth there, that's shown at once.
+// The depths as one activity gave way to the next, or none if the records don't say. At the end
+// of a spell in the slips, they're those that the bit rested at. But if the driller's book sets the
+// hole's depth there, that's shown at once.
 pub fn Day.depths_at(self, at: Moment) -> Depths? {
   claim if @is_well_formed() {
     (result is not none) == any i, reading in @records.readings {
@@ -210,11 +207,7 @@ pub fn Day.depths_at(self, at: Moment) -> Depths? {
   index = @records.readings.partition_point(reading => reading.at < at)
   if @records.readings.get(index)?.at != at { return none }
   if @track.positions[index].counted_depth is none { return none }
-  was_in_slips = @track.positions.get(index - 1) is some(before)
-    and not before.is_carried
-    and before.counted_depth is not none
-    and not @rig.has_gap_before(@records.readings, index)
-  position = @track.positions[if was_in_slips { index - 1 } else { index }]
+  position = @track.positions[starting_reading(@records.readings, @track.positions, @rig, index)]
   bottom = if @track.positions[index].is_booked { @track.positions[index] } else { position }
   Depths { bit: position.bit, hole: bottom.hole, added: bottom.added }
 }

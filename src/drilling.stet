@@ -1,12 +1,14 @@
 // Adds up the drilling that the log shows in a bit run.
 import ./bit_run { BitRun }
-import ./day { Day, Depths }
+import ./day { Day }
+import ./depths { Depths, made_by_bit }
 import ./units { Metres }
 
 // `drilled` and `time` include sliding.
 pub data Drilling { drilled: Metres = 0, slid: Metres = 0, time: Duration = 0s }
 
-// The hoist is loaded throughout a line of drilling, so none crosses either end of a bit run.
+// It goes by the depths that the log shows, so that a reader can add up its lines. The hoist is
+// loaded throughout a line of drilling, so none crosses either end of a bit run.
 pub fn during(run: BitRun, day: Day) -> Drilling {
   readings = day.records.readings[..]
   first = day.log.partition_point(span => span.from < readings[run.first].at)
@@ -14,8 +16,7 @@ pub fn during(run: BitRun, day: Day) -> Drilling {
   var total = Drilling {}
   for span in day.log[first..end] {
     if span.activity is not :drilling | :sliding { continue }
-    (from, to) = (depths_at(span.from, day), depths_at(span.to, day))
-    new_hole = to.hole - from.hole - (to.added - from.added)
+    new_hole = made_by_bit(depths_at(span.from, day), depths_at(span.to, day))
     total.drilled += new_hole
     if span.activity == :sliding { total.slid += new_hole }
     total.time += span.to - span.from

@@ -2,6 +2,7 @@
 import ./activity { Activity, is_drilling, relabel }
 import ./activity_rules { is_refined }
 import ./bad_readings
+import ./depths { Depths, made_by_bit }
 import ./moves { least_travel }
 import ./reading { are_in_order }
 import ./runs { Run }
@@ -42,10 +43,10 @@ fn kind(is_rotating: [Bool], i: Size) -> Activity {
   if is_rotating[i] or is_rotating[i + 1] { :drilling } else { :sliding }
 }
 
-// The hole that the bit made. What the driller's book added isn't drilling.
+// Unlike a line of the log, this starts from the reading's own depths even just after the slips.
+// Hole that was made before that reading doesn't show that the bit went on drilling after it.
 fn new_hole(signals: Signals, first: Size, last: Size) -> Metres {
-  (from, to) = (signals.positions[first], signals.positions[last])
-  to.hole - from.hole - (to.added - from.added)
+  made_by_bit(Depths.of(signals.positions[first]), Depths.of(signals.positions[last]))
 }
 
 // The brief stops between one piece of drilling and the next, with the bit hanging on the bottom.

@@ -1,6 +1,7 @@
 // Splits the string's travel into moves, and says how large each is. A slight move is taken for
 // standing still. A small one is logged, but is only working the slips, and makes no trip.
 import ./activity { Activity }
+import ./depths { starting_reading }
 import ./runs { Run }
 import ./signals { Signals }
 import ./units { Metres, apart }
@@ -59,11 +60,8 @@ pub fn Stretch.is_slight(self, signals: Signals) -> Bool {
 
 // This is asked of the finished work, where a move may have taken in a slight one the other way.
 // Its ends would then understate it, so it goes by the farthest that the bit went the move's way.
-// As in the log, a move out of the slips begins where the bit rested.
 pub fn Stretch.is_small(self, signals: Signals, work: [Activity]) -> Bool {
-  leaves_slips = work.get(@run.first - 1) is some(:adding_pipe | :removing_pipe | :in_slips)
-    and signals.positions[@run.first - 1].counted_depth is not none
-  path = signals.positions[@run.first - Int(leaves_slips)..=@run.end]
+  path = signals.positions[@measured_from(signals, work)..=@run.end]
   sign = if @way == :running_in { 1 } else { -1 }
   var start = path[0].bit * sign, farthest: Metres = 0
   for position in path {
@@ -72,4 +70,14 @@ pub fn Stretch.is_small(self, signals: Signals, work: [Activity]) -> Bool {
   }
 
   farthest < least_trip_travel
+}
+
+// As in the log, a move out of the slips begins where the bit rested, but there are two exceptions.
+// - From out of the hole, the bit may be picked up at another height. The log has to show that
+//   somewhere, but it isn't a move.
+// - A move after circulating is measured the same way whether or not the string was in the slips.
+//   Going by the log there would change which stops are part of a trip.
+fn Stretch.measured_from(self, signals: Signals, work: [Activity]) -> Size {
+  if work.get(@run.first - 1) is some(:out_of_hole | :circulating) { return @run.first }
+  starting_reading(signals.readings, signals.positions, signals.rig, @run.first)
 }

@@ -116,6 +116,31 @@ test "a move is measured from the slips, or from the top of a slight lift" {
   expect story(day_of(picking_up([10.6, 11, 8.01]))) == "running in, adding pipe, running in"
 }
 
+test "after circulating in the slips, a move is measured from its first loaded reading" {
+  var crew = Crew(10)
+  crew.is_carried = false
+  crew.is_pumping = each(false, true)
+  crew.spend("in slips", 60)
+  was_circulating = replace(edit crew.is_pumping, false)
+
+  // The string goes down 3 m, and the first of them is before any reading shows it on the hoist.
+  crew.is_carried = true
+  for _ in 0..3 {
+    crew.height -= 1
+    crew.bit += 1
+    crew.spend("running in", 10)
+  }
+
+  crew.connect(1)
+  crew.hoist_to("running in", 1)
+  expect story(day_of(crew))
+    == if was_circulating {
+      "circulating, running in, adding pipe, running in"
+    } else {
+      "in slips, running in"
+    }
+}
+
 test "a move is measured whole across a reading that lacks the pump's flow" {
   var crew = picking_up([10.6, 8.6, 6.6, 4.6])
   crew.readings[crew.readings.size - 3].pump_flow = none
