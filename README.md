@@ -1,10 +1,26 @@
 # rigday
 
-Rebuilds a drilling rig's day from its hook load, hoist height, rotation and pump flow. It follows
-each length of pipe against the crew's lists, and prints an activity log, each bit run, the time that
-each connection took, and the moments when the recorded depth and the pipe count disagree.
+A drilling crew's daily report is usually written from memory. This command rebuilds the day from the
+rig's own records of hook load, hoist height, rotation and pump flow. It follows each length of pipe
+against the crew's lists, and prints an activity log, each bit run, the time that each connection
+took, and the moments when the recorded depth and the pipe count disagree.
+
+## The words that it uses
+
+- The **string** is all the pipe in the hole, screwed end to end, with the **bit** at its bottom. The
+  **hoist** lifts and lowers it, and the **hook load** is the weight on the hoist.
+- The **slips** are wedges in the rig floor that hold the string when the hoist lets go of it. The
+  hoist is then **empty**, and can move without moving the bit.
+- A **connection** is a spell in the slips in which the crew adds pipe to the string or removes some.
+- A **stand** is a few pipes, often three, that are added or removed together.
+- A **trip** is pulling the string out of the hole, or running it in, a stand at a time.
+- A **bit run** lasts from picking up a string until letting go of it at the surface.
+- A **gap** is a time without readings that's longer than `--max-gap`, which is 30 seconds by default.
 
 ## Running it
+
+Give it the records, the crew's list of pipe, and a hook load that tells an empty hoist from a loaded
+one. Run these examples from the top of the project.
 
     stet build
     tmp/main example/day.csv example/pipes.csv --empty-load 27 --day-starts 06:00
@@ -65,6 +81,11 @@ Pipe changes to check
 none
 ```
 
+As in a daily report, a trip is one line of the log, which takes in the stops for its connections.
+`--each-stand` gives those their own lines, and counts them separately in the totals.
+
+    tmp/main example/day.csv example/pipes.csv --empty-load 27 --each-stand
+
 `--csv TABLE` prints one table for a spreadsheet: `activities`, `totals`, `runs`, `connections`,
 `disagreements`, `doubts` (the pipe changes to check) or `pipes` (when each pipe entered and left).
 If no reading's depth could be checked, `disagreements` also says so on standard error.
@@ -74,23 +95,55 @@ If no reading's depth could be checked, `disagreements` also says so on standard
 It exits with 0 when it has printed a report, even one with disagreements, 1 for a mistake in the
 input, 2 for a wrong option or a file that can't be read, and 3 if output was lost.
 
+## What it needs
+
+The files are CSV with a header, and other columns are ignored. Lengths are in metres.
+
+- **The records** have `time`, `hook_load`, `hoist_height`, `rotation`, `pump_flow` and `bit_depth`.
+  They have to be in order of time, and should be no more than 10 seconds apart. Times are ISO 8601,
+  such as `2027-01-08 06:00:00`. A blank, `NaN` or `-999.25` is a missing value. To read the records
+  from standard input, give `-` for their file.
+- **Each pipe list** has `id` and `length`, from the bit up. List every piece, including those that
+  are already in the hole and those still to be run.
+
+These options matter most, and `--help` lists the rest.
+
+| Option | What to give |
+|-|-|
+| `--empty-load` | Required. A hook load above the empty hoist's and below the lightest string's, even while sliding. |
+| `--min-load` | The hook load at or below which the sensor has dropped out, if that isn't 0. Make it negative if the sensor is zeroed on the empty hoist. It has to be below `--empty-load`. |
+| `--floor-height` | The hoist's height when the top of the pipe is level with the rig floor, if that isn't 0. |
+| `--in-hole` | How many of the first list's pipes hang from the hoist when it's first loaded. Without it, the first recorded depth is believed, so a miscount from the day before goes unnoticed. |
+| `--pipe-tolerance` | How far the hoist may mismeasure a pipe, if that isn't 1 m. |
+| `--hole-depth` | The hole's depth, if the day starts with the bit off the bottom. Without it, washing down through old hole looks like drilling. |
+| `--hole-at` | `TIME=METRES`, the hole's depth later in the day, if some was drilled while the records were down. |
+| `--max-spike` | The longest that a sensor's false jump lasts, if that isn't 10 seconds. |
+
+Sensors go wrong, so three kinds of bad reading are ruled out.
+
+- An **impossible value** is a hook load at or below `--min-load`, or a height that's more than 100 m
+  from `--floor-height`, to the centimetre. It's a missing value.
+- A **glitch** is a height that leaps away and leaps back within `--max-spike`. It's a missing value
+  until it's back. A **leap** is a change of more than 2 m for each second or part of one.
+- A **spike** is a hook load that crosses `--empty-load`, or a rotation that crosses
+  `--min-rotation`, and is back within `--max-spike`. The crossing is ignored.
+
 ## A day with several strings
 
 Give a list for each string, in order. The day starts on the first, and the next takes over when a
 bit run ends. The last serves for the rest of the day. If a string goes back in unchanged before
 another follows, give its file twice.
 
-    cd example/trip
-    ../../tmp/main day.csv first.csv second.csv --empty-load 27
+    tmp/main example/trip/day.csv example/trip/first.csv example/trip/second.csv --empty-load 27
 
-In this made-up bit trip, the bottom assembly changes, two pipes swap places, and one's length is
+On this made-up day, the crew changes the bit, two pipes swap places, and one pipe's length is
 miscopied. These are two of the report's tables.
 
 ```
 Bit runs
 from      to        duration  hole from  hole to  deepest  drilled  slid  drilling    rate  list
-00:00:00  00:02:30   0:02:30      16.00    18.00    18.00     2.00  0.00   0:00:40  180.00  first.csv
-00:03:10  00:05:40   0:02:30      18.00    21.00    21.00     3.00  0.00   0:00:30  360.00  second.csv
+00:00:00  00:02:30   0:02:30      16.00    18.00    18.00     2.00  0.00   0:00:40  180.00  example/trip/first.csv
+00:03:10  00:05:40   0:02:30      18.00    21.00    21.00     3.00  0.00   0:00:30  360.00  example/trip/second.csv
 
 Pipe changes to check
 time      measured  listed  reason                  pipe
@@ -114,7 +167,10 @@ time      measured  listed  reason                  pipe
 If hole is drilled while the records are down, and the bit is off the bottom when they come back,
 washing down looks like fast drilling. Give the hole's depth from the driller's book.
 
-    tmp/main day.csv pipes.csv --empty-load 27 --hole-at "2027-01-08 02:55:00=1457.73"
+    tmp/main example/day.csv example/pipes.csv --empty-load 27 --hole-at "2027-01-08 06:35:00=445.5"
+
+This entry says that the hole got deeper in the first example's five lost minutes, so the day ends
+with a hole of 445.50 m.
 
 - The time is written as the CSV tables print it, by the report's clock, and the depth as for
   `--hole-depth`. Give as many entries as you like, in any order, with or without `--hole-depth`.
@@ -126,30 +182,6 @@ washing down looks like fast drilling. Give the hole's depth from the driller's 
   still the bit's own. An entry gets no line in the log, and doesn't itself split one.
 - An entry is left out if it's after the last reading, or shallower than the hole already is at its
   reading. A line on standard error gives its time and says why.
-
-## What it needs
-
-The files are CSV with a header, and other columns are ignored. Lengths are in metres.
-
-- **The records** have `time`, `hook_load`, `hoist_height`, `rotation`, `pump_flow` and `bit_depth`,
-  in order of time, and best no more than 10 seconds apart. Times are ISO 8601, such as
-  `2027-01-08 06:00:00`. A blank, `NaN` or `-999.25` is a missing value. So is a hook load at or
-  below `--min-load`, and a hoist height that's more than 100 m from `--floor-height`, to the
-  centimetre, or that leaps away and back within `--max-spike`. `-` reads standard input.
-- **Each pipe list** has `id` and `length`, from the bit up. List every piece, including those that
-  are already in the hole and those still to be run.
-
-These options matter most, and `--help` lists the rest.
-
-| Option | What to give |
-|-|-|
-| `--empty-load` | Required. A hook load above the empty hoist's and below the lightest string's, even while sliding. |
-| `--min-load` | The hook load at or below which the sensor has dropped out, if that isn't 0. Make it negative if the sensor is zeroed on the empty hoist. It has to be below `--empty-load`. |
-| `--floor-height` | The hoist's height when the top of the pipe is level with the rig floor, if that isn't 0. |
-| `--in-hole` | How many of the first list's pipes hang from the hoist when it's first loaded. Without it, the first recorded depth is believed, so a miscount from the day before goes unnoticed. |
-| `--pipe-tolerance` | How far the hoist may mismeasure a pipe, if that isn't 1 m. |
-| `--hole-depth` | The hole's depth, if the day starts with the bit off the bottom. Without it, washing down through old hole looks like drilling. |
-| `--hole-at` | `TIME=METRES`, the hole's depth later in the day, if some was drilled while the records were down. |
 
 ## Limits
 

@@ -1,27 +1,42 @@
 // The examples in README.md.
-import server/scenarios { run_command, write_file }
+import server/scenarios { CommandResult, run_command, write_file }
 import ./runner { from_rows, with_files }
 
-const example_day: [u8] = embed "../../example/day.csv"
-const example_pipes: [u8] = embed "../../example/pipes.csv"
-const readme: [u8] = embed "../../README.md"
+const readme: Str = embed "../../README.md"
+const example_files = embed "../../example/"
 
-test "the example prints what the README shows" with scenarios {
+// Runs each command that the README shows, as from the top of the project.
+fn examples() -> List<CommandResult> {
+  var results = List<CommandResult>()
   with_files(from_rows(""), () => {
-    write_file("day", example_day)
-    write_file("example/pipes.csv", example_pipes)
-    result = run_command("day example/pipes.csv --empty-load 27 --day-starts 06:00")
-    expect readme.contains("```\n{result.stdout}```")
+    for (name, bytes) in example_files { write_file("example/{name}", bytes) }
+    for line in readme.lines() {
+      if line.strip_prefix("    tmp/main ") is some(arguments) {
+        results.push(run_command(arguments))
+      }
+    }
   })
+
+  results
 }
 
-const example_trip = embed "../../example/trip/"
+test "every example in the README runs as it's shown" with scenarios {
+  results = examples()
+  expect results.size == readme.count("tmp/main")
+  for result in results {
+    expect result is CommandResult { exit_code: 0, stderr: "", .. }
+  }
+}
+
+test "the example prints what the README shows" with scenarios {
+  expect readme.contains("```\n{examples()[0].stdout}```")
+}
 
 test "the example with two lists prints the tables that the README shows" with scenarios {
-  with_files(from_rows(""), () => {
-    for (name, bytes) in example_trip { write_file(name, bytes) }
-    result = run_command("day.csv first.csv second.csv --empty-load 27")
-    tables = result.stdout.split_text("\n\n").list()
-    expect readme.contains("```\n{tables[3]}\n\n{tables[6]}```")
-  })
+  tables = examples()[3].stdout.split_text("\n\n").list()
+  expect readme.contains("```\n{tables[3]}\n\n{tables[6]}```")
+}
+
+test "the example with an entry ends with the hole that the README says" with scenarios {
+  expect examples()[4].stdout.contains("Hole depth     420.03 m to 445.50 m\n")
 }
