@@ -23,8 +23,8 @@
 Time
 - The period is the 24 hours in which the records begin, extended to the last reading if that's later.
 - Times are shown at the first row's offset from UTC. Either every row has an offset, or none does.
-- A row without a hook load or a hoist height is skipped, and counted in the summary. Any other row
-  that repeats a time or goes back in time is refused, even if its height leaps.
+- A row without a hook load or a hoist height is skipped, and counted in the summary, but it
+  has to have a time. Any other row that repeats a time or goes back in time is refused, even if its height leaps.
 - Records with no row left are refused. The message names `--min-load` and `--floor-height` if they
   ruled out a value in any row, even by default.
 - The report rounds durations to the second. CSV gives them in seconds, with any fraction.
@@ -36,7 +36,7 @@ Activities
 - Rotation of either sign is turning.
 - Other time with the pumps on is circulating, which includes reaming. The exceptions are a
   connection, time out of the hole, and lifting pipe that's removed within 30 seconds, which is
-  pulling out. In deciding that, a move of less than 0.5 m is standing still, however often it's
+  pulling out unless the string is lowered in between. In deciding that, a move of less than 0.5 m is standing still, however often it's
   repeated.
 - With the pumps off, a move of 0.5 m or more is pulling out or running in, and the rest is idle.
   With the pumps on or off, travel of 0.1 m or less in 10 seconds isn't a move.
@@ -103,7 +103,8 @@ The driller's book
 - An entry's time may have a fraction of up to three digits. A `T`, an offset from UTC or a time
   without seconds is the wrong form.
 - At a reading, the bit moves first, and then the entries that are due are taken in order of time. So
-  hole that the bit made on its way to that reading is still its own.
+  hole that the bit made on its way to that reading is its own, though `drilled` leaves it out if the
+  hoist takes hold there.
 - An entry that's shallower than the hole then is can't be used, by rule 4, whether that depth came
   from the bit, `--hole-depth` or an earlier entry. One that's just as deep gets no warning.
 - An entry at the first loaded reading after the slips shows in the line that ends there, and in the

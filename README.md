@@ -97,7 +97,8 @@ input, 2 for a wrong option or a file that can't be read, and 3 if output was lo
 
 ## What it needs
 
-The files are CSV with a header, and other columns are ignored. Lengths are in metres.
+The files are CSV with a header. Other columns are ignored, as long as no two have the same name.
+Lengths are in metres.
 
 - **The records** have `time`, `hook_load`, `hoist_height`, `rotation`, `pump_flow` and `bit_depth`.
   They have to be in order of time, and should be no more than 10 seconds apart. Times are ISO 8601,
@@ -185,43 +186,88 @@ with a hole of 445.50 m.
 
 ## Limits
 
-- The recorded depth is the bit's, not the hole's, and the rig has a top drive, not a kelly.
-- Within a bit run, pipe that's pulled goes back in the same order.
+**The rig and the files**
+- The recorded depth has to be the bit's, not the hole's, and the rig has to have a top drive, not a
+  kelly. Within a bit run, pipe that's pulled has to go back in the same order.
+- Two kinds of spreadsheet export are refused. One has two columns with the same name, even if
+  neither is used. The other has a row of only commas.
+
+**The time between readings**
+- Trips can't be counted from readings more than 30 seconds apart, since a whole connection can fit
+  between two. So that's the default `--max-gap`, and a longer interval is logged as unknown. If more
+  than half of the intervals are gaps, a line on standard error says so.
+- Readings 15 to 30 seconds apart get no warning, but can give false disagreements and the wrong bit
+  runs. At 30 seconds, most simulated days with a trip had a false disagreement.
+- Even at 10 seconds, a short move into the slips can fall between two readings. The bit's depth is
+  then out by that much, with a false disagreement and a pipe that doesn't seem to fit.
+
+**The hook load**
+- A day has one `--empty-load`. Weight on the bit may take the hook load down to it, since the hoist
+  doesn't let go at a reading that shows it turning with the pumps on. Turning and pumping never
+  load an empty hoist. So sliding at so light a load is missed, as is drilling from a light reading
+  that lacks rotation or flow until the load is back up. Either may be logged as removing pipe.
+- A hook load that drops out to more than `--min-load`, for longer than `--max-spike`, is taken for
+  an empty hoist. And if the empty hoist really reads `--min-load` or less, those rows are skipped,
+  so its connections become gaps, or are missed if they're within `--max-gap`.
+- At 10-second readings, one spike just after the hoist takes hold can lose a whole connection. That
+  gives a false disagreement, and nothing is listed to check.
+
+**The hoist's height**
+- A wrong height within 100 m of the floor is believed, unless it's a glitch. At 10-second readings,
+  that takes a leap of more than 20 m. So one wrong height can deepen the hole for good, turn the
+  drilling after it into circulating, and spoil the rate. The recorded depth is what's being checked,
+  so it never overrules the hoist.
+- A change in length within `--pipe-tolerance` counts listed pipes in or out if they match it better
+  than no change does. A tie is no change. One that counts no pipe is taken for the hoist's error.
+  So a piece that short that isn't listed is missed. And if the empty hoist takes hold that near to
+  where it let go, the bit's depth moves by the difference, which can deepen the hole unremarked.
+
+**The surface, and the start of the day**
+- A first recorded depth of 0 is taken as exact, so give `--in-hole` if the bit starts above the floor.
+- `--in-hole 0` is wrong for a day that begins out of the hole, since the option counts the pipes that
+  are first picked up. The count is then short, and nothing is listed to check.
+- When the hoist picks up from out of the hole, the nearest pipes are counted. The list is believed
+  if it puts the bit from 5 m above the floor to `--pipe-tolerance` below it, so an unlisted piece or
+  a wrong length within that isn't noticed there. Otherwise the bit is taken to be where it was
+  left, and a length that doesn't fit is listed to check.
+- So a bit that's let go more than half a pipe above the floor, and picked up at the floor, throws
+  out the next bit run's count and depths. No option puts that right.
 - A string that comes out unseen, in a gap or under `--empty-load`, ends no bit run, so the next list
   doesn't take over. Nor does casing that's left in the hole. The records have to be split there.
+
+**Gaps**
+- Pipe is counted across a gap by the change in the recorded depth. So one wrong depth beside a gap,
+  or a recorder that's put right during it, can add pipe and deepen the hole for good. The gap is
+  listed to check, but the recorder is then blamed for the difference.
+- Only whole listed pipes are counted across a gap. A short unlisted one is missed, and the bit's
+  depth stays out by its length.
 - A recorded depth of 0 doesn't say how far above the floor the bit is. If it comes only after a gap,
   the most pipes are counted that leave the bit no deeper than `--pipe-tolerance`. That's too many if
   the bit hangs so high that another would fit, and too few if the recorder restarted in a gap long
   enough to pull them. If it comes only before, with the bit above the floor, the depth after the gap
   is believed, along with any error in it. With a 0 on both sides, the bit is taken to have hardly
-  moved. A first depth of 0 is taken as exact, so give `--in-hole` if the bit starts above the floor.
-- When the hoist picks up from out of the hole, the nearest pipes are counted. The list is believed
-  if it puts the bit from 5 m above the floor to `--pipe-tolerance` below it, so an unlisted piece or
-  a wrong length within that isn't noticed there. Otherwise the bit is taken to be where it was
-  left, and a length that doesn't fit is listed to check.
-- A day has one `--empty-load`. Weight on the bit may take the hook load down to it, since the hoist
-  doesn't let go at a reading that shows it turning with the pumps on. Turning and pumping never
-  load an empty hoist. So sliding at so light a load is missed, as is drilling from a light reading
-  that lacks rotation or flow until the load is back up. Either may be logged as removing pipe.
-- A hook load that drops out to more than `--min-load`, for longer than `--max-spike`, is still
-  taken for an empty hoist. And if the empty hoist really reads `--min-load` or less, those rows are
-  skipped, so its connections become gaps, or are missed if they're within `--max-gap`.
-- A change in length within `--pipe-tolerance` counts listed pipes in or out if they match it better
-  than no change does. A tie is no change. One that counts no pipe is taken for the hoist's error,
-  so a piece that short that isn't listed is missed, and the bit's depth moves by it.
-- A wrong height within 100 m of the floor is believed, unless it leaps away and back within
-  `--max-spike`. It can deepen the hole for good. The recorded depth is what's being checked, so it
-  never overrules the hoist.
-- An entry from the driller's book that's too deep is believed, and drilling down to it is logged as
-  circulating. No entry can undo a hole that's too deep, since the hole never gets shallower.
+  moved.
+
+**The activities**
 - A move of less than 3 m, either way, is only working the slips. A connection is logged as part of
   a trip if longer moves go the trip's way on both sides of it, and the stop between them lasts 10
-  minutes or less. So one at either end of a trip, or beside a move that's logged as circulating, is
-  adding or removing pipe. And one between two spells of drilling is still running in, if the string
-  is lowered 3 m or more on each side with the pumps off.
-- Trips can't be counted from readings more than 30 seconds apart, since a whole connection can fit
-  between two. So that's the default `--max-gap`, and a longer interval is a gap, which is logged as
-  unknown. If more than half of the intervals are gaps, a line on standard error says so.
+  minutes or less. Any idling in that stop is then logged as the trip too. So a connection at either
+  end of a trip, or beside a move that's logged as circulating, is adding or removing pipe. And one
+  between two spells of drilling is running in, if the string is lowered 3 m or more on each side
+  with the pumps off.
+- Lifting the string with the pumps on, to remove pipe, is logged as pulling out. But if the string
+  is then eased down 0.5 m or more into the slips, the lift is logged as circulating.
+- Drilling may only pause for 2 minutes. So if it's so slow that the recorded height changes less
+  often than that, it gets a rate that's many times too high, or none. There's no warning.
+
+**The driller's book**
+- An entry that's too deep is believed, and drilling down to it is logged as circulating. So is one
+  whose date is too early, which can take away the whole day's drilling without a warning. No entry
+  can undo a hole that's too deep, since the hole never gets shallower.
+- An entry that's less than 0.5 m ahead of a drilling bit takes those metres out of `drilled`, but
+  may leave their time in `drilling`, which lowers the rate.
+- An entry that's used at the reading where the hoist takes hold takes the hole that the bit made on
+  its way to that reading out of `drilled`, even if the entry adds none.
 
 ## What's proved, and what's tested
 
@@ -231,7 +277,7 @@ first list.
 
 The bit's depth and the count of pipe in these rules are the ones that the program works out. That
 they match what the crew really did is only tested. So a disagreement may be the program's miscount,
-and not the recorder's mistake. REVIEWS.md has such cases.
+and not the recorder's mistake. The limits above have such cases.
 
 **The log**
 - The activities run from the start of the reported period to its end, with no gap or overlap.
