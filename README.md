@@ -271,13 +271,35 @@ with a hole of 445.50 m.
 
 ## What's proved, and what's tested
 
-These are proved of the rebuilt day, for any records, lists and options. The claims are on `rebuild`
-in src/day.stet. No day is refused once its files are read, if `--in-hole` is given and within the
-first list.
+The compiler proves these for any records, lists and options, whenever a day is rebuilt:
 
-The bit's depth and the count of pipe in these rules are the ones that the program works out. That
-they match what the crew really did is only tested. So a disagreement may be the program's miscount,
-and not the recorder's mistake. The limits above have such cases.
+- The log covers the reported period with no gap or overlap, and time without records is unknown.
+- The bit stays where it is while the hoist is empty.
+- Pipe enters the hole in its list's order, and leaves in the reverse.
+- The hole never gets shallower.
+- Every reading whose recorded and counted depths differ by more than `--depth-tolerance` is in a
+  disagreement.
+- An entry from the driller's book moves neither the bit nor any pipe.
+
+The depths and counts in those rules are the ones that the program works out. That they match what
+the crew really did is only tested, against a simulated crew. So a disagreement may be the program's
+miscount, and not the recorder's mistake, as the limits above show. Which work a line of the log
+names, reading the files and printing the report are also mostly just tested. The program hasn't
+been tried on a real rig's records.
+
+### All that's proved
+
+The claims are on `rebuild` in src/day.stet, unless another place is named. Indexes and sums that the
+compiler couldn't prove safe are checked at run time, and the proofs are about the runs that finish.
+No day is refused once its files are read, if `--in-hole` is given and within the first list.
+
+**The readings**
+- No impossible value is used, and no glitch is left (`records.parse`).
+- Of the rows with possible values, one is only left out within `--max-spike` of a leap, and the rest
+  are unchanged (`bad_readings.without_glitches`).
+- The hoist never lets go at a reading that's recorded as turning with the pumps on. Apart from that,
+  a hook load that stays on one side of `--empty-load` for longer than `--max-spike` decides whether
+  the hoist is empty.
 
 **The log**
 - The activities run from the start of the reported period to its end, with no gap or overlap.
@@ -286,31 +308,22 @@ and not the recorder's mistake. The limits above have such cases.
 - While a gap leaves no count to go by, a reading whose recorded depth is in the hole isn't logged
   as out of hole.
 - Counting a stop as part of a trip hides no drilling, circulating, unknown time or time out of the
-  hole (`trips.fold`). That it changes no depth, count or connection is only tested.
+  hole (`trips.fold`).
 - In the depths that the log shows, the hole never gets shallower, and the bit is within it. A line
   for the slips, a connection or time out of the hole ends with the bit exactly where it began. Any
-  correction as the hoist takes hold shows in the next line.
+  correction as the hoist takes hold shows in the next line (`day.logged_depths_keep_rules`).
 
 **The bit and the hole**
-- The hoist never lets go at a reading that's recorded as turning with the pumps on. Apart from that,
-  a hook load that stays on one side of `--empty-load` for longer than `--max-spike` decides whether
-  the hoist is empty. What's made of a briefer one is only tested.
 - The bit stays where it is from one reading to the next if the hoist is empty at both.
 - Wherever the empty hoist goes, the bit is found close to where it was left. It may differ by
   `--pipe-tolerance`, plus one reading's travel of the loaded hoist before it let go, and one after
-  it took hold. Where it falls within that is only tested. The rule leaves out a gap in the records,
-  and a bit that's picked up near the floor from out of the hole.
+  it took hold. The rule leaves out a gap in the records, and a bit that's picked up near the floor
+  from out of the hole.
 - If the pipes that are counted from out of the hole put the bit from 5 m above the floor to
-  `--pipe-tolerance` below it, the string is as listed and is taken to fit (`Well.pick_up`). How many
-  are counted, and at what height, is only tested.
+  `--pipe-tolerance` below it, the string is as listed and is taken to fit (`Well.pick_up`).
 - The hole never gets shallower, and the bit is never below its bottom. At each reading, its depth
   is the greatest of `--hole-depth`, the `--hole-at` entries until then, and the deepest that the bit
   has been.
-- No hook load at or below `--min-load` is used, and no height that's more than 100 m from the floor
-  (`records.parse`). That the others are kept, and that the skipped rows are counted, is only tested.
-- Of the rows that pass those checks, one is only left out within `--max-spike` of an impossible
-  leap, and the rest are unchanged (`bad_readings.without_glitches`). Among them, no leap has one the other
-  way that soon after it. That the report is then the same as with blanks is only tested.
 
 **The pipe**
 - All the pipe in the hole comes from one list, and enters in that list's order. A pipe only leaves
@@ -320,17 +333,16 @@ and not the recorder's mistake. The limits above have such cases.
   the surface. It begins at `--in-hole`, if that's given and the day doesn't begin out of the hole.
 - Every spell in the slips that's recorded whole, and changes the length of a string that's in the
   hole, is in the Connections table, from its first empty reading to the first loaded one. Nothing
-  else is. Which connections the log and the totals count as part of a trip is only tested.
+  else is.
 - A connection, or a change to check, covers just the pipes that moved then. None leaves while pipe
   is being added, or enters while it's being removed.
 - The string is as long as the list makes it, until the day's first change in length that doesn't
   fit the list. Until then, a change that matches listed pipes to within `--pipe-tolerance` is taken
-  to fit (`Tally.recount`). Measuring it, and counting one that doesn't fit, are only tested.
+  to fit (`Tally.recount`).
 - If the string's length changes by `--pipe-tolerance` or less, the count that best matches the
   change is used. In a tie, the count stays the same (`Tally.recount`).
 - When the hoist next carries the string after a gap, the count is the same and the bit is within
-  `--pipe-tolerance` of where it was, or else the gap is noted as a change to check. Taking a count
-  from the recorded depth, at the start or across a gap, is only tested.
+  `--pipe-tolerance` of where it was, or else the gap is noted as a change to check.
 
 **The bit runs**
 - Each lasts from the first loaded reading after the hole was empty to the next at which the hoist
@@ -339,40 +351,60 @@ and not the recorder's mistake. The limits above have such cases.
 - They never overlap, and outside them the bit is never deeper than `--pipe-tolerance`.
 - The day starts on the first list, the next takes over just after a bit run ends, and the last
   serves from then on. The other rules here hold across those changes, and go by the list in use.
-- A rate is rounded to the nearest centimetre an hour, with halves up (`Drilling.rate`). The metres
-  and the time that it comes from, when it's blank, and the hole's depths are only tested.
+- A rate is rounded to the nearest centimetre an hour, with halves up (`Drilling.rate`).
 
 **The driller's book**
 - With or without entries, the bit, the counts, the pipes' moves, the changes that are noted, the
   disagreements, and each bit run's ends and `deepest` are the same. So are the connections, which
   follow from the bit and the counts.
 - No time is drilling, of either kind, unless it's recognized as drilling without the entries too.
-  That going down to an entry's depth becomes circulating, and that the other drilling is kept, is
-  only tested.
 - At each reading, new hole is the bit's as far as the bit went below the old bottom, and the rest
-  is the book's. Working out `drilled`, `slid` and `rate` from the bit's part alone is only tested.
-  So are which entries get a warning, and that the log shows an entry at once if the hoist takes
-  hold at its reading.
+  is the book's.
 
 **The disagreements**
 - The counted depth is the listed length of the pipe in the hole, less the height of its top. A
   depth above the floor, counted or recorded, is compared as 0.
 - There's a counted depth whenever the hoist is loaded, and from then until a gap. There's one from
   the start, if no gap comes before the first loaded reading. At any other time, and where no depth
-  is recorded, nothing is checked. The summary's number of checked readings is only tested.
+  is recorded, nothing is checked.
 - Each reading whose recorded and counted depths differ by more than `--depth-tolerance` is inside
   just one disagreement. Each disagreement begins and ends with such a reading, and shows its
-  largest difference. In between, the depths stay more than half of the tolerance apart. Where one
-  is split in two is only tested.
+  largest difference. In between, the depths stay more than half of the tolerance apart.
 
-Also only tested: which of the other activities is recognized, the period's start and end, reading
-the files and the options, the warnings, finding lengths that differ between lists, and printing the
-report, which includes the pipes' names and the totals. Indexes and sums that the compiler couldn't
-prove safe are checked at run time, and the proofs are about the runs that finish.
+### What's only tested
 
-The tests compare the rebuilt day with what a simulated crew really did. Its hook load is noisy,
-grows with the string, drops with weight on the bit, and takes up to 12 seconds to pass to the
-slips. Other tests have it work between two readings, change the bit or the whole string, add short
-subs, drill at a light load, bob the string, ease it in and out of the slips, lose values and lose
-minutes of its records. Its height may leap, its hook load drop out and its recorder stop at 0. They
-also run a whole day of ten readings a second. It hasn't been tried on a real rig's records.
+Whatever isn't listed above is only tested. These are the main things.
+
+- **The readings.** The tests check that possible values are kept, that skipped rows are counted,
+  that a skipped row gives the same report as a blank, and what's made of a spike.
+- **The log.** They check which activity is recognized, apart from unknown time, and where the period
+  starts and ends. They also check which stops count as part of a trip, and that this changes no
+  depth, count or connection.
+- **The bit and the pipe.** They check where the bit is found within the margin above, and how a
+  change in length is measured. They also check the count for a change that doesn't fit, for a
+  pick-up from out of the hole, and from the recorded depth at the start or across a gap.
+- **The bit runs.** They check `drilled`, `slid`, the drilling time, when a rate is blank, and the
+  hole's depths.
+- **The driller's book.** They check that going down to an entry's depth becomes circulating, that
+  other drilling is kept, and that an entry's hole isn't counted as drilled. They also check that the
+  log shows an entry at once if the hoist takes hold at its reading.
+- **The disagreements.** They check where one is split in two, and the summary's number of checked
+  readings.
+- **The command.** They check reading the files and the options, the warnings, finding lengths that
+  differ between lists, and printing the report, which includes the pipes' names and the totals.
+
+The simulated crew's hook load is noisy, grows with the string, drops with weight on the bit, and
+takes up to 12 seconds to pass to the slips. Other tests have it work between two readings, change
+the bit or the whole string, add short pipes, drill at a light load, bob the string, ease it in and
+out of the slips, lose values and lose minutes of its records. Its height may leap, its hook load
+drop out and its recorder stop at 0. The scripts in test/ run whole days of ten readings a second.
+
+## Finding your way in the code
+
+`rebuild` in src/day.stet takes the steps in order, and each file begins by saying what it's for.
+records.stet reads the records, tracking.stet follows the bit and the pipe, recognition.stet names
+the activities, and report.stet prints them. A module's tests are beside it, and src/command has the
+tests of the whole command, by subject. NOTES.md has the finer rules.
+
+    stet prove --thorough
+    stet test --thorough --scripts
