@@ -77,11 +77,11 @@ Pipe and depth
     bit hung at the surface before the gap, the first empty reading after it counts the last pipes
     out, and ends the bit run.
   - Counting again takes two depths that were recorded with the hoist loaded: the last before the
-    gap, and the first after it, before any other gap or spell in the slips. A 0 after it counts no
-    pipe if no count leaves the bit at the surface. The change in the string's length isn't believed
-    if it's more than 0.5 m for each second of the gaps since the string was carried, and 30 m for
-    each of their ends that's in the slips. Without a change to believe, the hoist's travel is all
-    there is to go by.
+    gap, and the first after it, before any other gap or spell in the slips. A 0 only after it takes
+    all the pipe out, if no count leaves the bit at the surface. The change in the string's length
+    isn't believed if it's more than 0.5 m for each second of the gaps since the string was carried,
+    and 30 m for each of their ends that's in the slips. Without a change to believe, the hoist's
+    travel is all there is to go by.
   - The gap is listed to be checked, unless the recorded depth confirms the old count, and the bit is
     within `--pipe-tolerance` of where it was.
 - A disagreement shows its first and last readings, the two depths and the count at the first, and

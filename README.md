@@ -261,13 +261,13 @@ with a hole of 445.50 m.
   often than that, it gets a rate that's many times too high, or none. There's no warning.
 
 **The driller's book**
-- An entry that's too deep is believed, and drilling down to it is logged as circulating. So is one
-  whose date is too early, which can take away the whole day's drilling without a warning. No entry
-  can undo a hole that's too deep, since the hole never gets shallower.
+- An entry that's too deep is believed, and drilling down to it is logged as circulating. So one
+  whose date is too early can take away the whole day's drilling, without a warning. No entry can
+  undo a hole that's too deep, since the hole never gets shallower.
 - An entry that's less than 0.5 m ahead of a drilling bit takes those metres out of `drilled`, but
   may leave their time in `drilling`, which lowers the rate.
-- An entry that's used at the reading where the hoist takes hold takes the hole that the bit made on
-  its way to that reading out of `drilled`, even if the entry adds none.
+- If an entry is used at the reading where the hoist takes hold, `drilled` leaves out the hole that
+  the bit made on its way to that reading, even if the entry adds none.
 
 ## What's proved, and what's tested
 
