@@ -112,7 +112,7 @@ fn leap_back(before: Reading, readings: [Reading], rig: Rig, away: Size) -> Size
   none
 }
 
-// 1 for an impossible rise, -1 for an impossible fall, and otherwise 0.
+// 1 for a leap up, -1 for a leap down, and otherwise 0.
 fn leap(before: Reading, after: Reading) -> Int {
   rise = after.hoist_height - before.hoist_height
   if rise.abs() > top_speed * (after.at - before.at).ms().ceil_div(1000) {
@@ -122,8 +122,7 @@ fn leap(before: Reading, after: Reading) -> Int {
   }
 }
 
-// No reading is made up or changed, and one is only left out within a spike's time of an impossible
-// leap.
+// No reading is made up or changed, and one is only left out within --max-spike of a leap.
 pub spec fn only_drops_glitches(readings: [Reading], rig: Rig, steady: [Reading]) -> Bool {
   (every kept in steady { is_among(kept, readings) })
     and every i, reading in readings { is_among(reading, steady) or follows_leap(readings, rig, i) }
@@ -139,7 +138,7 @@ pub spec fn follows_leap(readings: [Reading], rig: Rig, index: Int) -> Bool {
   }
 }
 
-// No impossible leap is followed by one the other way within a spike's time.
+// No leap is followed by one the other way within --max-spike.
 pub spec fn has_no_glitch(readings: [Reading], rig: Rig) -> Bool {
   every back in 0..readings.size {
     every away in 1..back {
